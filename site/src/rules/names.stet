@@ -1,0 +1,28 @@
+// The names that people give to panels, controls, boards and connectors.
+import unicode
+
+// A longer name wouldn't fit on a wire's label.
+pub const longest_name = 32
+
+pub type Name = Text
+  where not it.is_blank() and it.char_count() <= longest_name, "A name has from 1 to 32 characters."
+
+// Returns the name without the spaces round it, or none if it's blank or too long.
+pub fn read(typed: Str) -> Name? { Name.of(unicode.trim(typed)) }
+
+// Returns the first name that could be mistaken for an earlier one.
+pub fn first_repeated(names: [Text]) -> Text? {
+  var seen = Set<Text>()
+  for name in names {
+    key = unicode.name_key(name)
+    if seen.has(key) { return name }
+    seen.add(key)
+  }
+
+  none
+}
+
+expect read("  GEAR ") == "GEAR"
+expect read("  ") is none and read("x".repeat(33)) is none
+expect first_repeated(["Gear", "Flaps", "GEAR"]) == "GEAR"
+expect first_repeated(["Gear 1", "Gear 2"]) is none

@@ -1,0 +1,117 @@
+// Everything that the builders have listed, before any of it is wired.
+import json { Json }
+import ./boards { Board, BoardId }
+import ./controls { Control, ControlId, Lead, Panel, PanelId }
+import ./names { Name }
+
+pub data Parts {
+  name: Name = "My cockpit",
+  panels: List<Panel> = [],
+  boards: List<Board> = [],
+  next_id: Int = 1,
+}
+
+pub Parts is Json
+
+// Something that would make two wires' labels read alike, or two parts count as one.
+pub type Ambiguity = repeated_name(Text) | repeated_id
+
+pub fn Parts.panel(self, id: PanelId) -> read Panel? {
+  claim if result is some(found) { found.id == id and @panels.has(found) }
+  claim (result is none) == (every panel in @panels { panel.id != id })
+
+  @panels.first_where(panel => panel.id == id)
+}
+
+pub fn Parts.board(self, id: BoardId) -> read Board? {
+  claim if result is some(found) { found.id == id and @boards.has(found) }
+  claim (result is none) == (every board in @boards { board.id != id })
+
+  @boards.first_where(board => board.id == id)
+}
+
+pub fn Parts.control(self, lead: Lead) -> read Control? {
+  claim if result is some(found) {
+    found.id == lead.control
+      and (any panel in @panels { panel.id == lead.panel and panel.controls.has(found) })
+  }
+
+  panel = try @panel(lead.panel)
+  panel.controls.first_where(control => control.id == lead.control)
+}
+
+pub fn Parts.ambiguity(self) -> Ambiguity? {
+  groups = [@panels.map(panel => panel.name), @boards.map(board => board.name)].list()
+    + @panels.map(panel => panel.controls.map(control => control.name))
+    + @boards.map(board => board.connectors.map(connector => connector.name))
+  for group in groups {
+    if names.first_repeated(group) is some(name) { return :repeated_name(name) }
+  }
+
+  if @has_distinct_ids() { none } else { :repeated_id }
+}
+
+fn Parts.has_distinct_ids(self) -> Bool {
+  ids = @panels.map(panel => Int(panel.id))
+    + @boards.map(board => Int(board.id))
+    + @panels.flat_map(panel => panel.controls.map(control => Int(control.id)))
+  are_distinct(ids)
+    and ids.all(id => id < @next_id)
+    and @boards.all(board => are_distinct(board.connectors.map(connector => Int(connector.id))))
+}
+
+fn are_distinct(ids: [Int]) -> Bool { Set.of(ids).size == ids.size }
+
+fn Parts.take_id(edit self) -> Int {
+  @next_id += 1
+  @next_id - 1
+}
+
+pub fn Parts.add_panel(edit self, name: Name) -> ignorable PanelId {
+  id = PanelId(@take_id())
+  @panels.push(Panel { id, name })
+  id
+}
+
+// Adds a control like `model`, whatever id that has.
+pub fn Parts.add_control(edit self, to: PanelId, model: Control) {
+  id = ControlId(@take_id())
+  for edit panel in @panels {
+    if panel.id == to { panel.controls.push(Control { ..model, id }) }
+  }
+}
+
+// Adds a board like `model`, whatever id that has.
+pub fn Parts.add_board(edit self, model: Board) -> ignorable BoardId {
+  id = BoardId(@take_id())
+  @boards.push(Board { ..model, id })
+  id
+}
+
+pub fn Parts.rename_panel(edit self, id: PanelId, name: Name) {
+  for edit panel in @panels {
+    if panel.id == id { panel.name = name }
+  }
+}
+
+pub fn Parts.replace_control(edit self, changed: Control) {
+  for edit panel in @panels {
+    for edit control in panel.controls {
+      if control.id == changed.id { control = changed }
+    }
+  }
+}
+
+pub fn Parts.replace_board(edit self, changed: Board) {
+  for edit board in @boards {
+    if board.id == changed.id { board = changed }
+  }
+}
+
+pub fn Parts.remove_panel(edit self, id: PanelId) { @panels.retain(panel => panel.id != id) }
+
+pub fn Parts.remove_board(edit self, id: BoardId) { @boards.retain(board => board.id != id) }
+
+pub fn Parts.remove_control(edit self, id: ControlId) {
+  for edit panel in @panels { panel.controls.retain(control => control.id != id) }
+}

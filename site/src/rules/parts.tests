@@ -1,0 +1,32 @@
+import ./controls { Kind }
+
+fn control(name: Name, kind: Kind) -> Control { Control { id: ControlId(0), name, kind } }
+
+test "each kind of control has the leads that it needs" {
+  knob = control("HDG", :push_encoder)
+  expect List.filled_by(knob.lead_count(), index => knob.title(index))
+    == ["HDG A", "HDG B", "HDG push"]
+  expect [knob.need(0), knob.need(1), knob.need(2)] == [:encoder, :encoder, :input]
+  expect knob.is_plain(2) and not knob.is_plain(1)
+  expect Control { ..control("MODE", :selector), positions: 7 }.lead_count() == 7
+  expect not Control { ..control("PTT", :button), avoids_grid: true }.is_plain(0)
+  expect control("FIRE", :lamp).draw() == 20 and control("BAT", :toggle).draw() == 0
+}
+
+test "two panels may have controls of the same name, but one panel may not" {
+  var parts = Parts {}
+  left = parts.add_panel("Left")
+  right = parts.add_panel("Right")
+  parts.add_control(left, control("Test", :button))
+  parts.add_control(right, control("Test", :button))
+  expect parts.ambiguity() is none
+  parts.add_control(right, control("TEST", :lamp))
+  expect parts.ambiguity() == :repeated_name("TEST")
+}
+
+test "ids that are repeated, or that would be given out again, are ambiguous" {
+  panel = Panel { id: PanelId(1), name: "Left" }
+  expect Parts { panels: [panel], next_id: 1 }.ambiguity() == :repeated_id
+  expect Parts { panels: [panel, Panel { ..panel, name: "Right" }], next_id: 2 }.ambiguity()
+    == :repeated_id
+}
