@@ -1,6 +1,4 @@
-import ./controls { Kind }
-
-fn control(name: Name, kind: Kind) -> Control { Control { id: ControlId(0), name, kind } }
+import ./samples { control }
 
 test "each kind of control has the leads that it needs" {
   knob = control("HDG", :push_encoder)

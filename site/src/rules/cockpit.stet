@@ -1,0 +1,151 @@
+// A cockpit and its wiring. Other files can change one only through the methods here, so the claims
+// on the type hold whatever the planner proposes and whatever the page's handlers do.
+import json { Json }
+import ./checks { Objection }
+import ./connections { Connection }
+import ./controls { ControlId, Lead }
+import ./parts { Ambiguity, Parts }
+import ./promises
+
+pub type Cockpit { pub readonly parts: Parts, pub readonly connections: List<Connection> }
+  claim every connection in @connections { promises.has_right_pins(@parts, connection) }
+  // allow(slow-guard): Even a large cockpit has only a thousand or so connections.
+  claim every later in 0..@connections.size {
+    every earlier in 0..later {
+      promises.get_along(@connections[later], @connections[earlier])
+    }
+  }
+  claim every board in @parts.boards { promises.is_within_limit(@parts, @connections, board) }
+  claim @parts.ambiguity() is none
+  claim every method except [unsolder] { promises.keeps_soldered(old @connections, @connections) }
+
+pub Cockpit is Json
+
+pub type Refusal =
+  | ambiguous(Ambiguity)
+  | cannot_connect(Connection, Objection)
+  | disturbs_soldered(Connection, Objection)
+
+pub fn Cockpit.new(parts: Parts) -> Cockpit {
+  claim succeeds == (parts.ambiguity() is none)
+  claim if succeeds { result.parts == parts and result.connections.is_empty() }
+
+  if parts.ambiguity() is some(found) { fail Refusal.ambiguous(found) }
+  Cockpit { parts, connections: [] }
+}
+
+// Makes the connection, or returns why it can't be made.
+fn Cockpit.connect(edit self, wanted: Connection) -> Objection? {
+  claim result == checks.objection(@parts, old @connections, wanted)
+  claim @parts == old @parts
+  claim @connections == if result is none { old @connections + [wanted] } else { old @connections }
+
+  if checks.objection(@parts, @connections, wanted) is some(found) { return found }
+  @connections.push(wanted)
+  none
+}
+
+// Changes the parts. Planned connections that no longer fit are dropped, but if a soldered one
+// wouldn't fit, nothing changes.
+pub fn Cockpit.revise(edit self, revised: Parts) {
+  claim if fails { identical(self, old self) } else { @parts == revised }
+  claim every connection in @connections { (old @connections).has(connection) }
+
+  var next = Cockpit(revised)
+  for connection in @connections {
+    if connection.is_soldered and next.connect(connection) is some(found) {
+      fail Refusal.disturbs_soldered(connection, found)
+    }
+  }
+
+  for connection in @connections {
+    if not connection.is_soldered { _ = next.connect(connection) }
+  }
+
+  self = next
+}
+
+// Replaces all that isn't soldered. If any of `wanted` can't be made, nothing changes.
+pub fn Cockpit.rewire(edit self, wanted: [Connection]) {
+  claim if fails { identical(self, old self) }
+  claim if succeeds {
+    @connections == (old @connections).filter(it => it.is_soldered) + wanted
+  }
+
+  claim @parts == old @parts
+
+  var next = Cockpit(@parts)
+  all = @soldered() + wanted
+  for at, connection in all {
+    invariant next.parts == @parts and next.connections == all[..at]
+
+    if next.connect(connection) is some(found) { fail Refusal.cannot_connect(connection, found) }
+  }
+
+  self = next
+}
+
+// Replaces one control's connections, apart from any that are soldered.
+pub fn Cockpit.rewire_control(edit self, control: ControlId, wanted: [Connection]) {
+  @rewire(@planned().filter(connection => connection.lead.control != control) + wanted)
+}
+
+pub fn Cockpit.solder(edit self, leads: [Lead]) {
+  claim @parts == old @parts
+  claim @connections == (old @connections).map(it => Connection {
+    ..it,
+    is_soldered: it.is_soldered or leads.has(it.lead),
+  })
+
+  @connections =
+    @connections.map(it => Connection { ..it, is_soldered: it.is_soldered or leads.has(it.lead) })
+}
+
+pub fn Cockpit.unsolder(edit self, leads: [Lead]) {
+  claim @parts == old @parts
+  claim @connections == (old @connections).map(it => Connection {
+    ..it,
+    is_soldered: it.is_soldered and not leads.has(it.lead),
+  })
+
+  @connections = @connections.map(it => Connection {
+    ..it,
+    is_soldered: it.is_soldered and not leads.has(it.lead),
+  })
+}
+
+pub fn Cockpit.soldered(self) -> List<Connection> { @connections.filter(it => it.is_soldered) }
+
+// The connections that are only on paper, and so may still move.
+pub fn Cockpit.planned(self) -> List<Connection> { @connections.filter(it => not it.is_soldered) }
+
+pub fn Cockpit.connection(self, lead: Lead) -> Connection? {
+  @connections.first_where(connection => connection.lead == lead)
+}
+
+// These are the mistakes that would cost the builders most, in their own terms.
+pub proof fn does_no_harm(cockpit: Cockpit, one: Size, other: Size) {
+  require one < cockpit.connections.size and other < cockpit.connections.size and one != other
+
+  spec a = cockpit.connections[one]
+  spec b = cockpit.connections[other]
+
+  // Two controls never look the same to their board.
+  claim a.board != b.board or a.route != b.route
+
+  // Unplugging one panel never cuts a wire of another.
+  claim if a.board == b.board and a.lead.panel != b.lead.panel {
+    every (pin, _) in a.route.pins() {
+      every (other_pin, _) in b.route.pins() { pin.connector != other_pin.connector }
+    }
+  }
+
+  // A lamp's pin is never wired to anything else, such as a switch that would short it.
+  claim if a.board == b.board
+      and cockpit.parts.control(a.lead) is some(control)
+      and control.kind.is_lamp() {
+    every (pin, _) in a.route.pins() {
+      every (other_pin, _) in b.route.pins() { pin != other_pin }
+    }
+  }
+}

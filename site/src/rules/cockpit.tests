@@ -1,0 +1,101 @@
+import ./samples { board, cockpit_of, control, lamp, lead_of, pin, pins, toggles, wire }
+
+fn bench() -> Cockpit {
+  first = toggles(3) + [
+    control("TRIM", :three_way), control("FUEL", :dial), lamp("L1", 60), lamp("L2", 40),
+    lamp("L3", 1),
+  ]
+  any_pins = pins(6, [:input, :scan, :lamp])
+  cockpit_of(
+    [first, [control("HORN", :button)]],
+    [board("A", [any_pins, pins(2, [:input])]), board("B", [any_pins])],
+  )
+}
+
+fn objection_to(wanted: [Connection]) -> Objection? {
+  var sample = bench()
+  sample.rewire(wanted) catch Refusal.cannot_connect(_, found) { return found }
+  none
+}
+
+test "switches may share a row or a column, but not both" {
+  it = bench()
+  first = wire(it, "S1", :grid(pin(1, 1), pin(1, 2)))
+  expect objection_to([first, wire(it, "S2", :grid(pin(1, 1), pin(1, 3)))]) is none
+  expect objection_to([first, wire(it, "S2", :grid(pin(1, 3), pin(1, 2)))]) is none
+  expect objection_to([first, wire(it, "S2", first.route)]) == :clash(:crossing_taken, first)
+  expect objection_to([first, wire(it, "S2", :grid(pin(1, 2), pin(1, 3)))])
+    == :clash(:pin_taken, first)
+  expect objection_to([first, wire(it, "S2", :direct(pin(1, 2)))]) == :clash(:pin_taken, first)
+}
+
+test "a pin has to exist, and to be of the right kind" {
+  it = bench()
+  expect objection_to([wire(it, "FUEL", :direct(pin(1, 1)))]) == :wrong_pin
+  expect objection_to([wire(it, "L1", :grid(pin(1, 1), pin(1, 2)))]) == :wrong_pin
+  expect objection_to([wire(it, "S1", :grid(pin(2, 1), pin(2, 2)))]) == :wrong_pin
+  expect objection_to([wire(it, "S1", :direct(pin(1, 7)))]) == :wrong_pin
+  expect objection_to([wire(it, "S1", :direct(pin(1, 1)), index: 1)]) == :no_such_lead
+}
+
+test "lamps may reach a board's limit, but not pass it" {
+  it = bench()
+  full = [wire(it, "L1", :direct(pin(1, 1))), wire(it, "L2", :direct(pin(1, 2)))].list()
+  expect objection_to(full) is none
+  expect objection_to(full + [wire(it, "L3", :direct(pin(1, 3)))]) == :over_limit(101)
+  expect objection_to(full + [wire(it, "L3", :direct(pin(1, 3)), on_board: 1)]) is none
+}
+
+test "two panels never share a connector, and a control never spans two boards" {
+  it = bench()
+  up = wire(it, "TRIM", :direct(pin(1, 1)))
+  expect objection_to([up, wire(it, "HORN", :direct(pin(1, 2)))]) == :clash(:connector_taken, up)
+  expect objection_to([up, wire(it, "HORN", :direct(pin(2, 1)))]) is none
+  expect objection_to([up, wire(it, "TRIM", :direct(pin(1, 2)), index: 1, on_board: 1)])
+    == :clash(:other_board, up)
+}
+
+test "a lower limit drops a planned lamp, and never the soldered one that was listed after it" {
+  var it = bench()
+  it.rewire([wire(it, "L1", :direct(pin(1, 1))), wire(it, "L2", :direct(pin(1, 2)))])
+  it.solder([lead_of(it, "L2")])
+  var revised = copy it.parts
+  revised.boards[0].limit = 60
+  it.revise(revised)
+  expect it.connections.map(connection => connection.lead) == [lead_of(it, "L2")]
+
+  revised.boards[0].limit = 39
+  expect it.revise(revised) fails Refusal.disturbs_soldered(_, :over_limit(40))
+}
+
+test "what's soldered can't be moved or removed until it's unsoldered" {
+  var it = bench()
+  it.rewire([wire(it, "S1", :direct(pin(1, 1)))])
+  lead = lead_of(it, "S1")
+  it.solder([lead])
+  var revised = copy it.parts
+  revised.remove_control(lead.control)
+  expect it.revise(revised) fails Refusal.disturbs_soldered(_, :no_such_lead)
+  expect it.rewire([wire(it, "S1", :direct(pin(1, 2)))]) fails Refusal.cannot_connect(
+    _,
+    :clash(:already_wired, _),
+  )
+
+  it.unsolder([lead])
+  it.revise(revised)
+  expect it.connections.is_empty()
+}
+
+test "a file reads back, unless it breaks a rule" {
+  var it = bench()
+  it.rewire([
+    wire(it, "L1", :direct(pin(1, 1))),
+    wire(it, "S1", :grid(pin(1, 2), pin(1, 3))),
+    wire(it, "S2", :grid(pin(1, 2), pin(1, 4))),
+  ])
+  text = json.encode(it)
+  expect json.try_decode<Cockpit>(text) == it
+  expect json.try_decode<Cockpit>(text.replace(`"limit":100`, `"limit":59`)) is none
+  expect json.try_decode<Cockpit>(text.replace(`"index":3`, `"index":2`)) is none
+  expect json.try_decode<Cockpit>(text.replace(`"S2"`, `"s1"`)) is none
+}

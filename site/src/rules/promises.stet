@@ -1,0 +1,89 @@
+// What's always true of a cockpit's wiring. Only claims use these functions. The code that decides
+// what may be wired is in checks.stet, and is kept apart so that one slip can't change both.
+import ./boards { Ability, Board, BoardId, Pin }
+import ./connections { Connection, Route }
+import ./controls { Control }
+import ./parts { Parts }
+
+// The control exists, and so do the pins, which can do what it needs.
+pub fn has_right_pins(parts: Parts, connection: Connection) -> Bool {
+  control = parts.control(connection.lead) else return false
+  board = parts.board(connection.board) else return false
+  index = connection.lead.index
+  need = need_of(control, index) else return false
+  match connection.route {
+    :direct(pin) => board.can(pin, need)
+    :grid(row, column) => need == :input
+      and not control.avoids_grid
+      and row != column
+      and board.can(row, :scan)
+      and board.can(column, :input)
+  }
+}
+
+fn need_of(control: Control, index: Int) -> Ability? {
+  match (control.kind, index) {
+    (:toggle | :button, 0) | (:three_way, 0 | 1) | (:push_encoder, 2) => :input
+    (:selector, _) if 0 <= index < control.positions => :input
+    (:encoder | :push_encoder, 0 | 1) => :encoder
+    (:dial, 0) => :analog
+    (:lamp, 0) => :lamp
+    (:dimmed_lamp, 0) => :dimmer
+    else => none
+  }
+}
+
+// What has to hold between any two connections.
+pub fn get_along(a: Connection, b: Connection) -> Bool {
+  keep_controls_whole(a, b) and can_be_told_apart(a, b) and keep_panels_removable(a, b)
+}
+
+// No lead is wired twice, and a control's leads all go to one board.
+fn keep_controls_whole(a: Connection, b: Connection) -> Bool {
+  a.lead != b.lead and (a.lead.control != b.lead.control or a.board == b.board)
+}
+
+// A pin is shared only as a row of a grid or as a column, and no two switches share both.
+fn can_be_told_apart(a: Connection, b: Connection) -> Bool {
+  a.board != b.board or match (a.route, b.route) {
+    (:direct(one), :direct(other)) => one != other
+    (:direct(pin), :grid(row, column)) | (:grid(row, column), :direct(pin)) =>
+      pin != row and pin != column
+    (:grid(row, column), :grid(other_row, other_column)) =>
+      (row != other_row or column != other_column) and row != other_column and column != other_row
+  }
+}
+
+// No connector carries wires of two panels, so unplugging one panel never disturbs another.
+fn keep_panels_removable(a: Connection, b: Connection) -> Bool {
+  a.board != b.board or a.lead.panel == b.lead.panel or match a.route {
+    :direct(pin) => not plugs_in_beside(b.route, pin)
+    :grid(row, column) => not plugs_in_beside(b.route, row) and not plugs_in_beside(b.route, column)
+  }
+}
+
+fn plugs_in_beside(route: Route, other: Pin) -> Bool {
+  match route {
+    :direct(pin) => pin.connector == other.connector
+    :grid(row, column) => row.connector == other.connector or column.connector == other.connector
+  }
+}
+
+// With every lamp lit at once, the board is within its limit.
+pub fn is_within_limit(parts: Parts, connections: [Connection], board: Board) -> Bool {
+  connections.sum(connection => lamp_current(parts, connection, board.id)) <= board.limit
+}
+
+pub fn lamp_current(parts: Parts, connection: Connection, board: BoardId) -> Int {
+  control = parts.control(connection.lead) else return 0
+  if connection.board == board and control.kind is :lamp | :dimmed_lamp {
+    control.milliamps
+  } else {
+    0
+  }
+}
+
+// Whatever was soldered is still soldered, to the same pins of the same board.
+pub fn keeps_soldered(before: [Connection], after: [Connection]) -> Bool {
+  before.all(connection => not connection.is_soldered or after.has(connection))
+}
