@@ -90,3 +90,7 @@ pub fn Control.title(self, index: Int) -> Text { "{@name} {@lead_name(index)}".t
 pub fn Panel.lead(self, control: Control, index: Int) -> Lead {
   Lead { panel: @id, control: control.id, index }
 }
+
+pub fn Panel.leads(self, control: Control) -> List<Lead> {
+  List.filled_by(control.lead_count(), index => @lead(control, index))
+}

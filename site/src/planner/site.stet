@@ -1,0 +1,145 @@
+// One board while it's being planned, and what it can offer a panel.
+import ../rules/boards { Ability, Board, BoardId, ConnectorId, Pin }
+import ../rules/checks
+import ../rules/connections { Connection }
+import ../rules/controls { ControlId, PanelId }
+import ../rules/parts { Parts }
+import ./grid { Grid, Growth }
+import ./jobs { Job }
+import ./sockets { FreePin, Socket }
+
+pub type Site {
+  pub readonly board: Board,
+  pub readonly made: List<Connection>,
+  pub readonly spare_milliamps: Int,
+  unclaimed: List<Socket>,
+}
+
+// Some of a panel's controls, wired to one board. `connectors` and `wires` are the new ones.
+pub data Offer {
+  controls: Set<ControlId>,
+  connections: List<Connection>,
+  connectors: List<ConnectorId>,
+  wires: Int,
+  milliamps: Int,
+  worth: Int,
+}
+
+pub fn Site.new(parts: Parts, board: Board, fixed: [Connection]) -> Site {
+  made = fixed.filter(connection => connection.board == board.id)
+  claimed = Set.of(pins_used(made).map(pin => pin.connector))
+  Site {
+    board,
+    made,
+    spare_milliamps: board.limit - checks.load(parts, made, board.id),
+    unclaimed: board.connectors.filter(it => not claimed.has(it.id)).map(it => Socket(it)),
+  }
+}
+
+fn pins_used(made: [Connection]) -> List<Pin> {
+  made.flat_map(connection => connection.route.pins().map(((pin, _)) => pin))
+}
+
+pub fn Site.accept(edit self, offer: Offer) {
+  @made.extend(offer.connections)
+  @spare_milliamps -= offer.milliamps
+  @unclaimed.retain(socket => not offer.connectors.has(socket.id))
+}
+
+// Takes each of the jobs that still fits, in the order given, on few connectors and then on few
+// wires. It's none if no job fits.
+pub fn Site.offer(self, panel: PanelId, wanted: [Job]) -> Offer? {
+  own = @made.filter(connection => connection.lead.panel == panel)
+  (grid, own_pins) = (Grid(own), @free_pins_beside(own))
+  taken = @jobs_that_fit(wanted, grid, own_pins).sorted_by(job => Int(job.control.id))
+  if taken.is_empty() { return none }
+
+  (growth, chosen) = @cheapest_layout(taken, grid, own_pins)
+  pins = own_pins + chosen.flat_map(at => @unclaimed[at].pins)
+  Offer {
+    controls: Set.of(taken.map(job => job.control.id)),
+    connections: lay_out(@board.id, taken, grid, growth, pins),
+    connectors: chosen.map(at => @unclaimed[at].id),
+    wires: growth.wires() + taken.sum(job => job.direct_needs().size),
+    milliamps: taken.sum(job => job.control.draw()),
+    worth: chosen.sum(at => @unclaimed[at].worth),
+  }
+}
+
+// The pins that are left on the connectors that these connections use.
+fn Site.free_pins_beside(self, own: [Connection]) -> List<FreePin> {
+  used = Set.of(pins_used(own))
+  @board.connectors
+    .filter(connector => used.any(pin => pin.connector == connector.id))
+    .flat_map(sockets.pins_of)
+    .filter(free => not used.has(free.pin))
+}
+
+fn Site.jobs_that_fit(self, wanted: [Job], grid: Grid, own_pins: [FreePin]) -> List<Job> {
+  var balance = sockets.balance_of(own_pins)
+  for socket in @unclaimed { balance.add(socket.balance) }
+
+  var taken = List<Job>(), contacts = 0, milliamps = 0
+  for job in wanted {
+    if job.board is some(required) and required != @board.id { continue }
+    if milliamps + job.control.draw() > @spare_milliamps { continue }
+    (needs, more) = (job.direct_needs(), job.contacts().size)
+    for (_, need) in needs { balance.add_need(need) }
+    if grid.growths(contacts + more).any(growth => balance.has_room(growth.scans, growth.inputs)) {
+      taken.push(job)
+      contacts += more
+      milliamps += job.control.draw()
+    } else {
+      for (_, need) in needs { balance.remove_need(need) }
+    }
+  }
+
+  taken
+}
+
+// Returns how the grid grows, and the positions of the unclaimed connectors that it all takes.
+fn Site.cheapest_layout(
+  self,
+  taken: [Job],
+  grid: Grid,
+  own_pins: [FreePin],
+) -> (Growth, List<Int>) {
+  var direct = sockets.balance_of(own_pins)
+  for (_, need) in taken.flat_map(job => job.direct_needs()) { direct.add_need(need) }
+
+  layouts = grid.growths(taken.sum(job => job.contacts().size)).filter_map(growth => {
+    var balance = copy direct
+    balance.add_need(:scan, count: growth.scans)
+    balance.add_need(:input, count: growth.inputs)
+    some((growth, try sockets.choose(@unclaimed, balance)))
+  })
+
+  layouts.min_by(((growth, chosen)) => (chosen.size, growth.wires()))
+    else panic("these jobs were found to fit")
+}
+
+fn lay_out(
+  board: BoardId,
+  taken: [Job],
+  grid: Grid,
+  growth: Growth,
+  free: [FreePin],
+) -> List<Connection> {
+  direct = taken.flat_map(job => job.direct_needs())
+  needs = List.filled(growth.scans, Ability.scan)
+    + List.filled(growth.inputs, Ability.input)
+    + direct.map(((_, need)) => need)
+  pins = sockets.hand_out(free, needs)
+  openings = grid.openings(pins[..growth.scans], pins[growth.scans..growth.wires()])
+
+  var made = List<Connection>()
+  for at, lead in taken.flat_map(job => job.contacts()) {
+    made.push(Connection { lead, board, route: openings[at] })
+  }
+
+  for at, (lead, _) in direct {
+    made.push(Connection { lead, board, route: :direct(pins[growth.wires() + at]) })
+  }
+
+  made
+}
