@@ -1,0 +1,53 @@
+// The plans that the builders get to choose between.
+import ../reports/figures { Figures }
+import ../rules/cockpit { Cockpit }
+import ../rules/connections { Connection }
+import ./search
+
+// `planned` is to replace all that isn't soldered. The counts compare it with what's there now.
+pub data Proposal {
+  planned: List<Connection>,
+  figures: Figures,
+  added: Int,
+  moved: Int,
+  dropped: Int,
+}
+
+pub data Proposals {
+  // Wires what's new, and moves nothing, so labels that were printed stay right.
+  in_place: Proposal,
+  // Moves connections that aren't soldered. It's none unless that gives a better plan.
+  repacked: Proposal?,
+  // How many more boards could be saved if soldered connections could move, which they never do.
+  boards_held_by_solder: Int,
+}
+
+pub fn Proposals.new(cockpit: Cockpit) -> Proposals {
+  (parts, soldered) = (cockpit.parts, cockpit.soldered())
+  in_place = Proposal(cockpit, cockpit.planned() + search.complete(parts, cockpit.connections))
+  repacked = Proposal(cockpit, search.complete(parts, soldered))
+  is_better = repacked.figures.cost() < in_place.figures.cost()
+  best = if is_better { repacked.figures } else { in_place.figures }
+  ideal = if soldered.is_empty() { best } else { Figures(parts.panels, search.complete(parts, [])) }
+  Proposals {
+    in_place,
+    repacked: if is_better { repacked } else { none },
+    boards_held_by_solder: if ideal.unwired <= best.unwired {
+      max(0, best.boards - ideal.boards)
+    } else {
+      0
+    },
+  }
+}
+
+fn Proposal.new(cockpit: Cockpit, planned: [Connection]) -> Proposal {
+  before = Map.of(cockpit.planned(), connection => (connection.lead, connection))
+  kept = planned.filter(connection => before.has(connection.lead))
+  Proposal {
+    planned,
+    figures: Figures(cockpit.parts.panels, cockpit.soldered() + planned),
+    added: planned.size - kept.size,
+    moved: kept.count(connection => before.get(connection.lead) != connection),
+    dropped: before.size - kept.size,
+  }
+}

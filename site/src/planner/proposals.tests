@@ -1,0 +1,135 @@
+import ../rules/boards { Ability, Board }
+import ../rules/checks
+import ../rules/connections { Route }
+import ../rules/controls { Control, ControlId, Kind, Lead }
+import ../rules/samples { board, cockpit_of, control, lamp, lead_of, pin, pins, toggles, wire }
+
+fn plain(count: Size) -> List<List<Ability>> { pins(count, [:input, :scan]) }
+
+test "a board that isn't needed is left empty" {
+  it = cockpit_of(
+    [toggles(4), [control("HORN", :button)]],
+    [board("Small", [plain(4)]), board("Large", [plain(4), plain(4)])],
+  )
+  expect Proposals(it).in_place.figures.cost() == (0, 1, 2, 5)
+}
+
+test "a soldered switch stays, though moving it would save a board" {
+  var it = cockpit_of(
+    [toggles(1), [control("FUEL", :dial)]],
+    [board("A", [plain(2)]), board("B", [plain(2), pins(1, [:analog])])],
+  )
+  it.rewire([wire(it, "S1", :direct(pin(1, 2)))])
+  loose = Proposals(it)
+  expect (loose.in_place.figures.boards, loose.in_place.added, loose.in_place.moved) == (2, 1, 0)
+  expect loose.repacked?.figures.boards == 1 and loose.repacked?.moved == 1
+  expect loose.boards_held_by_solder == 0
+
+  it.solder([lead_of(it, "S1")])
+  fixed = Proposals(it)
+  expect fixed.repacked is none and fixed.boards_held_by_solder == 1
+  it.rewire(fixed.in_place.planned)
+  expect it.connection(lead_of(it, "S1"))
+    == Connection { ..wire(it, "S1", :direct(pin(1, 2))), is_soldered: true }
+}
+
+test "a large panel gives up the only connector that a small one can use" {
+  it = cockpit_of(
+    [toggles(4), [control("FUEL", :dial)]],
+    [board("A", [pins(4, [:input, :analog]), plain(2), plain(2)])],
+  )
+  expect Proposals(it).in_place.figures.unwired == 0
+}
+
+test "lamps are spread over two boards when one can't light them all" {
+  lamps = [
+    lamp("L1", 50), lamp("L2", 40), lamp("L3", 30), lamp("L4", 30), lamp("L5", 30), lamp("L6", 20),
+  ].list()
+  it = cockpit_of([lamps], [board("A", [pins(8, [:lamp])]), board("B", [pins(8, [:lamp])])])
+  expect Proposals(it).in_place.figures.cost() == (0, 2, 2, 6)
+}
+
+type Few = Int where 0 <= it <= 3
+
+data RandomControl {
+  kind: Kind,
+  panel: Few,
+  avoids_grid: Bool,
+  tens_of_milliamps: Few,
+  is_soldered: Bool,
+}
+
+data RandomConnector { board: Few, size: Few, is_versatile: Bool, pins: [[Ability; 2]; 6] }
+
+fn random_boards(connectors: [RandomConnector]) -> List<Board> {
+  List.filled_by(
+    4,
+    at => board(
+      "B{at}",
+      connectors
+        .filter(it => it.board == at)
+        .map(it => it.pins[..it.size * 2].map(abilities => if it.is_versatile {
+          Ability.all.list()
+        } else {
+          abilities.list()
+        })),
+      limit: 50,
+    ),
+  )
+}
+
+fn random_control(number: Int, it: RandomControl) -> Control {
+  Control {
+    ..control("C{number}", it.kind),
+    milliamps: 10 + 10 * it.tens_of_milliamps,
+    avoids_grid: it.avoids_grid,
+  }
+}
+
+// Tries every pin and every pair of pins.
+fn has_a_place(it: Cockpit, lead: Lead) -> Bool {
+  it.parts.boards.any(each => {
+    routes = each.pins().flat_map(first => each.pins()
+      .map(second => if first == second { Route.direct(first) } else { Route.grid(first, second) }))
+    routes.any(
+      route => checks.objection(it.parts, it.connections, Connection {
+        lead,
+        board: each.id,
+        route,
+      }) is none
+    )
+  })
+}
+
+fn expect_nothing_fits(it: Cockpit) {
+  for panel in it.parts.panels {
+    for each in panel.controls {
+      missing = panel.leads(each).filter(lead => it.connection(lead) is none)
+      expect missing.size == 0 or missing.size == each.lead_count()
+      if each.lead_count() == 1 and missing is [lead] { expect not has_a_place(it, lead) }
+    }
+  }
+}
+
+test "a cockpit that grows is planned within the rules, in whole controls, with no room overlooked" (
+  connectors: [RandomConnector; 7],
+  batches: [[RandomControl; 6]; 2],
+  repacks: Bool,
+) {
+  set_time_limit(2m)
+  var it = cockpit_of([[], [], [], []], random_boards(connectors))
+  for batch in batches {
+    var revised = copy it.parts, to_solder = List<ControlId>()
+    for each in batch {
+      if each.is_soldered { to_solder.push(ControlId(revised.next_id)) }
+      revised.add_control(revised.panels[each.panel].id, random_control(revised.next_id, each))
+    }
+
+    it.revise(revised)
+    found = Proposals(it)
+    expect found.in_place.moved == 0 and found.in_place.dropped == 0
+    it.rewire((if repacks { found.repacked else found.in_place } else { found.in_place }).planned)
+    expect_nothing_fits(it)
+    it.solder(it.connections.map(made => made.lead).filter(lead => to_solder.has(lead.control)))
+  }
+}

@@ -1,0 +1,132 @@
+// Looks for a good way to wire whatever isn't wired yet. It only proposes: a Cockpit checks each
+// connection before it's made. The search is quick rather than exhaustive, and gives the same
+// answer each time.
+import random
+import ../reports/figures { Figures }
+import ../rules/connections { Connection }
+import ../rules/controls { PanelId }
+import ../rules/parts { Parts }
+import ./jobs { Job }
+import ./site { Offer, Site }
+
+// How many orders to try the panels in while some control is left out. Giving up on the first
+// search leaves a control with no pins, but on a later one it only costs a board.
+const tries_to_fit = 24
+const tries_to_save_a_board = 3
+
+// How many boards to try as the first, for a panel that has to be spread over several.
+const first_choices = 3
+
+data PanelJobs { panel: PanelId, jobs: List<Job> }
+data Outcome { added: List<Connection>, figures: Figures }
+
+// Returns connections to add to `fixed`, none of which moves.
+pub fn complete(parts: Parts, fixed: [Connection]) -> List<Connection> {
+  work = parts.panels
+    .map(panel => PanelJobs {
+      panel: panel.id,
+      jobs: jobs.left_on(panel, fixed).sorted_by(job => (job.urgency(), -job.control.draw())),
+    })
+    .filter(it => not it.jobs.is_empty())
+    .sorted_by(it => -it.jobs.sum(job => job.leads.size))
+  var sites = parts.boards.map(board => Site(parts, board, fixed))
+  var best = best_of(tries_to_fit, parts, fixed, work, sites)
+
+  // Do without each board that has nothing fixed on it, if possible, starting with the smallest.
+  for spare in sites.filter(it => it.made.is_empty()).sorted_by(it => it.board.pins().size) {
+    fewer = sites.filter(it => it.board.id != spare.board.id)
+    outcome = best_of(tries_to_save_a_board, parts, fixed, work, fewer)
+    if outcome.figures.unwired <= best.figures.unwired { sites = fewer }
+    if outcome.figures.cost() < best.figures.cost() { best = outcome }
+  }
+
+  best.added
+}
+
+fn best_of(
+  tries: Int,
+  parts: Parts,
+  fixed: [Connection],
+  work: [PanelJobs],
+  sites: [Site],
+) -> Outcome {
+  var rng = random.new(1), order = work.list(), outcomes = List<Outcome>()
+  for attempt in 0..tries {
+    (added, starved) = wire_in_order(order, sites)
+    outcomes.push(Outcome { added, figures: Figures(parts.panels, fixed + added) })
+    if starved.is_empty() { break }
+
+    // Panels that missed out get the first pick next time. If that doesn't help, luck may.
+    if attempt >= 2 {
+      rng.shuffle(edit order)
+      for edit each in order { rng.shuffle(edit each.jobs) }
+    }
+
+    order.sort_by(each => not starved.has(each.panel))
+  }
+
+  outcomes.min_by(outcome => outcome.figures.cost()) else panic("there's always one try")
+}
+
+// Returns the new connections, and the panels that didn't get all of theirs.
+fn wire_in_order(work: [PanelJobs], start: [Site]) -> (List<Connection>, List<PanelId>) {
+  var sites = start.list(), added = List<Connection>(), starved = List<PanelId>()
+  for each in work {
+    spread = best_spread(each, sites)
+    for (at, offer) in spread {
+      sites[at].accept(offer)
+      added.extend(offer.connections)
+    }
+
+    if controls_in(spread) < each.jobs.size { starved.push(each.panel) }
+  }
+
+  (added, starved)
+}
+
+// Offers for one panel from different sites, each with its site's position.
+type Spread = List<(Int, Offer)>
+
+fn controls_in(spread: Spread) -> Int { spread.sum(((_, offer)) => offer.controls.size) }
+
+fn best_spread(work: PanelJobs, sites: [Site]) -> Spread {
+  firsts = ranked_offers(work.panel, work.jobs, sites, [])
+  spreads = firsts[..min(first_choices, firsts.size)].map(first => spread_from(first, work, sites))
+  spreads.min_by(
+    spread => (
+      -controls_in(spread),
+      spread.sum(((_, offer)) => offer.connectors.size),
+      spread.size,
+      spread.sum(((_, offer)) => offer.wires),
+    )
+  ) else []
+}
+
+// Follows one offer with the best for what it leaves, until no other site can take anything.
+fn spread_from(first: (Int, Offer), work: PanelJobs, sites: [Site]) -> Spread {
+  var spread: Spread = [first]
+  loop {
+    left =
+      work.jobs.filter(job => not spread.any(((_, offer)) => offer.controls.has(job.control.id)))
+    if left.is_empty() { return spread }
+    next =
+      ranked_offers(work.panel, left, sites, spread.map(((at, _)) => at)).first() else return spread
+    spread.push(next)
+  }
+}
+
+fn ranked_offers(
+  panel: PanelId,
+  wanted: [Job],
+  sites: [Site],
+  skipped: [Int],
+) -> List<(Int, Offer)> {
+  var offers = List<(Int, Offer)>()
+  for at, site in sites {
+    if not skipped.has(at) and site.offer(panel, wanted) is some(offer) { offers.push((at, offer)) }
+  }
+
+  offers.sorted_by(
+    ((_, offer)) => (-offer.controls.size, offer.connectors.size, offer.wires, offer.worth)
+  )
+}
