@@ -12,7 +12,7 @@ import ./site { Offer, Site }
 // How many orders to try the panels in while some control is left out. Giving up on the first
 // search leaves a control with no pins, but on a later one it only costs a board.
 const tries_to_fit = 24
-const tries_to_save_a_board = 3
+const tries_to_save_a_board = 4
 
 // How many boards to try as the first, for a panel that has to be spread over several.
 const first_choices = 3
@@ -48,29 +48,32 @@ fn best_of(
   parts: Parts,
   fixed: [Connection],
   work: [PanelJobs],
-  sites: [Site],
+  start: [Site],
 ) -> Outcome {
-  var rng = random.new(1), order = work.list(), outcomes = List<Outcome>()
+  var rng = random.new(1), order = work.list(), sites = start.list(), outcomes = List<Outcome>()
   for attempt in 0..tries {
-    (added, starved) = wire_in_order(order, sites)
+    (added, missed) = wire_in_order(order, sites)
     outcomes.push(Outcome { added, figures: Figures(parts.panels, fixed + added) })
-    if starved.is_empty() { break }
+    if missed.is_empty() { break }
 
-    // Panels that missed out get the first pick next time. If that doesn't help, luck may.
+    // Next time, the pins that ran out are spared where they can be, and the panels that missed out
+    // get the first pick. If that doesn't help, luck may.
+    lacking = Set.of(missed.map(job => job.control.need(job.leads[0].index))).keys()
+    for edit each in sites { each.note_shortage(lacking) }
     if attempt >= 2 {
       rng.shuffle(edit order)
       for edit each in order { rng.shuffle(edit each.jobs) }
     }
 
-    order.sort_by(each => not starved.has(each.panel))
+    order.sort_by(each => not missed.any(job => job.leads[0].panel == each.panel))
   }
 
   outcomes.min_by(outcome => outcome.figures.cost()) else panic("there's always one try")
 }
 
-// Returns the new connections, and the panels that didn't get all of theirs.
-fn wire_in_order(work: [PanelJobs], start: [Site]) -> (List<Connection>, List<PanelId>) {
-  var sites = start.list(), added = List<Connection>(), starved = List<PanelId>()
+// Returns the new connections, and the jobs that found no room.
+fn wire_in_order(work: [PanelJobs], start: [Site]) -> (List<Connection>, List<Job>) {
+  var sites = start.list(), added = List<Connection>(), missed = List<Job>()
   for each in work {
     spread = best_spread(each, sites)
     for (at, offer) in spread {
@@ -78,23 +81,26 @@ fn wire_in_order(work: [PanelJobs], start: [Site]) -> (List<Connection>, List<Pa
       added.extend(offer.connections)
     }
 
-    if controls_in(spread) < each.jobs.size { starved.push(each.panel) }
+    missed.extend(left_by(spread, each.jobs))
   }
 
-  (added, starved)
+  (added, missed)
 }
 
 // Offers for one panel from different sites, each with its site's position.
 type Spread = List<(Int, Offer)>
 
-fn controls_in(spread: Spread) -> Int { spread.sum(((_, offer)) => offer.controls.size) }
+fn left_by(spread: Spread, wanted: [Job]) -> List<Job> {
+  wanted.filter(job => not spread.any(((_, offer)) => offer.controls.has(job.control.id)))
+}
 
 fn best_spread(work: PanelJobs, sites: [Site]) -> Spread {
   firsts = ranked_offers(work.panel, work.jobs, sites, [])
   spreads = firsts[..min(first_choices, firsts.size)].map(first => spread_from(first, work, sites))
   spreads.min_by(
     spread => (
-      -controls_in(spread),
+      -spread.sum(((_, offer)) => offer.controls.size),
+      spread.sum(((_, offer)) => offer.demand),
       spread.sum(((_, offer)) => offer.connectors.size),
       spread.size,
       spread.sum(((_, offer)) => offer.wires),
@@ -106,8 +112,7 @@ fn best_spread(work: PanelJobs, sites: [Site]) -> Spread {
 fn spread_from(first: (Int, Offer), work: PanelJobs, sites: [Site]) -> Spread {
   var spread: Spread = [first]
   loop {
-    left =
-      work.jobs.filter(job => not spread.any(((_, offer)) => offer.controls.has(job.control.id)))
+    left = left_by(spread, work.jobs)
     if left.is_empty() { return spread }
     next =
       ranked_offers(work.panel, left, sites, spread.map(((at, _)) => at)).first() else return spread
@@ -127,6 +132,12 @@ fn ranked_offers(
   }
 
   offers.sorted_by(
-    ((_, offer)) => (-offer.controls.size, offer.connectors.size, offer.wires, offer.worth)
+    ((_, offer)) => (
+      -offer.controls.size,
+      offer.demand,
+      offer.connectors.size,
+      offer.wires,
+      offer.worth,
+    )
   )
 }

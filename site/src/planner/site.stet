@@ -23,6 +23,7 @@ pub data Offer {
   wires: Int,
   milliamps: Int,
   worth: Int,
+  demand: Int,
 }
 
 pub fn Site.new(parts: Parts, board: Board, fixed: [Connection]) -> Site {
@@ -46,6 +47,15 @@ pub fn Site.accept(edit self, offer: Offer) {
   @unclaimed.retain(socket => not offer.connectors.has(socket.id))
 }
 
+// Makes panels shy of the connectors that have these abilities, where they have another choice.
+pub fn Site.note_shortage(edit self, lacking: [Ability]) {
+  for edit socket in @unclaimed {
+    if socket.pins.any(free => lacking.any(ability => free.abilities.has(ability))) {
+      socket.demand += 1
+    }
+  }
+}
+
 // Takes each of the jobs that still fits, in the order given, on few connectors and then on few
 // wires. It's none if no job fits.
 pub fn Site.offer(self, panel: PanelId, wanted: [Job]) -> Offer? {
@@ -63,6 +73,7 @@ pub fn Site.offer(self, panel: PanelId, wanted: [Job]) -> Offer? {
     wires: growth.wires() + taken.sum(job => job.direct_needs().size),
     milliamps: taken.sum(job => job.control.draw()),
     worth: chosen.sum(at => @unclaimed[at].worth),
+    demand: chosen.sum(at => @unclaimed[at].demand),
   }
 }
 

@@ -4,8 +4,15 @@ import ./balance { Balance }
 
 pub data FreePin { pin: Pin, abilities: List<Ability> }
 
-// A connector that no panel has plugged into. `worth` is how much is given up by taking it.
-pub data Socket { id: ConnectorId, pins: List<FreePin>, balance: Balance, worth: Int }
+// A connector that no panel has plugged into. `worth` is how much is given up by taking it, and
+// `demand` counts the earlier tries that ran out of pins like its own.
+pub data Socket {
+  id: ConnectorId,
+  pins: List<FreePin>,
+  balance: Balance,
+  worth: Int,
+  demand: Int = 0,
+}
 
 pub fn Socket.new(connector: Connector) -> Socket {
   pins = pins_of(connector)
@@ -35,7 +42,9 @@ pub fn choose(sockets: [Socket], short: Balance) -> List<Int>? {
   var chosen = List<Int>(), balance = copy short
   while balance.shortfall() > 0 {
     others = List.filled_by(sockets.size, at => Int(at)).filter(at => not chosen.has(at))
-    best = try others.min_by(at => (balance.shortfall_with(sockets[at].balance), sockets[at].worth))
+    best = try others.min_by(
+      at => (balance.shortfall_with(sockets[at].balance), sockets[at].demand, sockets[at].worth)
+    )
     chosen.push(best)
     balance.add(sockets[best].balance)
   }
