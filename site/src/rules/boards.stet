@@ -54,11 +54,9 @@ pub fn Board.can(self, pin: Pin, ability: Ability) -> Bool {
 
 pub fn Connector.pin(self, index: Int) -> Pin { Pin { connector: @id, index } }
 
-pub fn Board.pins(self) -> List<Pin> {
-  @connectors.flat_map(
-    connector => List.filled_by(connector.pins.size, index => connector.pin(index))
-  )
-}
+pub fn Connector.all_pins(self) -> List<Pin> { List.filled_by(@pins.size, index => @pin(index)) }
+
+pub fn Board.pins(self) -> List<Pin> { @connectors.flat_map(connector => connector.all_pins()) }
 
 // As it's printed on a label, such as "J2.5".
 pub fn Board.pin_name(self, pin: Pin) -> Text {
