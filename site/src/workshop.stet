@@ -1,17 +1,26 @@
 // The cockpit that's being worked on, which is saved in the browser.
 import storage
+import extra/undo
 import ./catalog/example
 import ./reports/figures { Figures }
 import ./reports/wires { Wires }
+import ./reports/wording
+import ./rules/cockpit { Cockpit, Refusal }
+import ./rules/connections { Connection }
 import ./rules/controls { Control, Panel, PanelId }
 
-live store = storage.slot("cockpit", example.trainer())
+var history = undo.History<Cockpit>.new(max_steps: 100)
+
+// Undo would wipe out what another tab has done, such as marking a wire as soldered.
+live store = storage.slot("cockpit", example.trainer(), on.outside_change: @history.clear())
 
 pub live cockpit = @store.value
 pub live parts = @cockpit.parts
 pub live wires = Wires(@cockpit)
 pub live figures = Figures(@parts.panels, @cockpit.connections)
-pub live connections = Map.of(@cockpit.connections, made => (made.lead, made))
+pub live can_undo = @history.can_undo()
+pub live can_redo = @history.can_redo()
+pub live by_lead = Map.of(@cockpit.connections, made => (made.lead, made))
 
 pub table Progress | label: Str {
   unwired          | "Needs pins"
@@ -21,7 +30,7 @@ pub table Progress | label: Str {
 
 // A control has got only as far as the lead that's furthest behind.
 pub fn progress(panel: Panel, control: Control) -> Progress {
-  made = panel.leads(control).filter_map(lead => @connections.get(lead))
+  made = panel.leads(control).filter_map(lead => @by_lead.get(lead))
   if made.size < control.lead_count() { return :unwired }
   if made.all(it => it.is_soldered) { :soldered } else { :planned }
 }
@@ -29,4 +38,30 @@ pub fn progress(panel: Panel, control: Control) -> Progress {
 // Each panel has a color, as an angle on the color wheel. Steps of 137° keep them all far apart.
 pub fn hue(panel: PanelId) -> Int {
   (70 + 137 * (@parts.panels.find_where(it => it.id == panel) else 0)) % 360
+}
+
+// Makes a change as one step for Undo. Returns why it was refused, if it was.
+fn change(make_change: pure fn(edit Cockpit) fails Refusal) -> Text? {
+  before = @store.change(saved => {
+    was = copy saved
+    make_change(edit saved)
+    was
+  }) catch refusal {
+    return wording.explain(@parts, refusal)
+  }
+
+  if before != @cockpit { @history.record(before) }
+  none
+}
+
+pub fn rewire(planned: [Connection]) -> Text? { change(saved => saved.rewire(planned)) }
+
+pub fn step_back() {
+  var restored = copy @cockpit
+  if @history.undo(edit restored) { @store.set(restored) }
+}
+
+pub fn step_forward() {
+  var restored = copy @cockpit
+  if @history.redo(edit restored) { @store.set(restored) }
 }

@@ -7,7 +7,10 @@ pub type BoardId = distinct Int
 // It tells apart the connectors of one board, and outlasts a change of name.
 pub type ConnectorId = distinct Int
 
-pub type CurrentLimit = Int where 0 <= it <= 100_000, "A board's limit is from 0 to 100000 mA."
+pub const highest_limit = 100_000
+
+pub type CurrentLimit = Int
+  where 0 <= it <= highest_limit, "A board's limit is from 0 to 100000 mA."
 
 pub table Ability | label: Str | purpose: Str {
   input           | "Input"    | "reads a switch, or a column of a grid"

@@ -1,13 +1,67 @@
 // What's round every screen.
 import icons { Icon }
+import router
+import widgets/shortcuts
+import widgets/toasts
 import widgets/tooltips
+import ../workshop
+import ./plan_dialog { PlanDialog }
+
+type Command = undo | redo
+
+const commands = [
+  shortcuts.Command { id: Command.undo, label: "Undo", keys: "mod+z" },
+  shortcuts.Command { id: Command.redo, label: "Redo", keys: "mod+shift+z" },
+]
 
 pub view Frame(children: view()) {
-  <div class="shell">
+  var listener = shortcuts.Listener()
+
+  <div
+    class="shell"
+    on.keydown={match @listener.press(event, commands) else return {
+      :undo => workshop.step_back()
+      :redo => workshop.step_forward()
+    }}
+  >
     <header>
-      <a class="brand" href="/"><Icon name={icons.plane}/>"Cockpit Wiring"</a>
+      <a class="brand" href="/">
+        <Icon name={icons.plane}/><span class="wide-only">"Cockpit Wiring"</span>
+      </a>
+      <nav>
+        <a href="/" aria-current={current("")}><Icon name={icons.cable}/>"Cockpit"</a>
+      </nav>
+      <div class="row tools">
+        <button
+          class="ghost icon"
+          aria-label="Undo"
+          data-tip="Undo"
+          disabled={not workshop.can_undo}
+          on.click={workshop.step_back()}
+        >
+          <Icon name={icons.undo_2}/>
+        </button>
+        <button
+          class="ghost icon"
+          aria-label="Redo"
+          data-tip="Redo"
+          disabled={not workshop.can_redo}
+          on.click={workshop.step_forward()}
+        >
+          <Icon name={icons.redo_2}/>
+        </button>
+        <button class="primary" on.click={plan_dialog.open()}>
+          <Icon name={icons.route}/>"Plan wiring"
+        </button>
+      </div>
     </header>
     children()
+    <PlanDialog/>
+    <toasts.ToastList/>
     <tooltips.Tooltips/>
   </div>
+}
+
+fn current(section: Str) -> Literal? {
+  if (router.segments().first() else "") == section { "page" } else { none }
 }

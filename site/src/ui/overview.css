@@ -26,3 +26,5 @@ progress { width: 100%; height: 0.35rem }
 @media (width < 56rem) {
   .overview { grid-template-columns: minmax(0, 1fr); padding: 1rem }
 }
+
+.next-step { display: grid; justify-items: start; gap: 0.4rem }

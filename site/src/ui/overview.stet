@@ -3,6 +3,7 @@ import extra/zoomable { Zoomable }
 import ../workshop
 import ./frame { Frame }
 import ./harness_drawing { HarnessDrawing }
+import ./plan_dialog
 
 pub view Overview() at "/" in Frame {
   <title>"Cockpit Panel Wiring"</title>
@@ -12,10 +13,23 @@ pub view Overview() at "/" in Frame {
         <h1>{workshop.parts.name}</h1>
         <p>"Every switch, knob and lamp gets a pin, and every panel unplugs by itself."</p>
       </hgroup>
+      <NextStep/>
       <Totals/>
     </div>
     <div class="stage dark"><Zoomable label="Harness"><HarnessDrawing/></Zoomable></div>
   </main>
+}
+
+view NextStep() {
+  unwired = workshop.figures.unwired
+
+  if unwired > 0 {
+    <div class="alert warning next-step">
+      <strong>"{unwired.with_noun("control needs", "controls need")} pins"</strong>
+      <p>"Planning never moves what's soldered."</p>
+      <button on.click={plan_dialog.open()}>"Find pins"</button>
+    </div>
+  }
 }
 
 view Totals() {

@@ -1,0 +1,59 @@
+// Puts connections and refusals into words.
+import ../rules/boards { Board }
+import ../rules/checks { Clash, Objection }
+import ../rules/cockpit { Refusal }
+import ../rules/connections { Connection, Route }
+import ../rules/controls { Lead }
+import ../rules/parts { Parts }
+
+// Such as "FLAPS pos 2".
+pub fn lead_title(parts: Parts, lead: Lead) -> Text {
+  parts.control(lead)?.title(lead.index) else "A control that has been removed"
+}
+
+// Such as "J1.4", or "J1.1 × J1.5" for a row and a column.
+pub fn route_name(board: Board, route: Route) -> Text {
+  route.pins().map(((pin, _)) => board.pin_name(pin)).join(" × ")
+}
+
+// Such as "Left J1.4".
+pub fn place(parts: Parts, connection: Connection) -> Text {
+  board = parts.board(connection.board) else panic("a connection's board exists")
+  "{board.name} {route_name(board, connection.route)}"
+}
+
+// `parts` are as they were before the change that was refused.
+pub fn explain(parts: Parts, refusal: Refusal) -> Text {
+  match refusal {
+    :ambiguous(:repeated_name(name)) =>
+      "The name “{name}” is taken, and two labels would read alike."
+    :ambiguous(:repeated_id) => "Two parts have the same id."
+    :disturbs_soldered(_, :over_limit(_)) =>
+      "The lamps that are soldered to this board would draw more than its limit."
+    :disturbs_soldered(connection, _) => "{lead_title(parts, connection.lead)} is soldered to {place(parts, connection)}, and this would undo that. Mark it as not soldered first."
+    :cannot_connect(connection, objection) =>
+      "{lead_title(parts, connection.lead)} can't go there. {reason(parts, objection)}"
+  }
+}
+
+fn reason(parts: Parts, objection: Objection) -> Text {
+  match objection {
+    :no_such_lead | :no_such_board => "The parts have changed meanwhile."
+    :wrong_pin => "It needs a different kind of pin, or a row and a column that differ."
+    :over_limit(milliamps) =>
+      "The board's lamps would draw {milliamps} mA, which is over its limit."
+    :clash(clash, other) => clash_reason(parts, clash, other)
+  }
+}
+
+fn clash_reason(parts: Parts, clash: Clash, other: Connection) -> Text {
+  title = lead_title(parts, other.lead)
+  match clash {
+    :already_wired => "It's soldered somewhere else."
+    :other_board => "It has to be on the same board as {title}."
+    :pin_taken => "{title} uses that pin."
+    :crossing_taken => "{title} has that row and column."
+    :connector_taken =>
+      "That connector belongs to {parts.panel(other.lead.panel)?.name else "another panel"}."
+  }
+}

@@ -1,0 +1,2 @@
+.shell > header { padding-inline: 1.5rem }
+.tools { --gap: 0.25rem; flex-wrap: nowrap }

@@ -1,0 +1,132 @@
+// Works out new plans, and lets the builders choose one.
+import icons { Icon }
+import widgets/dialog
+import widgets/toasts
+import ../planner/obstacles { Obstacle }
+import ../planner/proposals { Proposal, Proposals }
+import ../workshop
+
+var is_open = false
+
+pub fn open() { @is_open = true }
+
+// The frame draws this once.
+pub view PlanDialog() {
+  if @is_open {
+    <dialog.Dialog aria-label="Plan the wiring" class="plan" on.close={@is_open = false}>
+      <Choices/>
+    </dialog.Dialog>
+  }
+}
+
+view Choices() {
+  var found: Proposals? = none
+
+  task search {
+    restart on workshop.cockpit
+
+    // The pause lets the dialog show before the search holds up the page.
+    @found = none
+    await sleep(50ms)
+    @found = Proposals(workshop.cockpit)
+  }
+
+  <h2>"Plan the wiring"</h2>
+  if @found is some(plans) {
+    <p class="muted">{soldered_note(workshop.figures.soldered)}</p>
+    <div class="options">
+      <Choice
+        title="Leave the rest in place"
+        proposal={plans.in_place}
+        is_best={plans.repacked is none}
+      />
+      if plans.repacked is some(repacked) {
+        <Choice title="Repack what isn't soldered" proposal={repacked} is_best={true}/>
+      }
+    </div>
+    if plans.repacked is none {
+      <p class="muted">"No better plan was found by moving what isn't soldered."</p>
+    }
+    if plans.boards_held_by_solder > 0 {
+      <p class="alert held">
+        <Icon name={icons.lock}/>
+        "Moving soldered connections would save {plans.boards_held_by_solder.with_noun("board", "boards")}. They stay where they are."
+      </p>
+    }
+  } else {
+    <p role="status" class="row"><span class="spinner"></span>"Trying pins, grids and boards…"</p>
+  }
+  <footer><button on.click={@is_open = false}>"Close"</button></footer>
+}
+
+fn soldered_note(count: Int) -> Text {
+  if count == 0 { return "Nothing is soldered yet." }
+  "{count.with_noun("soldered connection stays", "soldered connections stay")} fixed."
+}
+
+view Choice(title: Str, proposal: Proposal, is_best: Bool) {
+  fn apply() {
+    if workshop.rewire(proposal.planned) is some(problem) {
+      return toasts.show(problem, kind: :error)
+    }
+
+    toasts.show("The wiring is planned.", kind: :success)
+    @is_open = false
+  }
+
+  (now, next) = (workshop.figures, proposal.figures)
+
+  <section class="card stack" aria-label={title}>
+    <hgroup><h3>{title}</h3><p>{summary(proposal)}</p></hgroup>
+    <dl>
+      <Change name="Controls without pins" now={now.unwired} next={next.unwired}/>
+      <Change name="Boards" now={now.boards} next={next.boards}/>
+      <Change name="Connectors" now={now.connectors} next={next.connectors}/>
+      <Change name="Signal wires" now={now.wires} next={next.wires}/>
+    </dl>
+    if next.unwired > 0 { <LeftOut proposal={proposal}/> }
+    if proposal.added + proposal.moved + proposal.dropped > 0 {
+      <button class.primary={is_best} aria-label="Use this plan: {title}" on.click={apply()}>
+        "Use this plan"
+      </button>
+    }
+  </section>
+}
+
+fn summary(proposal: Proposal) -> Text {
+  Proposal { added, moved, dropped, .. } = proposal
+  if added + moved + dropped == 0 { return "There's nothing to add." }
+  adds = "Adds {added.with_noun("connection", "connections")}"
+  if moved + dropped == 0 { return "{adds} and moves none." }
+  drops = if dropped > 0 { " It takes away {dropped}." } else { "" }
+  "{adds} and moves {moved}, so print the labels again.{drops}"
+}
+
+view Change(name: Str, now: Int, next: Int) {
+  <div>
+    <dt>{name}</dt>
+    <dd>
+      if now != next { <span class="muted">"{now} → "</span> } <strong>"{next}"</strong>
+    </dd>
+  </div>
+}
+
+view LeftOut(proposal: Proposal) {
+  live unwired = obstacles.find(
+    workshop.parts,
+    workshop.parts.panels,
+    workshop.cockpit.soldered() + proposal.planned,
+  )
+
+  for obstacle in Obstacle.all {
+    names =
+      @unwired.filter(it => it.obstacle == obstacle).map(it => "{it.control.name} ({it.panel})")
+    if names.is_empty() { continue }
+    <div class="alert warning left-out">
+      <strong>
+        {names[..min(6, names.size)].join(", ")} if names.size > 6 { " and {names.size - 6} more" }
+      </strong>
+      <p>{obstacle.advice}</p>
+    </div>
+  }
+}

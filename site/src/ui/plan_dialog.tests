@@ -1,0 +1,76 @@
+import json
+import test_tabs { css, open_tab, wait }
+import ../rules/cockpit { Cockpit }
+import ../rules/samples { board, cockpit_of, control, lamp, lead_of, pin, pins, toggles, wire }
+import ./pages { open_plans, open_with, plan, saved_in, totals }
+
+with test_tabs
+
+// S1 is on board A, though B has room for everything.
+fn spread_out() -> Cockpit {
+  plain = pins(2, [:input])
+  var it = cockpit_of(
+    [toggles(1), [control("FUEL", :dial)]],
+    [board("A", [plain]), board("B", [plain, pins(1, [:analog])])],
+  )
+  it.rewire([wire(it, "S1", :direct(pin(1, 2)))]) catch _ { panic("that pin is free") }
+  it
+}
+
+test "planning fills in the totals and the cables, and can be undone and redone" {
+  mounted = toggles(9) + [lamp("L1", 30), lamp("L2", 15)]
+  tab = open_with(
+    cockpit_of(
+      [mounted],
+      [board("A", [pins(6, [:input, :scan]), pins(4, [:lamp])]), board("B", [])],
+    )
+  )
+  expect tab.is_visible("11 controls need pins") and tab.is_disabled("Undo")
+  plan(tab)
+  expect totals(tab) == ["11 of 11", "0 of 11", "8", "9", "2", "1 of 2"]
+  expect tab.is_visible("Grids save 3") and not tab.is_visible("11 controls need pins")
+  expect tab.texts(css(".harness .card .note")) == ["45 / 100 mA", "0 / 100 mA"]
+  expect tab.count(css(".cable")) == 2 and tab.count(css(".pin.used")) == 8
+
+  tab.click("Undo")
+  expect totals(tab) == ["0 of 11", "0 of 0", "0", "0", "0", "0 of 2"]
+  tab.press("control+shift+z")
+  tab.reload()
+  expect totals(tab)[0] == "11 of 11"
+}
+
+test "a repack is offered when it saves a board" {
+  tab = open_with(spread_out())
+  open_plans(tab)
+  expect tab.texts(css("dialog hgroup p")) == [
+    "Adds 1 connection and moves none.",
+    "Adds 1 connection and moves 1, so print the labels again.",
+  ]
+  expect tab.texts(css("dialog dd"))
+    == ["1 → 0", "1 → 2", "1 → 2", "1 → 2", "1 → 0", "1", "1 → 2", "1 → 2"]
+  tab.click("Use this plan: Repack what isn't soldered")
+  expect totals(tab)[5] == "1 of 2"
+}
+
+test "a wire that another tab solders while the plans are showing isn't moved" {
+  var it = spread_out()
+  tab = open_with(it)
+  open_plans(tab)
+  expect tab.is_visible("Repack what isn't soldered")
+  it.solder([lead_of(it, "S1")])
+  tab.store(:local, "cockpit", json.encode(it))
+  wait(100ms)
+  expect not tab.is_visible("Repack what isn't soldered")
+  expect tab.is_visible("Moving soldered connections would save 1 board. They stay where they are.")
+  tab.click("Use this plan: Leave the rest in place")
+  expect saved_in(tab).soldered() == it.soldered() and totals(tab)[5] == "2 of 2"
+}
+
+test "a control that doesn't fit is named, with the reason" {
+  tab = open_with(cockpit_of([[lamp("L1", 80), lamp("L2", 30)]], [board("A", [pins(4, [:lamp])])]))
+  plan(tab)
+  open_plans(tab)
+  expect tab.texts(css(".left-out strong")) == ["L2 (P1)"]
+  expect tab.is_visible(Obstacle.no_current.advice) and tab.is_visible("There's nothing to add.")
+  expect tab.count(css("dialog section button")) == 0
+}
