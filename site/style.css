@@ -24,3 +24,12 @@ h1, h2, h3 { overflow-wrap: anywhere }
   color: #e9edf2;
   overflow: hidden;
 }
+
+/* A screen's title, with its buttons at the far end. */
+.screen-heading { display: flex; flex-wrap: wrap; align-items: center; gap: 0.5rem }
+.screen-heading > hgroup { flex: 1 1 16rem; min-width: 0 }
+
+/* A dot in a panel's color, which --hue gives. */
+.swatch { flex: none; width: 0.65rem; height: 0.65rem; border-radius: 50%; background: oklch(72% 0.15 var(--hue)) }
+
+.pin-name { font-family: var(--font-code); font-size: 0.85rem }

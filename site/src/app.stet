@@ -2,6 +2,7 @@
 import calls { CallError }
 import ./ui/frame { Frame }
 import ./ui/overview
+import ./ui/panel_screen
 
 view Missing(error: CallError) at else in Frame {
   <main class="flow narrow">

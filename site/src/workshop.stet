@@ -7,7 +7,7 @@ import ./reports/wires { Wires }
 import ./reports/wording
 import ./rules/cockpit { Cockpit, Refusal }
 import ./rules/connections { Connection }
-import ./rules/controls { Control, Panel, PanelId }
+import ./rules/controls { Control, Lead, Panel, PanelId }
 
 var history = undo.History<Cockpit>.new(max_steps: 100)
 
@@ -55,6 +55,10 @@ fn change(make_change: pure fn(edit Cockpit) fails Refusal) -> Text? {
 }
 
 pub fn rewire(planned: [Connection]) -> Text? { change(saved => saved.rewire(planned)) }
+
+pub fn mark_soldered(leads: [Lead], is_soldered: Bool) {
+  _ = change(saved => if is_soldered { saved.solder(leads) } else { saved.unsolder(leads) })
+}
 
 pub fn step_back() {
   var restored = copy @cockpit

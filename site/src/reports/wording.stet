@@ -5,6 +5,7 @@ import ../rules/cockpit { Refusal }
 import ../rules/connections { Connection, Route }
 import ../rules/controls { Lead }
 import ../rules/parts { Parts }
+import ./wires { Wire }
 
 // Such as "FLAPS pos 2".
 pub fn lead_title(parts: Parts, lead: Lead) -> Text {
@@ -20,6 +21,15 @@ pub fn route_name(board: Board, route: Route) -> Text {
 pub fn place(parts: Parts, connection: Connection) -> Text {
   board = parts.board(connection.board) else panic("a connection's board exists")
   "{board.name} {route_name(board, connection.route)}"
+}
+
+// Such as "Grid row", or the name of the one lead that the wire goes to.
+pub fn purpose(parts: Parts, wire: Wire) -> Text {
+  match wire.role {
+    :direct => lead_title(parts, wire.leads[0])
+    :row => "Grid row"
+    :column => "Grid column"
+  }
 }
 
 // `parts` are as they were before the change that was refused.

@@ -30,6 +30,9 @@ pub view Frame(children: view()) {
       </a>
       <nav>
         <a href="/" aria-current={current("")}><Icon name={icons.cable}/>"Cockpit"</a>
+        <a href="/panels" aria-current={current("panels")}>
+          <Icon name={icons.toggle_right}/>"Panels"
+        </a>
       </nav>
       <div class="row tools">
         <button

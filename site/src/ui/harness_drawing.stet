@@ -20,9 +20,14 @@ pub view HarnessDrawing() {
       <CableLine cable={cable} is_faded={@pointed_at is some(panel) and panel != cable.panel}/>
     }
     for at, panel in workshop.parts.panels {
-      <g on.pointerenter={@pointed_at = panel.id} on.pointerleave={@pointed_at = none}>
+      <a
+        href="/panels?panel={Int(panel.id)}"
+        aria-label="Open {panel.name}"
+        on.pointerenter={@pointed_at = panel.id}
+        on.pointerleave={@pointed_at = none}
+      >
         <Plate panel={panel} span={@layout.panels[at]}/>
-      </g>
+      </a>
     }
     for at, board in workshop.parts.boards { <Card board={board} span={@layout.boards[at]}/> }
   </svg>

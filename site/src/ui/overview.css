@@ -28,3 +28,6 @@ progress { width: 100%; height: 0.35rem }
 }
 
 .next-step { display: grid; justify-items: start; gap: 0.4rem }
+
+/* This leaves a strip for the zoom buttons, so that they cover no pins. */
+.viewer { padding-bottom: 2.25rem }

@@ -16,7 +16,9 @@ pub view Overview() at "/" in Frame {
       <NextStep/>
       <Totals/>
     </div>
-    <div class="stage dark"><Zoomable label="Harness"><HarnessDrawing/></Zoomable></div>
+    <div class="stage dark">
+      <Zoomable label="Harness" class="viewer"><HarnessDrawing/></Zoomable>
+    </div>
   </main>
 }
 

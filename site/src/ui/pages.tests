@@ -2,6 +2,7 @@
 import json
 import test_tabs { BrowserTab, css, open_blank_tab, wait }
 import ../rules/cockpit { Cockpit }
+import ../rules/samples { board, cockpit_of, control, lamp, pin, pins, toggles, wire }
 
 // Opens the page in a browser that has this cockpit saved.
 pub fn open_with(saved: Cockpit, address: Str = "/") -> BrowserTab {
@@ -27,3 +28,22 @@ pub fn plan(tab: BrowserTab) {
 }
 
 pub fn totals(tab: BrowserTab) -> List<Text> { tab.texts(css(".totals .figure")) }
+
+// Wired by hand, so that tests know where everything is. Board A has a grid of three switches and a
+// lamp of P1 on J1, and P2's dial on J2. P1's TRIM has no pins yet.
+pub fn small_cockpit() -> Cockpit {
+  first = toggles(3) + [lamp("FIRE", 40), control("TRIM", :three_way)]
+  connectors = [pins(8, [:input, :scan, :lamp]), pins(2, [:analog])].list()
+  var it = cockpit_of([first, [control("FUEL", :dial)]], [board("A", connectors)])
+  it.rewire([
+    wire(it, "S1", :grid(pin(1, 1), pin(1, 3))),
+    wire(it, "S2", :grid(pin(1, 1), pin(1, 4))),
+    wire(it, "S3", :grid(pin(1, 2), pin(1, 4))),
+    wire(it, "FIRE", :direct(pin(1, 6))),
+    wire(it, "FUEL", :direct(pin(2, 2))),
+  ]) catch _ {
+    panic("the sample breaks a rule")
+  }
+
+  it
+}

@@ -1,0 +1,70 @@
+// The control that's picked on a faceplate, with where each of its leads goes.
+import icons { Icon }
+import ../planner/obstacles
+import ../reports/wording
+import ../rules/controls { Control, Lead, Panel }
+import ../workshop
+import ./glyph { Picture }
+
+pub view Inspector(panel: Panel, control: Control?, on.close) {
+  <aside class="inspector card stack" class.is-open={control is not none} aria-label="Control">
+    if control is some(picked) {
+      <Details panel={panel} control={picked} on.close={on.close()}/>
+    } else {
+      <p class="muted">"Pick a control to see its pins, and to lock them once they're soldered."</p>
+      <p class="key"><Icon name={icons.lock}/>"Soldered, so it never moves"</p>
+      <p class="key"><Icon name={icons.unplug}/>"Still needs pins"</p>
+    }
+  </aside>
+}
+
+view Details(panel: Panel, control: Control, on.close) {
+  live unwired = obstacles.find(
+    workshop.parts,
+    [Panel { ..panel, controls: [control] }],
+    workshop.cockpit.connections,
+  )
+
+  <header>
+    <span class="tile"><Picture kind={control.kind} positions={control.positions}/></span>
+    <hgroup>
+      <h2>{control.name}</h2>
+      <p>
+        {control.kind.label} if control.kind.is_lamp() { ", {control.milliamps} mA" }
+      </p>
+    </hgroup>
+    <button class="ghost icon" aria-label="Close {control.name}" on.click={on.close()}>
+      <Icon name={icons.x}/>
+    </button>
+  </header>
+  <ul class="leads">
+    for lead in panel.leads(control) key lead { <LeadRow control={control} lead={lead}/> }
+  </ul>
+  if @unwired.first() is some(it) { <p class="alert warning">{it.obstacle.advice}</p> }
+}
+
+view LeadRow(control: Control, lead: Lead) {
+  title = control.title(lead.index)
+
+  <li>
+    <div>
+      <small>{title}</small>
+      if workshop.by_lead.get(lead) is some(made) {
+        <span class="pin-name">{wording.place(workshop.parts, made)}</span>
+      } else {
+        <span class="muted">"No pin yet"</span>
+      }
+    </div>
+    if workshop.by_lead.get(lead) is some(made) {
+      <label>
+        <input
+          type="checkbox"
+          aria-label="{title} is soldered"
+          checked={made.is_soldered}
+          on.change={workshop.mark_soldered([lead], checked)}
+        />
+        "Soldered"
+      </label>
+    }
+  </li>
+}

@@ -1,0 +1,44 @@
+import test_tabs { css }
+import ../planner/obstacles { Obstacle }
+import ./pages { open_with, saved_in, small_cockpit }
+
+with test_tabs
+
+test "a panel shows its grid and its connector as they're wired" {
+  tab = open_with(small_cockpit(), address: "/panels")
+  expect tab.is_visible("5 controls · 5 wires on 1 connector · 0 of 4 connections soldered")
+  expect tab.texts(css(".terminal")) == ["J1.3", "J1.4", "J1.1", "J1.2"]
+  expect tab.texts(css(".crossing")) == ["S1", "S2", "", "S3"]
+  expect tab.texts(css(".pinout li")) == [
+    "1 Grid row", "2 Grid row", "3 Grid column", "4 Grid column", "5 Free", "6 FIRE", "7 Free",
+    "8 Free",
+  ]
+  expect tab.is_visible("To take this panel out, unplug A J1.")
+}
+
+test "picking a control lights its row and its column" {
+  tab = open_with(small_cockpit(), address: "/panels")
+  tab.click("S2: Planned")
+  expect tab.texts(css(".leads .pin-name")) == ["A J1.1 × J1.4"]
+  expect tab.texts(css(".terminal.lit")) == ["J1.4", "J1.1"]
+  expect tab.texts(css("li.lit .pad")) == ["1", "4"]
+  tab.click("TRIM: Needs pins")
+  expect tab.is_visible(Obstacle.not_planned.advice) and tab.count(css(".lit")) == 0
+}
+
+test "one connection or a whole panel can be locked, and other panels are left alone" {
+  tab = open_with(small_cockpit(), address: "/panels")
+  tab.click("S2: Planned")
+  tab.click("S2 is soldered")
+  expect tab.is_visible("S2: Soldered") and saved_in(tab).soldered().size == 1
+  tab.click("Mark all soldered")
+  expect saved_in(tab).soldered().size == 4
+  tab.click("Unlock panel")
+  expect saved_in(tab).soldered().is_empty() and not tab.is_checked("S2 is soldered")
+}
+
+test "a panel in the drawing opens that panel" {
+  tab = open_with(small_cockpit())
+  tab.click("Open P2")
+  expect tab.texts(css("h1")) == ["P2"] and tab.count(css(".matrix")) == 0
+}
