@@ -8,6 +8,9 @@ pub type Grid {
   taken: Set<Route> = Set(),
 }
 
+// The contacts of one control, which share a row. `row` is given if some of them are there already.
+pub data Group { size: Int, row: Pin? = none }
+
 // The new pins that some contacts would take. With no rows at all there's no grid, and each
 // contact has an input to itself.
 pub data Growth { scans: Int, inputs: Int }
@@ -29,31 +32,65 @@ pub fn Grid.new(connections: [Connection]) -> Grid {
   grid
 }
 
-// Each way to fit more contacts in which another row saves an input, with the fewest wires first.
-// A tie goes to fewer rows, so a few switches are wired directly and need no diodes.
-pub fn Grid.growths(self, contacts: Int) -> List<Growth> {
+// Each way to fit more groups in which another row saves an input, with the fewest wires first. A
+// tie goes to fewer rows, so a few switches are wired directly and need no diodes.
+pub fn Grid.growths(self, groups: [Group]) -> List<Growth> {
+  contacts = groups.sum(group => group.size)
+  wide = groups.filter(group => group.size > 1 or group.row is not none)
+  narrowest = max(@columns.size, groups.map(group => group.size).max() else 0)
   var found = List<Growth>()
-  for scans in 0..=contacts {
-    rows = @rows.size + scans
-    inputs = if rows == 0 {
-      contacts
-    } else {
-      max(0, (@taken.size + contacts).ceil_div(rows) - @columns.size)
-    }
+  if @rows.is_empty() { found.push(Growth { scans: 0, inputs: contacts }) }
+  fewest_scans = if @rows.is_empty() { 1 } else { 0 }
+  for scans in fewest_scans..=groups.size {
+    to_beat = found.last().map(last => @columns.size + last.inputs) else Int.max_value()
+    var width = max(narrowest, (@taken.size + contacts).ceil_div(@rows.size + scans))
 
-    if found.last() is some(last) and last.inputs <= inputs { continue }
-    found.push(Growth { scans, inputs })
+    // Single contacts fill whatever gaps are left, so only the wide groups can fail to fit.
+    while width < to_beat and @seat(wide, scans, width) is none { width += 1 }
+    if width < to_beat { found.push(Growth { scans, inputs: width - @columns.size }) }
   }
 
   found.sort_by(growth => growth.wires())
   found
 }
 
-// The routes that are open once it has these new pins.
-pub fn Grid.openings(self, scans: [Pin], inputs: [Pin]) -> List<Route> {
+// Returns each group's row, once there are `scans` more rows and `width` columns in all. The widest
+// groups go in first, each in the first row that has room.
+fn Grid.seat(self, groups: [Group], scans: Int, width: Int) -> List<Int>? {
+  var room =
+    @rows.map(row => width - @taken.count(route => route.row() == row)) + List.filled(scans, width)
+  var seats = List.filled(groups.size, 0)
+  order = List
+    .filled_by(groups.size, at => at)
+    .sorted_by(at => (groups[at].row is none, -groups[at].size))
+  for at in order {
+    Group { size, row } = groups[at]
+    seat = try if row is some(required) {
+      @rows.find(required)
+    } else {
+      room.find_where(left => left >= size)
+    }
+
+    if room[seat] < size { return none }
+    room[seat] -= size
+    seats[at] = seat
+  }
+
+  seats
+}
+
+// A route for each contact of each group in turn, given the new pins of one of its growths.
+pub fn Grid.routes(self, groups: [Group], scans: [Pin], inputs: [Pin]) -> List<Route> {
   (rows, columns) = (@rows + scans, @columns + inputs)
   if rows.is_empty() { return inputs.map(pin => Route.direct(pin)) }
-  rows
-    .flat_map(row => columns.map(column => Route.grid(row, column)))
-    .filter(route => not @taken.has(route))
+  seats = @seat(groups, scans.size, columns.size) else panic("a growth has room for its groups")
+  var open = rows.map(
+    row => columns.map(column => Route.grid(row, column)).filter(route => not @taken.has(route))
+  )
+  var found = List<Route>()
+  for at, group in groups {
+    for _ in 0..group.size { found.push(open[seats[at]].remove(0)) }
+  }
+
+  found
 }

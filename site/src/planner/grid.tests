@@ -1,30 +1,53 @@
-import ../rules/samples { cockpit_of, board, pin, toggles, wire }
+import ../rules/samples { board, cockpit_of, pin, toggles, wire }
 
-fn best(grid: Grid, contacts: Int) -> Growth { grid.growths(contacts)[0] }
+fn singles(count: Size) -> List<Group> { List.filled(count, Group { size: 1 }) }
 
-test "a grid is used only if it saves a wire" {
-  expect best(Grid([]), 0) == Growth { scans: 0, inputs: 0 }
-  expect best(Grid([]), 5) == Growth { scans: 0, inputs: 5 }
-  expect best(Grid([]), 6) == Growth { scans: 2, inputs: 3 }
-  expect best(Grid([]), 64) == Growth { scans: 8, inputs: 8 }
-}
+fn best(grid: Grid, groups: [Group]) -> Growth { grid.growths(groups)[0] }
 
-test "an empty crossing is used before any new wire" {
+// Two rows and two columns, with only J1.2 × J1.4 free.
+fn begun() -> Grid {
   it = cockpit_of([toggles(3)], [board("A", [])])
-  grid = Grid([
+  Grid([
     wire(it, "S1", :grid(pin(1, 1), pin(1, 3))),
     wire(it, "S2", :grid(pin(1, 1), pin(1, 4))),
     wire(it, "S3", :grid(pin(1, 2), pin(1, 3))),
   ])
-  expect best(grid, 1).wires() == 0
-  expect grid.openings([], []) == [:grid(pin(1, 2), pin(1, 4))]
-  expect best(grid, 3).wires() == 1
 }
 
-test "every growth has room for its contacts" (contacts: u8) {
-  for growth in Grid([]).growths(contacts) {
-    scans = List.filled_by(growth.scans, index => pin(1, index + 1))
-    inputs = List.filled_by(growth.inputs, index => pin(2, index + 1))
-    expect Set.of(Grid([]).openings(scans, inputs)).size >= contacts
+test "a grid is used only if it saves a wire" {
+  expect best(Grid([]), []) == Growth { scans: 0, inputs: 0 }
+  expect best(Grid([]), singles(5)) == Growth { scans: 0, inputs: 5 }
+  expect best(Grid([]), singles(6)) == Growth { scans: 2, inputs: 3 }
+  expect best(Grid([]), singles(64)) == Growth { scans: 8, inputs: 8 }
+}
+
+test "an empty crossing is used before any new wire" {
+  expect best(begun(), singles(1)).wires() == 0
+  expect begun().routes(singles(1), [], []) == [:grid(pin(1, 2), pin(1, 4))]
+  expect best(begun(), singles(3)).wires() == 1
+}
+
+test "a selector's contacts stay on one row, though that takes more wires" {
+  expect best(Grid([]), singles(8) + [Group { size: 8 }]) == Growth { scans: 2, inputs: 8 }
+  expect best(begun(), [Group { size: 1, row: pin(1, 1) }]) == Growth { scans: 0, inputs: 1 }
+}
+
+type GroupSize = Int where 1 <= it <= 6
+
+test "every growth has room for its groups, each on one row" (
+  sizes: List<GroupSize>,
+  is_begun: Bool,
+) {
+  grid = if is_begun { begun() } else { Grid([]) }
+  groups = sizes.map(size => Group { size })
+  for growth in grid.growths(groups) {
+    scans = List.filled_by(growth.scans, index => pin(2, index + 1))
+    inputs = List.filled_by(growth.inputs, index => pin(3, index + 1))
+    routes = grid.routes(groups, scans, inputs)
+    expect Set.of(routes).size == sizes.sum() and not routes.any(route => grid.taken.has(route))
+    for at, size in sizes {
+      start = sizes[..at].sum()
+      expect routes[start..start + size].all(route => route.row() == routes[start].row())
+    }
   }
 }

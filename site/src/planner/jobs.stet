@@ -1,14 +1,15 @@
 // What's left to wire.
-import ../rules/boards { Ability, BoardId }
+import ../rules/boards { Ability }
 import ../rules/connections { Connection }
 import ../rules/controls { Control, Lead, Panel }
+import ./grid { Group }
 
 // A control's unwired leads, which are all placed together or not at all. If some of its leads are
-// wired already, `board` is where the rest have to go.
-pub data Job { control: Control, leads: List<Lead>, board: BoardId? }
+// wired already, `begun` is one of those, which the rest have to go along with.
+pub data Job { control: Control, leads: List<Lead>, begun: Connection? }
 
 pub fn left_on(panel: Panel, made: [Connection]) -> List<Job> {
-  wired = Map.of(made.filter(it => it.lead.panel == panel.id), it => (it.lead, it.board))
+  wired = Map.of(made.filter(it => it.lead.panel == panel.id), it => (it.lead, it))
   var found = List<Job>()
   for control in panel.controls {
     leads = panel.leads(control)
@@ -17,27 +18,35 @@ pub fn left_on(panel: Panel, made: [Connection]) -> List<Job> {
     found.push(Job {
       control,
       leads: missing,
-      board: leads.filter_map(lead => wired.get(lead)).first(),
+      begun: leads.filter_map(lead => wired.get(lead)).first(),
     })
   }
 
   found
 }
 
-// The leads that may go in a grid.
-pub fn Job.contacts(self) -> List<Lead> { @leads.filter(lead => @control.is_plain(lead.index)) }
+fn Job.may_join_grid(self, lead: Lead) -> Bool {
+  is_common_grounded = @control.kind.has_common() and @begun?.route is some(:direct(_))
+  @control.is_plain(lead.index) and not is_common_grounded
+}
+
+pub fn Job.contacts(self) -> List<Lead> { @leads.filter(lead => @may_join_grid(lead)) }
+
+// It's none if the job has no contacts for a grid.
+pub fn Job.group(self) -> Group? {
+  size = @leads.count(lead => @may_join_grid(lead))
+  if size > 0 { Group { size, row: @begun?.route.row() } } else { none }
+}
 
 // The other leads, each with what its pin has to do.
 pub fn Job.direct_needs(self) -> List<(Lead, Ability)> {
-  @leads
-    .filter(lead => not @control.is_plain(lead.index))
-    .map(lead => (lead, @control.need(lead.index)))
+  @leads.filter(lead => not @may_join_grid(lead)).map(lead => (lead, @control.need(lead.index)))
 }
 
 // Jobs with the least choice of pins come first, and plain switches, which fit almost anywhere,
 // last.
 pub fn Job.urgency(self) -> Int {
-  if @board is not none { return 0 }
+  if @begun is not none { return 0 }
   match @control.need(0) {
     :analog | :encoder => 1
     :dimmer => 2

@@ -25,7 +25,7 @@ pub fn find(parts: Parts, panels: [Panel], made: [Connection]) -> List<Unwired> 
   panels.flat_map(panel => jobs.left_on(panel, made).map(job => {
     obstacle: Obstacle = if fits(job, as_wired) {
       :not_planned
-    } else if job.board is not none {
+    } else if job.begun is not none {
       :board_is_full
     } else if fits(job, with_current) {
       :no_current

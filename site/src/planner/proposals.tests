@@ -133,3 +133,27 @@ test "a cockpit that grows is planned within the rules, in whole controls, with 
     it.solder(it.connections.map(made => made.lead).filter(lead => to_solder.has(lead.control)))
   }
 }
+
+test "a selector that gains positions keeps to its soldered row, or stays direct" (
+  is_direct: Bool,
+) {
+  mode = Control { ..control("MODE", :selector), positions: 2 }
+  var it = cockpit_of([toggles(8) + [mode]], [board("A", [plain(16)])])
+  it.rewire(
+    List.filled_by(
+      2,
+      index => wire(
+        it,
+        "MODE",
+        if is_direct { :direct(pin(1, index + 2)) } else { :grid(pin(1, 1), pin(1, index + 2)) },
+        index: index,
+      ),
+    )
+  )
+  it.solder(it.connections.map(made => made.lead))
+  var revised = copy it.parts
+  revised.panels[0].controls[8].positions = 5
+  it.revise(revised)
+  it.rewire(Proposals(it).in_place.planned)
+  expect it.connections.size == 13
+}

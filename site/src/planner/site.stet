@@ -4,7 +4,7 @@ import ../rules/checks
 import ../rules/connections { Connection }
 import ../rules/controls { ControlId, PanelId }
 import ../rules/parts { Parts }
-import ./grid { Grid, Growth }
+import ./grid { Grid, Group, Growth }
 import ./jobs { Job }
 import ./sockets { FreePin, Socket }
 
@@ -90,17 +90,18 @@ fn Site.jobs_that_fit(self, wanted: [Job], grid: Grid, own_pins: [FreePin]) -> L
   var balance = sockets.balance_of(own_pins)
   for socket in @unclaimed { balance.add(socket.balance) }
 
-  var taken = List<Job>(), contacts = 0, milliamps = 0
+  var taken = List<Job>(), groups = List<Group>(), milliamps = 0
   for job in wanted {
-    if job.board is some(required) and required != @board.id { continue }
+    if job.begun is some(begun) and begun.board != @board.id { continue }
     if milliamps + job.control.draw() > @spare_milliamps { continue }
-    (needs, more) = (job.direct_needs(), job.contacts().size)
+    (needs, groups_before) = (job.direct_needs(), groups.size)
+    if job.group() is some(group) { groups.push(group) }
     for (_, need) in needs { balance.add_need(need) }
-    if grid.growths(contacts + more).any(growth => balance.has_room(growth.scans, growth.inputs)) {
+    if grid.growths(groups).any(growth => balance.has_room(growth.scans, growth.inputs)) {
       taken.push(job)
-      contacts += more
       milliamps += job.control.draw()
     } else {
+      groups.truncate(groups_before)
       for (_, need) in needs { balance.remove_need(need) }
     }
   }
@@ -118,7 +119,7 @@ fn Site.cheapest_layout(
   var direct = sockets.balance_of(own_pins)
   for (_, need) in taken.flat_map(job => job.direct_needs()) { direct.add_need(need) }
 
-  layouts = grid.growths(taken.sum(job => job.contacts().size)).filter_map(growth => {
+  layouts = grid.growths(taken.filter_map(job => job.group())).filter_map(growth => {
     var balance = copy direct
     balance.add_need(:scan, count: growth.scans)
     balance.add_need(:input, count: growth.inputs)
@@ -141,11 +142,15 @@ fn lay_out(
     + List.filled(growth.inputs, Ability.input)
     + direct.map(((_, need)) => need)
   pins = sockets.hand_out(free, needs)
-  openings = grid.openings(pins[..growth.scans], pins[growth.scans..growth.wires()])
+  routes = grid.routes(
+    taken.filter_map(job => job.group()),
+    pins[..growth.scans],
+    pins[growth.scans..growth.wires()],
+  )
 
   var made = List<Connection>()
   for at, lead in taken.flat_map(job => job.contacts()) {
-    made.push(Connection { lead, board, route: openings[at] })
+    made.push(Connection { lead, board, route: routes[at] })
   }
 
   for at, (lead, _) in direct {

@@ -61,6 +61,7 @@ fn clash_reason(parts: Parts, clash: Clash, other: Connection) -> Text {
   match clash {
     :already_wired => "It's soldered somewhere else."
     :other_board => "It has to be on the same board as {title}."
+    :other_row => "It shares a common terminal with {title}, so both need the same row, or none."
     :pin_taken => "{title} uses that pin."
     :crossing_taken => "{title} has that row and column."
     :connector_taken =>

@@ -5,7 +5,13 @@ import ./controls { Control }
 import ./parts { Parts }
 import ./promises
 
-pub type Clash = already_wired | other_board | pin_taken | crossing_taken | connector_taken
+pub type Clash =
+  | already_wired
+  | other_board
+  | other_row
+  | pin_taken
+  | crossing_taken
+  | connector_taken
 
 pub type Objection =
   | no_such_lead
@@ -18,7 +24,7 @@ pub fn objection(parts: Parts, made: [Connection], wanted: Connection) -> Object
   // Nothing is let through that breaks a promise, and nothing is refused that keeps them all.
   claim (result is none)
     == (promises.has_right_pins(parts, wanted)
-      and (every other in made { promises.get_along(wanted, other) })
+      and (every other in made { promises.get_along(parts, wanted, other) })
       and (every board in parts.boards {
         board.id != wanted.board
           or promises.lamp_current(parts, wanted, board.id) == 0
@@ -32,7 +38,7 @@ pub fn objection(parts: Parts, made: [Connection], wanted: Connection) -> Object
   board = parts.board(wanted.board) else return :no_such_board
   if not suits(board, control, wanted) { return :wrong_pin }
   for other in made {
-    if clash(wanted, other) is some(found) { return :clash(found, other) }
+    if clash(parts, wanted, other) is some(found) { return :clash(found, other) }
   }
 
   if control.draw() == 0 { return none }
@@ -54,12 +60,16 @@ fn suits(board: Board, control: Control, wanted: Connection) -> Bool {
   }
 }
 
-fn clash(wanted: Connection, other: Connection) -> Clash? {
-  claim (result is none) == promises.get_along(wanted, other)
+fn clash(parts: Parts, wanted: Connection, other: Connection) -> Clash? {
+  claim (result is none) == promises.get_along(parts, wanted, other)
 
   if wanted.lead == other.lead { return :already_wired }
   if wanted.board != other.board {
     return if wanted.lead.control == other.lead.control { :other_board } else { none }
+  }
+
+  if wanted.lead.control == other.lead.control and wanted.route.row() != other.route.row() {
+    if parts.control(wanted.lead)?.kind.has_common() else false { return :other_row }
   }
 
   if wanted.route is :grid(_, _) and wanted.route == other.route { return :crossing_taken }

@@ -12,7 +12,7 @@ pub type Cockpit { pub readonly parts: Parts, pub readonly connections: List<Con
   // allow(slow-guard): Even a large cockpit has only a thousand or so connections.
   claim every later in 0..@connections.size {
     every earlier in 0..later {
-      promises.get_along(@connections[later], @connections[earlier])
+      promises.get_along(@parts, @connections[later], @connections[earlier])
     }
   }
   claim every board in @parts.boards { promises.is_within_limit(@parts, @connections, board) }

@@ -55,6 +55,16 @@ test "two panels never share a connector, and a control never spans two boards" 
     == :clash(:other_board, up)
 }
 
+test "the contacts of a three-way switch are all on one row, or all direct" {
+  it = bench()
+  up = wire(it, "TRIM", :grid(pin(1, 1), pin(1, 3)))
+  expect objection_to([up, wire(it, "TRIM", :grid(pin(1, 1), pin(1, 4)), index: 1)]) is none
+  expect objection_to([up, wire(it, "TRIM", :grid(pin(1, 2), pin(1, 4)), index: 1)])
+    == :clash(:other_row, up)
+  expect objection_to([up, wire(it, "TRIM", :direct(pin(1, 4)), index: 1)])
+    == :clash(:other_row, up)
+}
+
 test "a lower limit drops a planned lamp, and never the soldered one that was listed after it" {
   var it = bench()
   it.rewire([wire(it, "L1", :direct(pin(1, 1))), wire(it, "L2", :direct(pin(1, 2)))])

@@ -14,6 +14,10 @@ pub Connection is Json
 // What the wire from a pin is for.
 pub type Role = direct | row | column
 
+pub fn Route.row(self) -> Pin? {
+  if self is :grid(row, _) { row } else { none }
+}
+
 pub fn Route.pins(self) -> List<(Pin, Role)> {
   match self {
     :direct(pin) => [(pin, :direct)]

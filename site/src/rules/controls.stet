@@ -45,6 +45,9 @@ pub fn Kind.has_contacts(self) -> Bool {
   self is :toggle | :button | :three_way | :selector | :push_encoder
 }
 
+// All of its contacts close to one common terminal, which can be on only one wire.
+pub fn Kind.has_common(self) -> Bool { self is :three_way | :selector }
+
 pub fn Control.lead_count(self) -> Int {
   match @kind {
     :toggle | :button | :dial | :lamp | :dimmed_lamp => 1

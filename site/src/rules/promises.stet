@@ -34,13 +34,28 @@ fn need_of(control: Control, index: Int) -> Ability? {
 }
 
 // What has to hold between any two connections.
-pub fn get_along(a: Connection, b: Connection) -> Bool {
-  keep_controls_whole(a, b) and can_be_told_apart(a, b) and keep_panels_removable(a, b)
+pub fn get_along(parts: Parts, a: Connection, b: Connection) -> Bool {
+  keep_controls_whole(a, b)
+    and agree_on_common(parts, a, b)
+    and can_be_told_apart(a, b)
+    and keep_panels_removable(a, b)
 }
 
 // No lead is wired twice, and a control's leads all go to one board.
 fn keep_controls_whole(a: Connection, b: Connection) -> Bool {
   a.lead != b.lead and (a.lead.control != b.lead.control or a.board == b.board)
+}
+
+// A selector or a three-way switch has one common terminal, which goes either to ground or to one
+// row. Contacts on two rows would short those rows together.
+fn agree_on_common(parts: Parts, a: Connection, b: Connection) -> Bool {
+  if a.lead.control != b.lead.control { return true }
+  control = parts.control(a.lead) else return true
+  control.kind is not :three_way | :selector or match (a.route, b.route) {
+    (:direct(_), :direct(_)) => true
+    (:grid(row, _), :grid(other_row, _)) => row == other_row
+    else => false
+  }
 }
 
 // A pin is shared only as a row of a grid or as a column, and no two switches share both.
