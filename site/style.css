@@ -33,3 +33,6 @@ h1, h2, h3 { overflow-wrap: anywhere }
 .swatch { flex: none; width: 0.65rem; height: 0.65rem; border-radius: 50%; background: oklch(72% 0.15 var(--hue)) }
 
 .pin-name { font-family: var(--font-code); font-size: 0.85rem }
+
+/* A scrap of faceplate, behind a control's picture. */
+.tile { flex: none; display: flex; padding: 0.35rem; border-radius: 0.4rem; background: var(--plate); --glyph-size: 2.2rem }

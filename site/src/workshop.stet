@@ -1,6 +1,7 @@
 // The cockpit that's being worked on, which is saved in the browser.
 import storage
 import extra/undo
+import widgets/toasts
 import ./catalog/example
 import ./reports/figures { Figures }
 import ./reports/wires { Wires }
@@ -8,6 +9,7 @@ import ./reports/wording
 import ./rules/cockpit { Cockpit, Refusal }
 import ./rules/connections { Connection }
 import ./rules/controls { Control, Lead, Panel, PanelId }
+import ./rules/parts { Parts }
 
 var history = undo.History<Cockpit>.new(max_steps: 100)
 
@@ -52,6 +54,33 @@ fn change(make_change: pure fn(edit Cockpit) fails Refusal) -> Text? {
 
   if before != @cockpit { @history.record(before) }
   none
+}
+
+// Changes the parts, and tells the builders if that costs some control the pins that it had.
+pub fn revise(make_change: pure fn(edit Parts)) -> Text? {
+  wired_before = @by_lead.keys()
+  problem = change(saved => {
+    var revised = copy saved.parts
+    make_change(edit revised)
+    saved.revise(revised)
+  })
+
+  lost = wired_before.count(lead => not @by_lead.has(lead) and @parts.has_lead(lead))
+  if lost > 0 {
+    toasts.show(
+      "{lost.with_noun("planned connection no longer fits", "planned connections no longer fit")}. Plan the wiring again.",
+      kind: :warning,
+    )
+  }
+
+  problem
+}
+
+pub fn remove(name: Text, take_out: pure fn(edit Parts)) {
+  match revise(take_out) {
+    some(problem) => toasts.show(problem, kind: :error, duration: 10s)
+    none => toasts.show("Removed {name}. Undo brings it back.")
+  }
 }
 
 pub fn rewire(planned: [Connection]) -> Text? { change(saved => saved.rewire(planned)) }

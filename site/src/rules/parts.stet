@@ -40,6 +40,10 @@ pub fn Parts.control(self, lead: Lead) -> read Control? {
   panel.controls.first_where(control => control.id == lead.control)
 }
 
+pub fn Parts.has_lead(self, lead: Lead) -> Bool {
+  @control(lead) is some(control) and 0 <= lead.index < control.lead_count()
+}
+
 pub fn Parts.ambiguity(self) -> Ambiguity? {
   groups = [@panels.map(panel => panel.name), @boards.map(board => board.name)].list()
     + @panels.map(panel => panel.controls.map(control => control.name))

@@ -10,7 +10,7 @@
 header { display: flex; flex-wrap: nowrap; align-items: center; gap: 0.75rem }
 hgroup { flex: 1; min-width: 0 }
 h2 { font-size: 1.05rem }
-.tile { display: flex; padding: 0.35rem; border-radius: 0.5rem; background: var(--plate); --glyph-size: 2.4rem }
+.actions { --gap: 0.4rem }
 .key { display: flex; align-items: center; gap: 0.5rem; font-size: 0.85rem }
 
 .leads { margin: 0; padding: 0; list-style: none }

@@ -4,12 +4,13 @@ import ../planner/obstacles
 import ../reports/wording
 import ../rules/controls { Control, Lead, Panel }
 import ../workshop
+import ./control_forms { EditControl }
 import ./glyph { Picture }
 
 pub view Inspector(panel: Panel, control: Control?, on.close) {
   <aside class="inspector card stack" class.is-open={control is not none} aria-label="Control">
     if control is some(picked) {
-      <Details panel={panel} control={picked} on.close={on.close()}/>
+      <Details key={picked.id} panel={panel} control={picked} on.close={on.close()}/>
     } else {
       <p class="muted">"Pick a control to see its pins, and to lock them once they're soldered."</p>
       <p class="key"><Icon name={icons.lock}/>"Soldered, so it never moves"</p>
@@ -19,6 +20,7 @@ pub view Inspector(panel: Panel, control: Control?, on.close) {
 }
 
 view Details(panel: Panel, control: Control, on.close) {
+  var is_editing = false
   live unwired = obstacles.find(
     workshop.parts,
     [Panel { ..panel, controls: [control] }],
@@ -41,6 +43,21 @@ view Details(panel: Panel, control: Control, on.close) {
     for lead in panel.leads(control) key lead { <LeadRow control={control} lead={lead}/> }
   </ul>
   if @unwired.first() is some(it) { <p class="alert warning">{it.obstacle.advice}</p> }
+  <div class="row actions">
+    <button class="small" on.click={@is_editing = true}>"Edit"</button>
+    <button
+      class="small ghost"
+      on.click={
+        id = control.id
+        workshop.remove(control.name, parts => parts.remove_control(id))
+      }
+    >
+      "Remove"
+    </button>
+  </div>
+  if @is_editing {
+    <EditControl control={control} on.close={@is_editing = false}/>
+  }
 }
 
 view LeadRow(control: Control, lead: Lead) {

@@ -83,3 +83,5 @@
 @media (width < 52rem) {
   .workbench { grid-template: "heading" "plate" "inspector" "wiring" / minmax(0, 1fr) }
 }
+
+.panel-list > :global(button) { flex: none; margin-block: 0.5rem }

@@ -6,6 +6,7 @@ import ../workshop
 import ./frame { Frame }
 import ./glyph { Picture }
 import ./inspector { Inspector }
+import ./panel_actions { AddPanel, PanelActions }
 import ./panel_wiring { PanelWiring }
 
 pub view PanelScreen(panel: Int? = none) at "/panels" in Frame {
@@ -18,6 +19,7 @@ pub view PanelScreen(panel: Int? = none) at "/panels" in Frame {
       for each in workshop.parts.panels {
         <PanelLink panel={each} is_current={each.id == @shown?.id}/>
       }
+      <AddPanel/>
     </nav>
     if @shown is some(found) {
       <Workbench key={found.id} panel={found}/>
@@ -50,20 +52,11 @@ view PanelLink(panel: Panel, is_current: Bool) {
 view Workbench(panel: Panel) {
   var picked: ControlId? = none
   live it = Figures([panel], workshop.cockpit.connections)
-  live leads = panel.controls.flat_map(control => panel.leads(control))
 
   <div class="workbench" style.--hue={workshop.hue(panel.id)}>
     <header class="screen-heading">
       <hgroup><h1>{panel.name}</h1><p>{summary(@it)}</p></hgroup>
-      if @it.connections > 0 and @it.soldered == @it.connections {
-        <button on.click={workshop.mark_soldered(@leads, false)}>
-          <Icon name={icons.lock_open}/>"Unlock panel"
-        </button>
-      } else if @it.connections > 0 {
-        <button on.click={workshop.mark_soldered(@leads, true)}>
-          <Icon name={icons.lock}/>"Mark all soldered"
-        </button>
-      }
+      <PanelActions panel={panel} totals={@it}/>
     </header>
     <div class="faceplate" role="group" aria-label="Faceplate">
       for control in panel.controls {

@@ -33,7 +33,8 @@ test "one connection or a whole panel can be locked, and other panels are left a
   expect tab.is_visible("S2: Soldered") and saved_in(tab).soldered().size == 1
   tab.click("Mark all soldered")
   expect saved_in(tab).soldered().size == 4
-  tab.click("Unlock panel")
+  tab.click("More for this panel")
+  tab.click("Mark all not soldered")
   expect saved_in(tab).soldered().is_empty() and not tab.is_checked("S2 is soldered")
 }
 

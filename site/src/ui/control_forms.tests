@@ -1,0 +1,84 @@
+import test_tabs { css, role }
+import ./pages { open_with, saved_in, small_cockpit }
+
+with test_tabs
+
+test "a new panel is filled from a list of names" {
+  tab = open_with(small_cockpit(), address: "/panels")
+  tab.click("Add panel")
+  tab.type("Name", "p2")
+  tab.click("Add")
+  expect tab.texts(role(:alert)) == ["The name “p2” is taken, and two labels would read alike."]
+  tab.type("Name", " Warnings ")
+  tab.click("Add")
+  expect tab.texts(css("h1")) == ["Warnings"]
+
+  tab.click("Add controls")
+  tab.click("Lamp")
+  tab.type("Current in mA", "35")
+  tab.type("Names", "DOOR\nOIL 1..2")
+  tab.click("Add 3 controls")
+  expect tab.texts(css(".engraving")) == ["DOOR", "OIL 1", "OIL 2"]
+  expect saved_in(tab).parts.panels[2].controls.map(it => it.draw()) == [35, 35, 35]
+}
+
+test "a form with a mistake stays open, and adds nothing" {
+  tab = open_with(small_cockpit(), address: "/panels")
+  tab.click("Add controls")
+  tab.click("Add")
+  expect tab.texts(role(:alert)) == ["Type at least one name."]
+  tab.type("Names", "NEW\nS1")
+  tab.click("Add 2 controls")
+  expect tab.texts(role(:alert)) == ["The name “S1” is taken, and two labels would read alike."]
+  tab.click("Rotary selector")
+  tab.type("Positions", "")
+  tab.click("Add 2 controls")
+  expect tab.texts(role(:alert)) == ["Say how many positions it has."]
+  tab.click("Cancel")
+  expect saved_in(tab) == small_cockpit() and tab.is_disabled("Undo")
+}
+
+test "a planned control that changes kind loses its pins, and the page says so" {
+  tab = open_with(small_cockpit(), address: "/panels")
+  tab.click("S1: Planned")
+  tab.click("Edit")
+  tab.click("Dial or lever")
+  tab.click("Save")
+  expect tab.is_visible("S1: Needs pins")
+  expect tab.is_visible("1 planned connection no longer fits. Plan the wiring again.")
+}
+
+test "a soldered lamp can be renamed and rated again, but not past the limit" {
+  tab = open_with(small_cockpit(), address: "/panels")
+  tab.click("Mark all soldered")
+  tab.click("FIRE: Soldered")
+  tab.click("Edit")
+  tab.type("Name", "SMOKE")
+  tab.type("Current in mA", "101")
+  tab.click("Save")
+  expect tab.texts(role(:alert))
+    == ["The lamps that are soldered to this board would draw more than its limit."]
+  tab.type("Current in mA", "100")
+  tab.click("Save")
+  expect tab.is_visible("SMOKE: Soldered") and tab.texts(css(".leads .pin-name")) == ["A J1.6"]
+}
+
+test "a control or a panel can be removed only while it isn't soldered" {
+  tab = open_with(small_cockpit(), address: "/panels")
+  tab.click("FIRE: Planned")
+  tab.click("FIRE is soldered")
+  tab.click("Remove")
+  tab.click("More for this panel")
+  tab.click("Remove panel")
+  expect tab.is_visible(
+    "FIRE is soldered to A J1.6, and this would undo that. Mark it as not soldered first."
+  )
+  expect saved_in(tab).parts == small_cockpit().parts
+
+  tab.click("FIRE is soldered")
+  tab.click("Remove")
+  expect tab.texts(css(".engraving")) == ["S1", "S2", "S3", "TRIM"]
+  tab.click("More for this panel")
+  tab.click("Remove panel")
+  expect tab.texts(css("h1")) == ["P2"] and tab.is_visible("Removed P1. Undo brings it back.")
+}

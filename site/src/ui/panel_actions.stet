@@ -1,0 +1,87 @@
+// The buttons that add a panel, and those that act on a whole one.
+import icons { Icon }
+import router
+import widgets/menus
+import ../reports/figures { Figures }
+import ../rules/controls { Panel }
+import ../rules/names { Name }
+import ../workshop
+import ./control_forms { AddControls }
+import ./form_dialog { NameDialog }
+
+pub view AddPanel() {
+  var is_open = false
+  var problem: Text? = none
+
+  fn add(name: Name) {
+    @problem = workshop.revise(parts => parts.add_panel(name))
+    if @problem is not none { return }
+    @is_open = false
+    router.push("/panels?panel={Int(workshop.parts.panels.last()?.id else return)}")
+  }
+
+  <button on.click={(@is_open, @problem) = (true, none)}>
+    <Icon name={icons.plus}/>"Add panel"
+  </button>
+  if @is_open {
+    <NameDialog
+      title="Add a panel"
+      accept="Add"
+      initial=""
+      problem={@problem}
+      on.submit={add(value)}
+      on.close={@is_open = false}
+    />
+  }
+}
+
+type Form = adding_controls | renaming
+
+pub view PanelActions(panel: Panel, totals: Figures) {
+  var form: Form? = none
+  var problem: Text? = none
+  live leads = panel.controls.flat_map(control => panel.leads(control))
+
+  fn rename(name: Name) {
+    id = panel.id
+    @problem = workshop.revise(parts => parts.rename_panel(id, name))
+    if @problem is none { @form = none }
+  }
+
+  <button on.click={@form = :adding_controls}><Icon name={icons.plus}/>"Add controls"</button>
+  if totals.soldered < totals.connections {
+    <button on.click={workshop.mark_soldered(@leads, true)}>
+      <Icon name={icons.lock}/>"Mark all soldered"
+    </button>
+  }
+  <menus.Menu aria-label="More for this panel" class="ghost icon">
+    view label() { <Icon name={icons.ellipsis}/> }
+    <menus.MenuItem on.click={(@form, @problem) = (:renaming, none)}>"Rename panel"</menus.MenuItem>
+    <menus.MenuItem
+      disabled={totals.soldered == 0}
+      on.click={workshop.mark_soldered(@leads, false)}
+    >
+      "Mark all not soldered"
+    </menus.MenuItem>
+    <menus.MenuItem
+      on.click={
+        id = panel.id
+        workshop.remove(panel.name, parts => parts.remove_panel(id))
+      }
+    >
+      "Remove panel"
+    </menus.MenuItem>
+  </menus.Menu>
+  match @form {
+    some(:adding_controls) => <AddControls panel={panel} on.close={@form = none}/>
+    some(:renaming) => <NameDialog
+      title="Rename {panel.name}"
+      accept="Save"
+      initial={panel.name}
+      problem={@problem}
+      on.submit={rename(value)}
+      on.close={@form = none}
+    />
+    none => {}
+  }
+}
