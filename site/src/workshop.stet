@@ -8,7 +8,7 @@ import ./reports/wires { Wires }
 import ./reports/wording
 import ./rules/cockpit { Cockpit, Refusal }
 import ./rules/connections { Connection }
-import ./rules/controls { Control, Lead, Panel, PanelId }
+import ./rules/controls { Control, ControlId, Lead, Panel, PanelId }
 import ./rules/parts { Parts }
 
 var history = undo.History<Cockpit>.new(max_steps: 100)
@@ -56,24 +56,33 @@ fn change(make_change: pure fn(edit Cockpit) fails Refusal) -> Text? {
   none
 }
 
-// Changes the parts, and tells the builders if that costs some control the pins that it had.
+// The same, but it warns if the change costs a control the pins that it had, unless that's `meant`.
+fn change_and_warn(
+  make_change: pure fn(edit Cockpit) fails Refusal,
+  meant: ControlId? = none,
+) -> Text? {
+  wired_before = @by_lead.keys().filter(lead => lead.control != meant)
+  problem = change(make_change)
+  lost = wired_before.count(lead => not @by_lead.has(lead) and @parts.has_lead(lead))
+  if lost > 0 {
+    counted =
+      lost.with_noun("planned connection no longer fits", "planned connections no longer fit")
+    toasts.show("{counted}. Plan the wiring again.", kind: :warning)
+  }
+
+  problem
+}
+
 pub fn revise(make_change: pure fn(edit Parts)) -> Text? {
-  wired_before = @by_lead.keys()
-  problem = change(saved => {
+  change_and_warn(saved => {
     var revised = copy saved.parts
     make_change(edit revised)
     saved.revise(revised)
   })
+}
 
-  lost = wired_before.count(lead => not @by_lead.has(lead) and @parts.has_lead(lead))
-  if lost > 0 {
-    toasts.show(
-      "{lost.with_noun("planned connection no longer fits", "planned connections no longer fit")}. Plan the wiring again.",
-      kind: :warning,
-    )
-  }
-
-  problem
+pub fn rewire_control(control: ControlId, wanted: [Connection], displaces: Bool) -> Text? {
+  change_and_warn(saved => saved.rewire_control(control, wanted, displaces), meant: control)
 }
 
 pub fn remove(name: Text, take_out: pure fn(edit Parts)) {

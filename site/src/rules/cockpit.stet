@@ -85,9 +85,20 @@ pub fn Cockpit.rewire(edit self, wanted: [Connection]) {
   self = next
 }
 
-// Replaces one control's connections, apart from any that are soldered.
-pub fn Cockpit.rewire_control(edit self, control: ControlId, wanted: [Connection]) {
-  @rewire(@planned().filter(connection => connection.lead.control != control) + wanted)
+// Replaces one control's connections, apart from any that are soldered. Planned connections that
+// are in the way are dropped if it `displaces` them, and otherwise it's refused.
+pub fn Cockpit.rewire_control(
+  edit self,
+  control: ControlId,
+  wanted: [Connection],
+  displaces: Bool,
+) {
+  claim if fails { identical(self, old self) }
+
+  others = @planned().filter(connection => connection.lead.control != control)
+  if not displaces { return @rewire(others + wanted) }
+  @rewire(wanted)
+  for connection in others { _ = @connect(connection) }
 }
 
 pub fn Cockpit.solder(edit self, leads: [Lead]) {

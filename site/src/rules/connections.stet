@@ -18,6 +18,13 @@ pub fn Route.row(self) -> Pin? {
   if self is :grid(row, _) { row } else { none }
 }
 
+// The pin that reads or drives the lead, which in a grid is its column.
+pub fn Route.own_pin(self) -> Pin {
+  match self {
+    :direct(pin) | :grid(_, pin) => pin
+  }
+}
+
 pub fn Route.pins(self) -> List<(Pin, Role)> {
   match self {
     :direct(pin) => [(pin, :direct)]

@@ -6,6 +6,7 @@ import ../rules/controls { Control, Lead, Panel }
 import ../workshop
 import ./control_forms { EditControl }
 import ./glyph { Picture }
+import ./pin_form { PinForm }
 
 pub view Inspector(panel: Panel, control: Control?, on.close) {
   <aside class="inspector card stack" class.is-open={control is not none} aria-label="Control">
@@ -21,6 +22,9 @@ pub view Inspector(panel: Panel, control: Control?, on.close) {
 
 view Details(panel: Panel, control: Control, on.close) {
   var is_editing = false
+  var is_choosing_pins = false
+  live can_move =
+    not workshop.parts.boards.is_empty() and workshop.progress(panel, control) != :soldered
   live unwired = obstacles.find(
     workshop.parts,
     [Panel { ..panel, controls: [control] }],
@@ -45,6 +49,9 @@ view Details(panel: Panel, control: Control, on.close) {
   if @unwired.first() is some(it) { <p class="alert warning">{it.obstacle.advice}</p> }
   <div class="row actions">
     <button class="small" on.click={@is_editing = true}>"Edit"</button>
+    <button class="small" disabled={not @can_move} on.click={@is_choosing_pins = true}>
+      "Choose pins"
+    </button>
     <button
       class="small ghost"
       on.click={
@@ -55,6 +62,14 @@ view Details(panel: Panel, control: Control, on.close) {
       "Remove"
     </button>
   </div>
+  if @is_choosing_pins and @can_move {
+    <PinForm
+      key={control.lead_count()}
+      panel={panel}
+      control={control}
+      on.close={@is_choosing_pins = false}
+    />
+  }
   if @is_editing {
     <EditControl control={control} on.close={@is_editing = false}/>
   }

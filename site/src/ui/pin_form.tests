@@ -1,0 +1,52 @@
+import test_tabs { css, role }
+import ./pages { open_with, saved_in, small_cockpit }
+
+with test_tabs
+
+test "a switch is put in the grid by hand, but not where another is" {
+  tab = open_with(small_cockpit(), address: "/panels")
+  tab.click("S3: Planned")
+  tab.click("Choose pins")
+  tab.type("Grid row", "J1.1 · Grid row (P1)")
+  tab.click("Save")
+  expect tab.texts(role(:alert)) == ["S3 can't go there. S2 has that row and column."]
+  tab.type("Column for S3", "J1.5 · free")
+  tab.click("Save")
+  expect tab.texts(css(".leads .pin-name")) == ["A J1.1 × J1.5"]
+  expect tab.texts(css(".crossing")) == ["S1", "S2", "S3"]
+}
+
+test "a planned connection gives way if asked to, and a soldered one doesn't" {
+  is_locked = each(false, true)
+  tab = open_with(small_cockpit(), address: "/panels")
+  if is_locked { tab.click("Mark all soldered") }
+  tab.click("TRIM: Needs pins")
+  tab.click("Choose pins")
+  tab.type("Pin for TRIM up", "J1.6 · FIRE (P1)")
+  tab.type("Pin for TRIM down", "J1.7 · free")
+  tab.click("Clear planned connections that are in the way")
+  tab.click("Save")
+  if is_locked {
+    expect tab.texts(role(:alert)) == ["TRIM up can't go there. FIRE uses that pin."]
+    expect saved_in(tab).connections.size == 5
+  } else {
+    expect tab.texts(css(".leads .pin-name")) == ["A J1.6", "A J1.7"]
+    expect tab.is_visible("FIRE: Needs pins") and tab.is_visible("S1: Planned")
+  }
+}
+
+test "a lead that's soldered is locked in the form, while its partner can move" {
+  tab = open_with(small_cockpit(), address: "/panels")
+  tab.click("TRIM: Needs pins")
+  tab.click("Choose pins")
+  tab.type("Pin for TRIM up", "J1.5 · free")
+  tab.click("Save")
+  tab.click("TRIM up is soldered")
+  tab.click("Choose pins")
+  expect tab.is_disabled("Pin for TRIM up")
+    and tab.is_disabled("Grid row")
+    and tab.is_disabled("Board")
+  tab.type("Pin for TRIM down", "J1.8 · free")
+  tab.click("Save")
+  expect tab.texts(css(".leads .pin-name")) == ["A J1.5", "A J1.8"]
+}
