@@ -36,3 +36,9 @@ h1, h2, h3 { overflow-wrap: anywhere }
 
 /* A scrap of faceplate, behind a control's picture. */
 .tile { flex: none; display: flex; padding: 0.35rem; border-radius: 0.4rem; background: var(--plate); --glyph-size: 2.2rem }
+
+.screen { display: grid; grid-template-columns: minmax(0, 1fr); gap: 1.25rem; align-content: start; max-width: 92rem; margin-inline: auto; padding: 1.5rem }
+
+@media (width < 40rem) {
+  .screen { padding: 1rem }
+}

@@ -1,5 +1,5 @@
 // Puts connections and refusals into words.
-import ../rules/boards { Board }
+import ../rules/boards { Ability, Board }
 import ../rules/checks { Clash, Objection }
 import ../rules/cockpit { Refusal }
 import ../rules/connections { Connection, Route }
@@ -30,6 +30,17 @@ pub fn purpose(parts: Parts, wire: Wire) -> Text {
     :row => "Grid row"
     :column => "Grid column"
   }
+}
+
+// Sums up what a connector's pins can do, as in "Input, Scan, Analog (4 pins)".
+pub fn abilities(pins: [List<Ability>]) -> Text {
+  listed = Ability.all.filter_map(ability => match pins.count(pin => pin.has(ability)) {
+    0 => none
+    count if count == pins.size => some("{ability.label}")
+    count => some("{ability.label} ({count.with_noun("pin", "pins")})")
+  })
+
+  if listed.is_empty() { "Nothing yet" } else { listed.join(", ") }
 }
 
 // `parts` are as they were before the change that was refused.

@@ -22,6 +22,17 @@ pub fn first_repeated(names: [Text]) -> Text? {
   none
 }
 
+// Returns the first of "J1", "J2" and so on that isn't among `taken`, if `stem` is "J".
+pub fn unused(stem: Str, taken: [Text]) -> Name {
+  var number = 1
+  while taken.any(name => unicode.name_key(name) == unicode.name_key("{stem}{number}")) {
+    number += 1
+  }
+
+  "{stem}{number}"
+}
+
+expect unused("J", ["j1", "J3"]) == "J2"
 expect read("  GEAR ") == "GEAR"
 expect read("  ") is none and read("x".repeat(33)) is none
 expect first_repeated(["Gear", "Flaps", "GEAR"]) == "GEAR"

@@ -7,7 +7,7 @@ footer {
   position: sticky;
   bottom: -1.5rem;
   flex-wrap: wrap;
-  margin-block: -0.75rem -1.5rem;
+  margin-block: 0 -1.5rem;
   padding-block: 0.75rem 1.5rem;
   background: var(--popover);
 }

@@ -33,6 +33,9 @@ pub view Frame(children: view()) {
         <a href="/panels" aria-current={current("panels")}>
           <Icon name={icons.toggle_right}/>"Panels"
         </a>
+        <a href="/boards" aria-current={current("boards")}>
+          <Icon name={icons.circuit_board}/>"Boards"
+        </a>
       </nav>
       <div class="row tools">
         <button

@@ -1,0 +1,62 @@
+import test_tabs { css, role }
+import ../rules/samples { lead_of }
+import ./pages { open_with, saved_in, small_cockpit }
+
+with test_tabs
+
+test "a board shows its load, its pins and the panel on each connector" {
+  tab = open_with(small_cockpit(), address: "/boards")
+  expect tab.is_visible("6 of 10 pins in use") and tab.is_visible("40 of 100 mA")
+  expect tab.texts(css(".pin.used")) == ["1", "2", "3", "4", "6", "2"]
+  expect tab.texts(css(".owner")) == ["P1", "P2"]
+  expect tab.texts(css(".abilities")) == ["Input, Scan, Lamp", "Analog"]
+}
+
+test "a board is described pin by pin" {
+  tab = open_with(small_cockpit(), address: "/boards")
+  tab.click("Add board")
+  tab.click("Blank")
+  tab.type("Pins on connector 1", "3")
+  tab.click("What the pins of connector 1 can do")
+  tab.click("Scan on all of J1")
+  tab.click("Dimmer on J1.2")
+  tab.click("Add connector")
+  tab.type("Name of connector 2", "j1")
+  tab.click("Add")
+  expect tab.texts(role(:alert)) == ["The name “j1” is taken, and two labels would read alike."]
+  tab.click("Remove connector 2")
+  tab.click("Add")
+  added = saved_in(tab).parts.boards[1]
+  expect (added.name, added.limit) == ("Board 1", 100)
+  expect added.connectors.map(it => it.pins) == [[[:input], [:input, :dimmer], [:input]]]
+  expect tab.is_visible("Input, Dimmer (1 pin)") and tab.is_visible("Not in use")
+}
+
+test "a lower limit takes a planned lamp off the board" {
+  tab = open_with(small_cockpit(), address: "/boards")
+  tab.click("Edit A")
+  tab.type("Lamp limit in mA", "39")
+  tab.click("Save")
+  expect tab.is_visible("0 of 39 mA")
+  expect tab.is_visible("1 planned connection no longer fits. Plan the wiring again.")
+}
+
+test "a pin that's soldered can't be taken away, even by replacing its connector" {
+  var it = small_cockpit()
+  it.solder([lead_of(it, "FUEL")])
+  refusal = "FUEL is soldered to A J2.2, and this would undo that. Mark it as not soldered first."
+  tab = open_with(it, address: "/boards")
+  tab.click("Edit A")
+  tab.type("Pins on connector 2", "1")
+  tab.click("Save")
+  expect tab.texts(role(:alert)) == [refusal]
+  tab.click("Remove connector 2")
+  tab.click("Add connector")
+  tab.click("What the pins of connector 2 can do")
+  tab.click("Analog on all of J2")
+  tab.click("Save")
+  tab.click("Cancel")
+  tab.click("More for A")
+  tab.click("Remove board")
+  expect tab.is_visible(refusal) and saved_in(tab) == it
+}
