@@ -42,3 +42,9 @@ h1, h2, h3 { overflow-wrap: anywhere }
 @media (width < 40rem) {
   .screen { padding: 1rem }
 }
+
+@media print {
+  .shell > header, .screen-heading button, .toasts { display: none }
+  .screen { display: block; padding: 0 }
+  .screen-heading { margin-bottom: 1rem }
+}

@@ -1,6 +1,7 @@
 // Cockpit Panel Wiring. Each screen has a file in ui/, and an address of its own.
 import calls { CallError }
 import ./ui/boards_screen
+import ./ui/connections_screen
 import ./ui/frame { Frame }
 import ./ui/overview
 import ./ui/panel_screen

@@ -4,6 +4,7 @@ import extra/undo
 import widgets/toasts
 import ./catalog/example
 import ./reports/figures { Figures }
+import ./reports/progress { Progress }
 import ./reports/wires { Wires }
 import ./reports/wording
 import ./rules/cockpit { Cockpit, Refusal }
@@ -24,17 +25,11 @@ pub live can_undo = @history.can_undo()
 pub live can_redo = @history.can_redo()
 pub live by_lead = Map.of(@cockpit.connections, made => (made.lead, made))
 
-pub table Progress | label: Str {
-  unwired          | "Needs pins"
-  planned          | "Planned"
-  soldered         | "Soldered"
-}
-
-// A control has got only as far as the lead that's furthest behind.
-pub fn progress(panel: Panel, control: Control) -> Progress {
-  made = panel.leads(control).filter_map(lead => @by_lead.get(lead))
-  if made.size < control.lead_count() { return :unwired }
-  if made.all(it => it.is_soldered) { :soldered } else { :planned }
+pub fn progress_of(panel: Panel, control: Control) -> Progress {
+  progress.of_control(
+    control.lead_count(),
+    panel.leads(control).filter_map(lead => @by_lead.get(lead)),
+  )
 }
 
 // Each panel has a color, as an angle on the color wheel. Steps of 137° keep them all far apart.

@@ -36,6 +36,9 @@ pub view Frame(children: view()) {
         <a href="/boards" aria-current={current("boards")}>
           <Icon name={icons.circuit_board}/>"Boards"
         </a>
+        <a href="/connections" aria-current={current("connections")}>
+          <Icon name={icons.table}/>"Connections"
+        </a>
       </nav>
       <div class="row tools">
         <button

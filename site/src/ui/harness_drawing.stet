@@ -56,7 +56,7 @@ view CableLine(cable: Cable, is_faded: Bool) {
 }
 
 view Plate(panel: Panel, span: Span) {
-  live progress = panel.controls.map(control => workshop.progress(panel, control))
+  live progress = panel.controls.map(control => workshop.progress_of(panel, control))
   live unwired = @progress.count(it => it == :unwired)
 
   <g

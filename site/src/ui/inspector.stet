@@ -24,7 +24,7 @@ view Details(panel: Panel, control: Control, on.close) {
   var is_editing = false
   var is_choosing_pins = false
   live can_move =
-    not workshop.parts.boards.is_empty() and workshop.progress(panel, control) != :soldered
+    not workshop.parts.boards.is_empty() and workshop.progress_of(panel, control) != :soldered
   live unwired = obstacles.find(
     workshop.parts,
     [Panel { ..panel, controls: [control] }],

@@ -89,7 +89,7 @@ fn summary(it: Figures) -> Text {
 }
 
 view Mounted(panel: Panel, control: Control, is_picked: Bool, on.pick) {
-  live progress = workshop.progress(panel, control)
+  live progress = workshop.progress_of(panel, control)
 
   <button
     class="plain mounted {@progress.name}"

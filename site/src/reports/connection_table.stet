@@ -1,0 +1,68 @@
+// The connection table, which has a line for every lead, whether or not it has a pin yet.
+import csv
+import fields
+import ../rules/boards { Board }
+import ../rules/cockpit { Cockpit }
+import ../rules/connections { Connection }
+import ../rules/controls { Control, Lead, Panel }
+import ./progress { Progress }
+
+// `pin` reads or drives the lead, and `other_side` is where the control's other terminals go.
+pub data Line {
+  lead: Lead,
+  panel: Text,
+  control: Text,
+  kind: Text,
+  status: Text = Progress.unwired.label,
+  board: Text = "",
+  pin: Text = "",
+  other_side: Text = "",
+}
+
+pub Line is fields.Fields
+
+pub fn lines(cockpit: Cockpit) -> List<Line> {
+  by_lead = Map.of(cockpit.connections, made => (made.lead, made))
+  cockpit.parts.panels.flat_map(
+    panel => panel.controls.flat_map(control => panel.leads(control).map(lead => {
+      unwired = unwired_line(panel, control, lead)
+      made = by_lead.get(lead) else return unwired
+      board = cockpit.parts.board(made.board) else panic("a connection's board exists")
+      Line {
+        ..unwired,
+        status: progress.of_connection(made).label,
+        board: board.name,
+        pin: board.pin_name(made.route.own_pin()),
+        other_side: other_side(board, control, made),
+      }
+    }))
+  )
+}
+
+fn unwired_line(panel: Panel, control: Control, lead: Lead) -> Line {
+  rating = if control.kind.is_lamp() { ", {control.milliamps} mA" } else { "" }
+  Line {
+    lead,
+    panel: panel.name,
+    control: control.title(lead.index),
+    kind: "{control.kind.label}{rating}",
+  }
+}
+
+fn other_side(board: Board, control: Control, made: Connection) -> Text {
+  if made.route.row() is some(row) { return "Row {board.pin_name(row)}" }
+  connector =
+    board.connector(made.route.own_pin().connector) else panic("a connection's connector exists")
+  if control.kind == :dial { "{connector.name} GND and 5V" } else { "{connector.name} GND" }
+}
+
+pub fn as_csv(listed: [Line]) -> Text {
+  var out = csv.Writer.for_people(',')
+  out.write_row(["Panel", "Control", "Kind", "Board", "Pin", "Other side", "Status"])
+  for it in listed {
+    out.write_row([it.panel, it.control, it.kind, it.board, it.pin, it.other_side, it.status])
+  }
+
+  // Without this mark, Excel misreads any name that isn't ASCII.
+  "\u{feff}{out.take_text()}"
+}

@@ -1,0 +1,88 @@
+// The connection table, to search, tick off, print or take to a spreadsheet.
+import browser
+import icons { Icon }
+import extra/data_table { DataTable }
+import ../reports/connection_table { Line }
+import ../workshop
+import ./frame { Frame }
+
+const columns = [
+  data_table.column("control", "Control"),
+  data_table.column("panel", "Panel", filter: true),
+  data_table.column("kind", "Kind"),
+  data_table.column("board", "Board", filter: true),
+  data_table.column("pin", "Pin"),
+  data_table.column("other_side", "Other side"),
+  data_table.column("status", "Status", filter: true),
+]
+
+pub view ConnectionsScreen() at "/connections" in Frame {
+  live lines = connection_table.lines(workshop.cockpit)
+  live table = data_table.table(
+    @lines,
+    line => "{Int(line.lead.control)}.{line.lead.index}",
+    columns,
+    is_paged: false,
+    selectable: true,
+  )
+
+  fn mark(is_soldered: Bool) {
+    workshop.mark_soldered(@table.rows_when_selected().map(line => line.lead), is_soldered)
+    @table.clear_selection()
+  }
+
+  fn download() {
+    Files.download(
+      File(
+        [connection_table.as_csv(@table.matching_rows())],
+        "{workshop.parts.name} connections.csv",
+      )
+    )
+  }
+
+  <title>"Connections · Cockpit Panel Wiring"</title>
+  <main class="screen">
+    <header class="screen-heading">
+      <hgroup>
+        <h1>"Connections"</h1>
+        <p>
+          "{workshop.parts.name}. A contact on a row needs a diode, with the stripe toward the row."
+        </p>
+      </hgroup>
+      <button on.click={download()}><Icon name={icons.download}/>"Download CSV"</button>
+      <button on.click={Window.print()}><Icon name={icons.printer}/>"Print"</button>
+    </header>
+    <DataTable
+      table={@table}
+      label="Connections"
+      empty="No controls are listed yet."
+      class="connections"
+    >
+      view buttons() {
+        if not @table.selected.is_empty() {
+          <button on.click={mark(true)}><Icon name={icons.lock}/>"Mark soldered"</button>
+          <button on.click={mark(false)}><Icon name={icons.lock_open}/>"Mark not soldered"</button>
+        }
+      }
+      view cell(line, field) {
+        <Cell line={line} field={field} text={@table.cell_text(line, field)}/>
+      }
+    </DataTable>
+  </main>
+}
+
+view Cell(line: Line, field: Str, text: Str) {
+  match field {
+    "panel" => <span class="panel" style.--hue={workshop.hue(line.lead.panel)}>
+      <span class="swatch"></span>{text}
+    </span>
+    "pin" | "other_side" => <span class="pin-name">{text}</span>
+    "status" => {
+      made = workshop.by_lead.get(line.lead)
+      <span class="badge" class.warning={made is none} class.success={made?.is_soldered else false}>
+        {text}
+      </span>
+    }
+    else => "{text}"
+  }
+}

@@ -1,0 +1,41 @@
+import test_tabs { css, in_row, role, wait }
+import ../rules/samples { lead_of }
+import ./pages { open_with, saved_in, small_cockpit }
+
+with test_tabs
+
+test "every lead has a line, with both of its ends" {
+  var it = small_cockpit()
+  it.solder([lead_of(it, "S2")])
+  tab = open_with(it, address: "/connections")
+  expect tab.texts(css("tbody tr:has(.badge)")) == [
+    "S1 P1 Toggle switch A J1.3 Row J1.1 Planned",
+    "S2 P1 Toggle switch A J1.4 Row J1.1 Soldered",
+    "S3 P1 Toggle switch A J1.4 Row J1.2 Planned",
+    "FIRE P1 Lamp, 40 mA A J1.6 J1 GND Planned",
+    "TRIM up P1 Three-way switch Needs pins",
+    "TRIM down P1 Three-way switch Needs pins",
+    "FUEL P2 Dial or lever A J2.2 J2 GND and 5V Planned",
+  ]
+}
+
+test "the lines that are ticked are marked as soldered, and then let go" {
+  tab = open_with(small_cockpit(), address: "/connections")
+  for name in ["S3", "FUEL", "TRIM up"] { tab.click(in_row(name, role(:checkbox))) }
+  tab.click("Mark soldered")
+  it = saved_in(tab)
+  expect it.soldered().map(made => made.lead) == [lead_of(it, "S3"), lead_of(it, "FUEL")]
+  expect not tab.is_visible("Mark soldered")
+  tab.click(in_row("S3", role(:checkbox)))
+  tab.click("Mark not soldered")
+  expect saved_in(tab).soldered().map(made => made.lead) == [lead_of(it, "FUEL")]
+}
+
+test "the download has the lines that were searched for" {
+  tab = open_with(small_cockpit(), address: "/connections")
+  tab.type("Search", "fire")
+  wait(1s)
+  tab.click("Download CSV")
+  expect tab.downloads()[0].body.utf8()
+    == "\u{feff}Panel,Control,Kind,Board,Pin,Other side,Status\r\nP1,FIRE,\"Lamp, 40 mA\",A,J1.6,J1 GND,Planned\r\n"
+}
