@@ -3,6 +3,7 @@ import calls { CallError }
 import ./ui/boards_screen
 import ./ui/connections_screen
 import ./ui/frame { Frame }
+import ./ui/labels_screen
 import ./ui/overview
 import ./ui/panel_screen
 

@@ -51,7 +51,7 @@ fn cables_of(panel: PanelId, listed: [Board], spans: [Span], wired: Wires) -> Li
         panel,
         plug: "{board.name} {connector.name}",
         wires: carried.size,
-        is_soldered: carried.all(((_, wire)) => wire.soldered == wire.leads.size),
+        is_soldered: carried.all(((_, wire)) => wire.is_finished()),
         from: 0,
         to: spans[at].top + connector_middle(row),
       })

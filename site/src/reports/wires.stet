@@ -7,6 +7,8 @@ import ../rules/controls { Lead, PanelId }
 // `leads` are all that the wire visits, in the order that they're listed on the panel.
 pub data Wire { role: Role, panel: PanelId, leads: List<Lead> = [], soldered: Int = 0 }
 
+pub fn Wire.is_finished(self) -> Bool { @soldered == @leads.size }
+
 pub type Wires { by_pin: Map<(BoardId, Pin), Wire> }
 
 pub fn Wires.new(cockpit: Cockpit) -> Wires {

@@ -39,6 +39,7 @@ pub view Frame(children: view()) {
         <a href="/connections" aria-current={current("connections")}>
           <Icon name={icons.table}/>"Connections"
         </a>
+        <a href="/labels" aria-current={current("labels")}><Icon name={icons.tags}/>"Labels"</a>
       </nav>
       <div class="row tools">
         <button
