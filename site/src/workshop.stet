@@ -21,6 +21,7 @@ pub live cockpit = @store.value
 pub live parts = @cockpit.parts
 pub live wires = Wires(@cockpit)
 pub live figures = Figures(@parts.panels, @cockpit.connections)
+pub live is_unreadable = @store.is_unreadable
 pub live can_undo = @history.can_undo()
 pub live can_redo = @history.can_redo()
 pub live by_lead = Map.of(@cockpit.connections, made => (made.lead, made))
@@ -92,6 +93,8 @@ pub fn rewire(planned: [Connection]) -> Text? { change(saved => saved.rewire(pla
 pub fn mark_soldered(leads: [Lead], is_soldered: Bool) {
   _ = change(saved => if is_soldered { saved.solder(leads) } else { saved.unsolder(leads) })
 }
+
+pub fn replace_with(other: Cockpit) { _ = change(saved => saved = other) }
 
 pub fn step_back() {
   var restored = copy @cockpit

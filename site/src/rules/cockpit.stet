@@ -34,6 +34,10 @@ pub fn Cockpit.new(parts: Parts) -> Cockpit {
   Cockpit { parts, connections: [] }
 }
 
+pub fn Cockpit.empty() -> Cockpit {
+  Cockpit(Parts {}) catch _ { panic("an empty list repeats nothing") }
+}
+
 // Makes the connection, or returns why it can't be made.
 fn Cockpit.connect(edit self, wanted: Connection) -> Objection? {
   claim result == checks.objection(@parts, old @connections, wanted)

@@ -1,6 +1,7 @@
 // What's round every screen.
 import icons { Icon }
 import router
+import widgets/dialog
 import widgets/shortcuts
 import widgets/toasts
 import widgets/tooltips
@@ -65,8 +66,14 @@ pub view Frame(children: view()) {
         </button>
       </div>
     </header>
+    if workshop.is_unreadable {
+      <p class="alert danger" role="alert">
+        "The cockpit that was saved in this browser can't be read, so this is the example."
+      </p>
+    }
     children()
     <PlanDialog/>
+    <dialog.ConfirmDialog/>
     <toasts.ToastList/>
     <tooltips.Tooltips/>
   </div>

@@ -31,3 +31,7 @@ progress { width: 100%; height: 0.35rem }
 
 /* This leaves a strip for the zoom buttons, so that they cover no pins. */
 .viewer { padding-bottom: 2.25rem }
+
+.stage { position: relative }
+.legend { position: absolute; inset: auto 9rem 0.8rem 1rem; margin: 0; font-size: 0.8rem; color: #b2bcc9 }
+.first-steps { width: fit-content; margin: 4rem auto; padding-inline: 2.5rem 1rem; font-size: 1.1rem; line-height: 2 }

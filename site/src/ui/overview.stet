@@ -1,6 +1,7 @@
 // The first screen: how far the work has got, beside a drawing of the whole cockpit.
 import extra/zoomable { Zoomable }
 import ../workshop
+import ./cockpit_menu { CockpitMenu }
 import ./frame { Frame }
 import ./harness_drawing { HarnessDrawing }
 import ./plan_dialog
@@ -13,13 +14,26 @@ pub view Overview() at "/" in Frame {
         <h1>{workshop.parts.name}</h1>
         <p>"Every switch, knob and lamp gets a pin, and every panel unplugs by itself."</p>
       </hgroup>
+      <CockpitMenu/>
       <NextStep/>
       <Totals/>
     </div>
     <div class="stage dark">
-      <Zoomable label="Harness" class="viewer"><HarnessDrawing/></Zoomable>
+      if workshop.parts.panels.is_empty() or workshop.parts.boards.is_empty() { <FirstSteps/> }
+      if not (workshop.parts.panels.is_empty() and workshop.parts.boards.is_empty()) {
+        <Zoomable label="Harness" class="viewer"><HarnessDrawing/></Zoomable>
+        <p class="legend">"Pick a panel to open it. A striped cable is soldered."</p>
+      }
     </div>
   </main>
+}
+
+view FirstSteps() {
+  <ol class="first-steps">
+    <li><a href="/panels">"List a panel"</a>" with its switches, dials and lamps."</li>
+    <li><a href="/boards">"Describe a board"</a>" and what its pins can do."</li>
+    <li>"Plan the wiring, and print the labels."</li>
+  </ol>
 }
 
 view NextStep() {

@@ -1,0 +1,1 @@
+.files { --gap: 0.4rem }

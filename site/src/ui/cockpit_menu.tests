@@ -1,0 +1,42 @@
+import test_tabs { BrowserTab, css, wait }
+import ./pages { open_with, saved_in, small_cockpit, totals }
+
+with test_tabs
+
+fn choose_file(tab: BrowserTab, text: Str) {
+  tab.add_file("cockpit.json", "application/json", text.bytes)
+  tab.type(css("input[type=file]"), "cockpit.json")
+  wait(100ms)
+}
+
+test "a cockpit that's saved to a file comes back after starting over" {
+  tab = open_with(small_cockpit())
+  tab.click("More for this cockpit")
+  tab.click("Rename cockpit")
+  tab.type("Name", "Hangar 2")
+  tab.click("Save")
+  before = saved_in(tab)
+  tab.click("Save file")
+  expect tab.downloads()[0].name == "Hangar 2.json"
+
+  tab.click("More for this cockpit")
+  tab.click("Start an empty cockpit")
+  tab.click("Replace")
+  expect totals(tab)[0] == "0 of 0" and tab.is_visible("List a panel")
+
+  choose_file(tab, tab.downloads()[0].body.utf8_lossy())
+  tab.click("Replace")
+  expect saved_in(tab) == before
+}
+
+test "nothing is replaced by a file that breaks a rule, or after Cancel" {
+  tab = open_with(small_cockpit())
+  choose_file(tab, json.encode(small_cockpit()).replace(`"limit":100`, `"limit":39`))
+  expect tab.is_visible(
+    "That isn't a cockpit file, or its wiring breaks a rule. Nothing was changed."
+  )
+  tab.click("More for this cockpit")
+  tab.click("Open the example")
+  tab.click("Cancel")
+  expect saved_in(tab) == small_cockpit()
+}
