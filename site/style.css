@@ -20,6 +20,7 @@ h1, h2, h3 { overflow-wrap: anywhere }
 /* The dark backdrop that hardware is drawn on. */
 .stage {
   background: radial-gradient(#ffffff12 1px, transparent 1px) 0 0 / 18px 18px, var(--stage);
+  border: 1px solid var(--plate);
   border-radius: 0.9rem;
   color: #e9edf2;
   overflow: hidden;

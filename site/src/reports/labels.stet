@@ -34,8 +34,14 @@ fn of_plug(parts: Parts, wired: Wires, board: Board, connector: Connector) -> Li
     ].filter_map(it => it)
 }
 
+// A row meets a selector or a three-way switch just once, at its common terminal.
 fn visits(parts: Parts, wire: Wire) -> Text {
-  wire.leads.map(lead => wording.lead_title(parts, lead)).join(", ")
+  stops = wire.leads.map(lead => {
+    control = parts.control(lead) else panic("a wire's controls exist")
+    if wire.role == :row and control.kind.has_common() { "{control.name} common" } else { control.title(lead.index) }
+  })
+
+  Set.of(stops).keys().join(", ")
 }
 
 // The one wire that's shared by the far side of all of these, if there are any.

@@ -24,3 +24,9 @@
 .kinds small { display: block; font-size: 0.75rem; font-weight: 400; color: var(--muted-foreground) }
 .short { max-width: 10rem }
 textarea { max-height: 12rem }
+
+@media (width < 36rem) {
+  .kinds { grid-template-columns: repeat(3, 1fr) }
+  .kinds label { flex-direction: column; gap: 0.25rem; font-size: 0.8rem; text-align: center }
+  .kinds small { display: none }
+}

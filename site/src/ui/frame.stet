@@ -26,7 +26,7 @@ pub view Frame(children: view()) {
     }}
   >
     <header>
-      <a class="brand" href="/">
+      <a class="brand" href="/" aria-label="Cockpit Wiring">
         <Icon name={icons.plane}/><span class="wide-only">"Cockpit Wiring"</span>
       </a>
       <nav>

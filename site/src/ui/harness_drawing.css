@@ -1,4 +1,5 @@
 .harness { display: block; width: 100%; user-select: none }
+a { text-decoration: none }
 text { font-size: 12px; fill: #e9edf2 }
 .name { font-weight: 650; letter-spacing: 0.08em; text-transform: uppercase }
 .note { text-anchor: end; fill: #b2bcc9; font-variant-numeric: tabular-nums }

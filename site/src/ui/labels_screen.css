@@ -6,7 +6,7 @@
 .paper section + section { margin-top: 6mm }
 .paper h2 { margin-bottom: 2mm; font-size: 10pt; break-after: avoid }
 
-.labels { display: grid; grid-template-columns: repeat(auto-fill, 44mm) }
+.labels { display: grid; grid-template-columns: repeat(auto-fill, minmax(42mm, 1fr)) }
 .label {
   display: flex;
   flex-direction: column;

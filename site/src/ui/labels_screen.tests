@@ -1,5 +1,5 @@
 import test_tabs { css }
-import ../rules/samples { lead_of }
+import ../rules/samples { lead_of, pin, wire }
 import ./pages { open_with, small_cockpit }
 
 with test_tabs
@@ -31,4 +31,18 @@ test "a wire is left out as soldered only once everything on it is" {
   expect tab.texts(css(".label strong")) == ["A J1.1", "A J1.2", "A J1.4", "A J1.6", "A J1 GND"]
   tab.type("Panel", "P2")
   expect tab.is_visible("No wires to label") and tab.is_disabled("Print")
+}
+
+test "a row's label names a three-way switch once, and each column names its own contact" {
+  var it = small_cockpit()
+  it.rewire(
+    List.filled_by(2, index => wire(it, "TRIM", :grid(pin(1, 1), pin(1, index + 2)), index: index))
+  )
+  tab = open_with(it, address: "/labels")
+  tab.click("One for each end")
+  expect tab.texts(css(".label")) == [
+    "A J1.1 Grid row TRIM common P1",
+    "A J1.2 Grid column TRIM up P1",
+    "A J1.3 Grid column TRIM down P1",
+  ]
 }

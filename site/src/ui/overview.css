@@ -24,7 +24,11 @@ dd { margin: 0 }
 progress { width: 100%; height: 0.35rem }
 
 @media (width < 56rem) {
-  .overview { grid-template-columns: minmax(0, 1fr); padding: 1rem }
+  .overview { grid-template-columns: minmax(0, 1fr); gap: 1rem; padding: 1rem }
+
+  /* The drawing comes before the totals. */
+  .overview > .stack { display: contents }
+  .totals { order: 1 }
 }
 
 .next-step { display: grid; justify-items: start; gap: 0.4rem }
