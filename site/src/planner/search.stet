@@ -3,6 +3,7 @@
 // answer each time.
 import random
 import ../reports/figures { Figures }
+import ../rules/boards { Board }
 import ../rules/connections { Connection }
 import ../rules/controls { PanelId }
 import ../rules/parts { Parts }
@@ -33,10 +34,13 @@ pub fn complete(parts: Parts, fixed: [Connection]) -> List<Connection> {
   var best = best_of(tries_to_fit, parts, fixed, work, sites)
 
   // Do without each board that has nothing fixed on it, if possible, starting with the smallest.
+  // Once one board has turned out to be needed, so are all that are just like it.
+  var needed = List<Board>()
   for spare in sites.filter(it => it.made.is_empty()).sorted_by(it => it.board.pins().size) {
+    if needed.any(board => board.is_like(spare.board)) { continue }
     fewer = sites.filter(it => it.board.id != spare.board.id)
     outcome = best_of(tries_to_save_a_board, parts, fixed, work, fewer)
-    if outcome.figures.unwired <= best.figures.unwired { sites = fewer }
+    if outcome.figures.unwired <= best.figures.unwired { sites = fewer } else { needed.push(spare.board) }
     if outcome.figures.cost() < best.figures.cost() { best = outcome }
   }
 

@@ -61,6 +61,11 @@ pub fn Connector.all_pins(self) -> List<Pin> { List.filled_by(@pins.size, index 
 
 pub fn Board.pins(self) -> List<Pin> { @connectors.flat_map(connector => connector.all_pins()) }
 
+// They differ only in their names.
+pub fn Board.is_like(self, other: Board) -> Bool {
+  @limit == other.limit and @connectors.map(it => it.pins) == other.connectors.map(it => it.pins)
+}
+
 // As it's printed on a label, such as "J2.5".
 pub fn Board.pin_name(self, pin: Pin) -> Text {
   connector = @connector(pin.connector) else panic("the board has no such connector")
