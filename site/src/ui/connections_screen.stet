@@ -1,13 +1,13 @@
 // The connection table, to search, tick off, print or take to a spreadsheet.
 import browser
 import icons { Icon }
-import extra/data_table { DataTable }
+import extra/data_table
 import ../reports/connection_table { Line }
 import ../workshop
 import ./frame { Frame }
 
 const columns = [
-  data_table.column("control", "Control"),
+  data_table.column("control", "Control", cell_class: "wrap"),
   data_table.column("panel", "Panel", filter: true),
   data_table.column("kind", "Kind"),
   data_table.column("board", "Board", filter: true),
@@ -44,7 +44,9 @@ pub view ConnectionsScreen() at "/connections" in Frame {
   <main class="screen">
     <header class="screen-heading">
       <hgroup>
-        <h1>"Connections"</h1>
+        <h1>
+          "Connections" if @table.shown_query.is_filtered() { " (filtered)" }
+        </h1>
         <p>
           "{workshop.parts.name}. A contact on a row needs a diode, with the stripe toward the row."
         </p>
@@ -52,22 +54,23 @@ pub view ConnectionsScreen() at "/connections" in Frame {
       <button on.click={download()}><Icon name={icons.download}/>"Download CSV"</button>
       <button on.click={Window.print()}><Icon name={icons.printer}/>"Print"</button>
     </header>
-    <DataTable
+    <data_table.Toolbar table={@table} class="toolbar">
+      if not @table.selected.is_empty() {
+        <button on.click={mark(true)}><Icon name={icons.lock}/>"Mark soldered"</button>
+        <button on.click={mark(false)}><Icon name={icons.lock_open}/>"Mark not soldered"</button>
+      }
+    </data_table.Toolbar>
+    <data_table.Table
       table={@table}
       label="Connections"
       empty="No controls are listed yet."
       class="connections"
     >
-      view buttons() {
-        if not @table.selected.is_empty() {
-          <button on.click={mark(true)}><Icon name={icons.lock}/>"Mark soldered"</button>
-          <button on.click={mark(false)}><Icon name={icons.lock_open}/>"Mark not soldered"</button>
-        }
-      }
       view cell(line, field) {
         <Cell line={line} field={field} text={@table.cell_text(line, field)}/>
       }
-    </DataTable>
+    </data_table.Table>
+    <data_table.Footer table={@table}/>
   </main>
 }
 

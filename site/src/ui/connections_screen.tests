@@ -39,3 +39,13 @@ test "the download has the lines that were searched for" {
   expect tab.downloads()[0].body.utf8()
     == "\u{feff}Panel,Control,Kind,Board,Pin,Other side,Status\r\nP1,FIRE,\"Lamp, 40 mA\",A,J1.6,J1 GND,Planned\r\n"
 }
+
+test "a printout has the table without its toolbar, and says if it's only a part" {
+  tab = open_with(small_cockpit(), address: "/connections")
+  expect tab.is_visible("Search") and tab.texts(css("h1")) == ["Connections"]
+  tab.type("Search", "P2")
+  wait(1s)
+  tab.set_printing(true)
+  expect not tab.is_visible("Search") and tab.is_visible("J2.2")
+  expect tab.texts(css("h1")) == ["Connections (filtered)"]
+}
