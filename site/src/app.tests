@@ -1,9 +1,79 @@
-import test_tabs { css, open_tab }
+import test_tabs { css, open_blank_tab, open_tab, role }
+import ./rules/cockpit { Cockpit }
+import ./ui/pages { open_with, plan, saved_in, small_cockpit, totals }
 
 with test_tabs
 
-test "a first visit shows the example" {
+const screens = ["Cockpit", "Panels", "Boards", "Connections", "Labels"]
+
+test "a first visit shows the example, whose new panel is planned without moving anything" {
+  set_time_limit(2m)
   tab = open_tab("/")
   expect tab.texts(css("h1")) == ["Twin turboprop trainer"]
   expect tab.texts(css(".plate.waiting text")) == ["Radios", "12 without pins"]
+  plan(tab)
+  expect totals(tab)[..2] == ["171 of 171", "33 of 204"] and tab.count(css(".plate.waiting")) == 0
+}
+
+test "Undo says so when it takes a solder mark away" {
+  tab = open_with(small_cockpit(), address: "/panels")
+  tab.click("Mark all soldered")
+  tab.click("Boards")
+  tab.press("control+z")
+  expect tab.is_visible("4 connections are no longer marked as soldered.")
+  tab.click("Redo")
+  expect saved_in(tab).soldered().size == 4
+}
+
+test "two tabs keep each other's work, and neither can undo the other's" {
+  first = open_with(small_cockpit(), address: "/panels")
+  second = open_tab("/panels")
+  first.click("S1: Planned")
+  first.click("Remove")
+  expect first.is_enabled("Undo")
+  second.click("Mark all soldered")
+  expect first.is_disabled("Undo") and first.is_visible("S2: Soldered")
+  expect second.texts(css(".engraving")) == ["S2", "S3", "FIRE", "TRIM"]
+}
+
+test "saved text that can't be read is reported" {
+  tab = open_blank_tab()
+  tab.store(:local, "cockpit", "oops")
+  tab.visit("/labels")
+  expect tab.is_visible(
+    "The cockpit that was saved in this browser can't be read, so this is the example."
+  )
+}
+
+test "every screen has something to say about an empty cockpit" {
+  set_time_limit(2m)
+  tab = open_with(Cockpit.empty())
+  hints = [
+    "List a panel",
+    "No panels yet",
+    "No boards yet",
+    "No controls are listed yet.",
+    "No wires to label",
+  ]
+  for at, screen in screens {
+    tab.click(role(:link, screen))
+    expect tab.is_visible(hints[at])
+  }
+}
+
+test "every screen fits a phone" {
+  set_time_limit(2m)
+  tab = open_tab("/")
+  tab.resize(360, 740)
+  for screen in screens {
+    tab.click(role(:link, screen))
+    expect not tab.overflows_horizontally(css("html"))
+  }
+}
+
+test "random use never breaks the page" {
+  set_time_limit(4m)
+  tab = open_with(small_cockpit(), address: each("/", "/panels", "/boards"))
+  tab.run_random_steps(80)
+  _ = saved_in(tab)
 }

@@ -98,10 +98,22 @@ pub fn replace_with(other: Cockpit) { _ = change(saved => saved = other) }
 
 pub fn step_back() {
   var restored = copy @cockpit
-  if @history.undo(edit restored) { @store.set(restored) }
+  if @history.undo(edit restored) { restore(restored) }
 }
 
 pub fn step_forward() {
   var restored = copy @cockpit
-  if @history.redo(edit restored) { @store.set(restored) }
+  if @history.redo(edit restored) { restore(restored) }
+}
+
+// Undo and Redo can take a solder mark away, perhaps on another screen, which mustn't go unnoticed.
+fn restore(version: Cockpit) {
+  unlocked = @cockpit.soldered().count(made => not version.connections.has(made))
+  @store.set(version)
+  if unlocked > 0 {
+    toasts.show(
+      "{unlocked.with_noun("connection is", "connections are")} no longer marked as soldered.",
+      kind: :warning,
+    )
+  }
 }

@@ -40,7 +40,12 @@ pub fn complete(parts: Parts, fixed: [Connection]) -> List<Connection> {
     if needed.any(board => board.is_like(spare.board)) { continue }
     fewer = sites.filter(it => it.board.id != spare.board.id)
     outcome = best_of(tries_to_save_a_board, parts, fixed, work, fewer)
-    if outcome.figures.unwired <= best.figures.unwired { sites = fewer } else { needed.push(spare.board) }
+    if outcome.figures.unwired <= best.figures.unwired {
+      sites = fewer
+    } else {
+      needed.push(spare.board)
+    }
+
     if outcome.figures.cost() < best.figures.cost() { best = outcome }
   }
 

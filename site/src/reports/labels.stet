@@ -38,7 +38,11 @@ fn of_plug(parts: Parts, wired: Wires, board: Board, connector: Connector) -> Li
 fn visits(parts: Parts, wire: Wire) -> Text {
   stops = wire.leads.map(lead => {
     control = parts.control(lead) else panic("a wire's controls exist")
-    if wire.role == :row and control.kind.has_common() { "{control.name} common" } else { control.title(lead.index) }
+    if wire.role == :row and control.kind.has_common() {
+      "{control.name} common"
+    } else {
+      control.title(lead.index)
+    }
   })
 
   Set.of(stops).keys().join(", ")

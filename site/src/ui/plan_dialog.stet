@@ -95,7 +95,14 @@ view Choice(title: Str, proposal: Proposal, is_best: Bool) {
 
 fn summary(proposal: Proposal) -> Text {
   Proposal { added, moved, dropped, .. } = proposal
-  if added + moved + dropped == 0 { return "There's nothing to add." }
+  if added + moved + dropped == 0 {
+    return if proposal.figures.unwired > 0 {
+      "Nothing more fits."
+    } else {
+      "There's nothing to add."
+    }
+  }
+
   adds = "Adds {added.with_noun("connection", "connections")}"
   if moved + dropped == 0 { return "{adds} and moves none." }
   drops = if dropped > 0 { " It takes away {dropped}." } else { "" }

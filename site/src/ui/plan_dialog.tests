@@ -71,6 +71,6 @@ test "a control that doesn't fit is named, with the reason" {
   plan(tab)
   open_plans(tab)
   expect tab.texts(css(".left-out strong")) == ["L2 (P1)"]
-  expect tab.is_visible(Obstacle.no_current.advice) and tab.is_visible("There's nothing to add.")
+  expect tab.is_visible(Obstacle.no_current.advice) and tab.is_visible("Nothing more fits.")
   expect tab.count(css("dialog section button")) == 0
 }
