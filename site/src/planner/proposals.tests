@@ -157,3 +157,10 @@ test "a selector that gains positions keeps to its soldered row, or stays direct
   it.rewire(Proposals(it).in_place.planned)
   expect it.connections.size == 13
 }
+
+test "a repack counts the connection that it takes away to make room for two" {
+  var it = cockpit_of([[control("HORN", :button)], toggles(2)], [board("A", [plain(2)])])
+  it.rewire([wire(it, "HORN", :direct(pin(1, 1)))])
+  repacked = Proposals(it).repacked else panic("two controls are better than one")
+  expect (repacked.added, repacked.moved, repacked.dropped) == (2, 0, 1)
+}

@@ -8,6 +8,7 @@ test "a board shows its load, its pins and the panel on each connector" {
   tab = open_with(small_cockpit(), address: "/boards")
   expect tab.is_visible("6 of 10 pins in use") and tab.is_visible("40 of 100 mA")
   expect tab.texts(css(".pin.used")) == ["1", "2", "3", "4", "6", "2"]
+  expect tab.attribute(css(".gauge span"), "style")?.contains("40%") == true
   expect tab.texts(css(".owner")) == ["P1", "P2"]
   expect tab.texts(css(".abilities")) == ["Input, Scan, Lamp", "Analog"]
 }

@@ -46,3 +46,13 @@ test "a row's label names a three-way switch once, and each column names its own
     "A J1.3 Grid column TRIM down P1",
   ]
 }
+
+test "ground keeps its label while anything on it is still to be soldered" {
+  var it = small_cockpit()
+  it.rewire([wire(it, "S1", :direct(pin(1, 1))), wire(it, "S2", :direct(pin(1, 2)))])
+  it.solder([lead_of(it, "S1")])
+  tab = open_with(it, address: "/labels")
+  tab.click("One for each end")
+  tab.click("Leave out what's soldered")
+  expect tab.texts(css(".label strong")) == ["A J1.2", "A J1 GND"]
+}

@@ -1,6 +1,7 @@
 import test_tabs { css }
 import ../planner/obstacles { Obstacle }
-import ./pages { open_with, saved_in, small_cockpit }
+import ../rules/samples { pin, wire }
+import ./pages { open_with, plan, saved_in, small_cockpit }
 
 with test_tabs
 
@@ -42,4 +43,17 @@ test "a panel in the drawing opens that panel" {
   tab = open_with(small_cockpit())
   tab.click("Open P2")
   expect tab.texts(css("h1")) == ["P2"] and tab.count(css(".matrix")) == 0
+}
+
+test "a control counts as wired, or as soldered, only once all of its leads are" {
+  var it = small_cockpit()
+  it.rewire(it.planned() + [wire(it, "TRIM", :direct(pin(1, 7)))])
+  tab = open_with(it, address: "/panels")
+  expect tab.is_visible("TRIM: Needs pins") and tab.texts(css(".panel-list .badge")) == ["1"]
+  plan(tab)
+  tab.click("TRIM: Planned")
+  tab.click("TRIM up is soldered")
+  expect tab.is_visible("TRIM: Planned") and tab.count(css(".panel-list .badge")) == 0
+  tab.click("TRIM down is soldered")
+  expect tab.is_visible("TRIM: Soldered")
 }

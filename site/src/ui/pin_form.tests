@@ -1,4 +1,5 @@
 import test_tabs { css, role }
+import ../rules/samples { board, cockpit_of, control, pins }
 import ./pages { open_with, saved_in, small_cockpit }
 
 with test_tabs
@@ -49,4 +50,21 @@ test "a lead that's soldered is locked in the form, while its partner can move" 
   tab.type("Pin for TRIM down", "J1.8 · free")
   tab.click("Save")
   expect tab.texts(css(".leads .pin-name")) == ["A J1.5", "A J1.8"]
+}
+
+test "a push encoder is moved to another board, where only its button joins a row" {
+  versatile = [pins(4, [:input, :scan, :encoder])].list()
+  tab = open_with(
+    cockpit_of([[control("HDG", :push_encoder)]], [board("A", versatile), board("B", versatile)]),
+    address: "/panels",
+  )
+  tab.click("HDG: Needs pins")
+  tab.click("Choose pins")
+  tab.type("Board", "B")
+  tab.type("Grid row", "J1.1 · free")
+  tab.type("Pin for HDG A", "J1.2 · free")
+  tab.type("Pin for HDG B", "J1.3 · free")
+  tab.type("Column for HDG push", "J1.4 · free")
+  tab.click("Save")
+  expect tab.texts(css(".leads .pin-name")) == ["B J1.2", "B J1.3", "B J1.1 × J1.4"]
 }
