@@ -46,7 +46,14 @@ view Details(panel: Panel, control: Control, on.close) {
   <ul class="leads">
     for lead in panel.leads(control) key lead { <LeadRow control={control} lead={lead}/> }
   </ul>
-  if @unwired.first() is some(it) { <p class="alert warning">{it.obstacle.advice}</p> }
+  if @unwired.first() is some(it) {
+    <p class="alert warning">
+      {it.obstacle.advice}
+      if it.obstacle is :no_current | :no_connector {
+        " Or plan the wiring again, which may make room."
+      }
+    </p>
+  }
   <div class="row actions">
     <button class="small" on.click={@is_editing = true}>"Edit"</button>
     <button class="small" disabled={not @can_move} on.click={@is_choosing_pins = true}>

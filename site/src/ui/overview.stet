@@ -22,7 +22,7 @@ pub view Overview() at "/" in Frame {
       if workshop.parts.panels.is_empty() or workshop.parts.boards.is_empty() { <FirstSteps/> }
       if not (workshop.parts.panels.is_empty() and workshop.parts.boards.is_empty()) {
         <Zoomable label="Harness" class="viewer"><HarnessDrawing/></Zoomable>
-        <p class="legend">"Pick a panel to open it. A striped cable is soldered."</p>
+        <p class="legend wide-only">"Pick a panel to open it. A striped cable is soldered."</p>
       }
     </div>
   </main>

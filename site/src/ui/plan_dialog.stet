@@ -6,6 +6,9 @@ import ../planner/obstacles { Obstacle }
 import ../planner/proposals { Proposal, Proposals }
 import ../workshop
 
+// How many of the controls that don't fit are named, for each reason.
+const most_named = 4
+
 var is_open = false
 
 pub fn open() { @is_open = true }
@@ -105,7 +108,12 @@ fn summary(proposal: Proposal) -> Text {
 
   adds = "Adds {added.with_noun("connection", "connections")}"
   if moved + dropped == 0 { return "{adds} and moves none." }
-  drops = if dropped > 0 { " It takes away {dropped}." } else { "" }
+  drops = if dropped > 0 {
+    " It also undoes {dropped.with_noun("connection", "connections")}."
+  } else {
+    ""
+  }
+
   "{adds} and moves {moved}, so print the labels again.{drops}"
 }
 
@@ -131,7 +139,9 @@ view LeftOut(proposal: Proposal) {
     if names.is_empty() { continue }
     <div class="alert warning left-out">
       <strong>
-        {names[..min(6, names.size)].join(", ")} if names.size > 6 { " and {names.size - 6} more" }
+        {names[..min(most_named, names.size)].join(", ")} if names.size > most_named {
+          " and {names.size - most_named} more"
+        }
       </strong>
       <p>{obstacle.advice}</p>
     </div>
