@@ -43,13 +43,14 @@ pub fn Board.connector(self, id: ConnectorId) -> read Connector? {
 
 // It's false for a pin that the board doesn't have.
 pub fn Board.can(self, pin: Pin, ability: Ability) -> Bool {
-  claim if result {
-    any connector in @connectors {
-      connector.id == pin.connector
-        and 0 <= pin.index < connector.pins.size
-        and connector.pins[pin.index].has(ability)
-    }
+  spec is_listed = any connector in @connectors {
+    connector.id == pin.connector
+      and 0 <= pin.index < connector.pins.size
+      and connector.pins[pin.index].has(ability)
   }
+
+  claim if result { is_listed }
+  claim if is_listed and @connectors.all_distinct(connector => connector.id) { result }
 
   connector = @connector(pin.connector) else return false
   0 <= pin.index < connector.pins.size and connector.pins[pin.index].has(ability)

@@ -1,6 +1,7 @@
 // A cockpit and its wiring. Other files can change one only through the methods here, so the claims
 // on the type hold whatever the planner proposes and whatever the page's handlers do.
 import json { Json }
+import ./boards { Ability, Board, Pin }
 import ./checks { Objection }
 import ./connections { Connection }
 import ./controls { ControlId, Lead }
@@ -16,7 +17,9 @@ pub type Cockpit { pub readonly parts: Parts, pub readonly connections: List<Con
     }
   }
   claim every board in @parts.boards { promises.is_within_limit(@parts, @connections, board) }
+  // A file is tested by the first of these, which is quick, and the second follows from it.
   claim @parts.ambiguity() is none
+  claim promises.is_unambiguous(@parts)
   claim every method except [unsolder] { promises.keeps_soldered(old @connections, @connections) }
 
 pub Cockpit is Json
@@ -27,7 +30,7 @@ pub type Refusal =
   | disturbs_soldered(Connection, Objection)
 
 pub fn Cockpit.new(parts: Parts) -> Cockpit {
-  claim succeeds == (parts.ambiguity() is none)
+  claim succeeds == promises.is_unambiguous(parts)
   claim if succeeds { result.parts == parts and result.connections.is_empty() }
 
   if parts.ambiguity() is some(found) { fail Refusal.ambiguous(found) }
@@ -163,4 +166,41 @@ pub proof fn does_no_harm(cockpit: Cockpit, one: Size, other: Size) {
       every (other_pin, _) in b.route.pins() { pin != other_pin }
     }
   }
+}
+
+// The promises look parts up by id. This goes through the lists instead, so that it can't share a
+// slip with the check: whichever parts have a connection's ids, its pins suit its control.
+pub proof fn pins_are_as_listed(cockpit: Cockpit, made: Connection) {
+  require cockpit.connections.has(made)
+
+  spec parts = cockpit.parts
+  claim any panel in parts.panels {
+    panel.id == made.lead.panel
+      and any control in panel.controls { control.id == made.lead.control }
+  }
+
+  claim any board in parts.boards { board.id == made.board }
+  claim every panel in parts.panels {
+    every control in panel.controls {
+      every board in parts.boards {
+        if control.id == made.lead.control and board.id == made.board {
+          0 <= made.lead.index < control.lead_count() and match made.route {
+            :direct(pin) => lists_pin(board, pin, control.need(made.lead.index))
+            :grid(row, column) => control.is_plain(made.lead.index)
+              and lists_pin(board, row, :scan)
+              and lists_pin(board, column, :input)
+          }
+        }
+      }
+    }
+  }
+}
+
+spec fn lists_pin(board: Board, pin: Pin, ability: Ability) -> Bool {
+  (any connector in board.connectors { connector.id == pin.connector })
+    and every connector in board.connectors {
+      if connector.id == pin.connector {
+        0 <= pin.index < connector.pins.size and connector.pins[pin.index].has(ability)
+      }
+    }
 }

@@ -1,5 +1,6 @@
 // The names that people give to panels, controls, boards and connectors.
 import unicode
+import ./promises
 
 // A longer name wouldn't fit on a wire's label.
 pub const longest_name = 32
@@ -12,8 +13,14 @@ pub fn read(typed: Str) -> Name? { Name.of(unicode.trim(typed)) }
 
 // Returns the first name that could be mistaken for an earlier one.
 pub fn first_repeated(names: [Text]) -> Text? {
+  claim (result is none) == promises.all_read_differently(names)
+
   var seen = Set<Text>()
-  for name in names {
+  for at, name in names {
+    invariant every key: Text {
+      seen.has(key) == any earlier in 0..at { unicode.name_key(names[earlier]) == key }
+    }
+
     key = unicode.name_key(name)
     if seen.has(key) { return name }
     seen.add(key)

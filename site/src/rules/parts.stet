@@ -2,7 +2,9 @@
 import json { Json }
 import ./boards { Board, BoardId }
 import ./controls { Control, ControlId, Lead, Panel, PanelId }
+import ./lemmas
 import ./names { Name }
+import ./promises
 
 pub data Parts {
   name: Name = "My cockpit",
@@ -36,6 +38,14 @@ pub fn Parts.control(self, lead: Lead) -> read Control? {
       and (any panel in @panels { panel.id == lead.panel and panel.controls.has(found) })
   }
 
+  claim if promises.has_own_ids(self) {
+    every panel in @panels {
+      every control in panel.controls {
+        if panel.id == lead.panel and control.id == lead.control { result == control }
+      }
+    }
+  }
+
   panel = try @panel(lead.panel)
   panel.controls.first_where(control => control.id == lead.control)
 }
@@ -45,6 +55,8 @@ pub fn Parts.has_lead(self, lead: Lead) -> Bool {
 }
 
 pub fn Parts.ambiguity(self) -> Ambiguity? {
+  claim (result is none) == promises.is_unambiguous(self)
+
   groups = [@panels.map(panel => panel.name), @boards.map(board => board.name)].list()
     + @panels.map(panel => panel.controls.map(control => control.name))
     + @boards.map(board => board.connectors.map(connector => connector.name))
@@ -52,19 +64,45 @@ pub fn Parts.ambiguity(self) -> Ambiguity? {
     if names.first_repeated(group) is some(name) { return :repeated_name(name) }
   }
 
+  prove promises.all_read_differently(groups[0]) and promises.all_read_differently(groups[1])
+  prove every at, panel in @panels { groups[2 + at] == panel.controls.map(it => it.name) }
+  prove every at, board in @boards {
+    groups[2 + @panels.size + at] == board.connectors.map(it => it.name)
+  }
+
   if @has_distinct_ids() { none } else { :repeated_id }
 }
 
 fn Parts.has_distinct_ids(self) -> Bool {
+  claim result == promises.has_own_ids(self)
+
   ids = @panels.map(panel => Int(panel.id))
     + @boards.map(board => Int(board.id))
     + @panels.flat_map(panel => panel.controls.map(control => Int(control.id)))
+  proof {
+    of_panels = @panels.map(panel => Int(panel.id))
+    of_boards = @boards.map(board => Int(board.id))
+    of_controls = @panels.flat_map(panel => panel.controls.map(control => Int(control.id)))
+    lemmas.pieces_are_distinct(@panels, panel => panel.controls.map(control => Int(control.id)))
+    lemmas.join_is_distinct(of_panels, of_boards)
+    lemmas.join_is_distinct(of_panels + of_boards, of_controls)
+    prove if promises.has_own_ids(self) { of_controls.all_distinct(it => it) }
+    prove if promises.has_own_ids(self) { (of_panels + of_boards).all_distinct(it => it) }
+    prove if promises.has_own_ids(self) {
+      every id in of_panels + of_boards { not of_controls.has(id) }
+    }
+  }
+
   are_distinct(ids)
     and ids.all(id => id < @next_id)
     and @boards.all(board => are_distinct(board.connectors.map(connector => Int(connector.id))))
 }
 
-fn are_distinct(ids: [Int]) -> Bool { Set.of(ids).size == ids.size }
+fn are_distinct(ids: [Int]) -> Bool {
+  claim result == ids.all_distinct(id => id)
+
+  Set.of(ids).size == ids.size
+}
 
 fn Parts.take_id(edit self) -> Int {
   @next_id += 1

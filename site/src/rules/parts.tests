@@ -1,4 +1,4 @@
-import ./samples { control }
+import ./samples { board, cockpit_of, control, pins, toggles }
 
 test "each kind of control has the leads that it needs" {
   knob = control("HDG", :push_encoder)
@@ -27,4 +27,26 @@ test "ids that are repeated, or that would be given out again, are ambiguous" {
   expect Parts { panels: [panel], next_id: 1 }.ambiguity() == :repeated_id
   expect Parts { panels: [panel, Panel { ..panel, name: "Right" }], next_id: 2 }.ambiguity()
     == :repeated_id
+}
+
+test "each kind of part needs a name and an id of its own" {
+  plain = [pins(1, [:input]), pins(1, [:input])].list()
+  fair = cockpit_of([toggles(2), toggles(1)], [board("A", plain), board("B", plain)]).parts
+  expect fair.ambiguity() is none
+
+  var it = copy fair
+  slip = each(0..8)
+  match slip {
+    0 => it.panels[1].name = "p1"
+    1 => it.boards[1].name = "a"
+    2 => it.boards[1].connectors[1].name = "j1"
+    3 => (it.panels[0].controls[0].name, it.panels[0].controls[1].name) = ("é", "e\u{301}")
+    4 => it.boards[1].id = it.boards[0].id
+    5 => it.boards[1].connectors[1].id = it.boards[1].connectors[0].id
+    6 => it.panels[1].controls[0].id = it.panels[0].controls[1].id
+    else => it.next_id -= 1
+  }
+
+  expect (it.ambiguity() is some(:repeated_name(_))) == (slip < 4)
+  expect (it.ambiguity() == :repeated_id) == (slip >= 4)
 }

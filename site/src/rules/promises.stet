@@ -1,9 +1,58 @@
 // What's always true of a cockpit's wiring. Only claims use these functions. The code that decides
 // what may be wired is in checks.stet, and is kept apart so that one slip can't change both.
+import unicode
 import ./boards { Ability, Board, BoardId, Pin }
 import ./connections { Connection, Route }
 import ./controls { Control }
 import ./parts { Parts }
+
+// Each part can be told from the others, by the program and by a person.
+pub spec fn is_unambiguous(parts: Parts) -> Bool { has_own_ids(parts) and has_own_names(parts) }
+
+// No two panels, controls or boards have one id, and none has an id that's still to be given out.
+// A connector's id only has to be its own on its board.
+pub spec fn has_own_ids(parts: Parts) -> Bool {
+  parts.panels.all_distinct(panel => panel.id)
+    and parts.boards.all_distinct(board => board.id)
+    and (every board in parts.boards {
+      Int(board.id) < parts.next_id and board.connectors.all_distinct(connector => connector.id)
+    })
+    and (every panel in parts.panels {
+      is_spare(parts, Int(panel.id))
+        and panel.controls.all_distinct(control => control.id)
+        and (every control in panel.controls {
+          is_spare(parts, Int(control.id))
+            and (every other in parts.panels {
+              Int(other.id) != Int(control.id)
+                and (other.id == panel.id or every it in other.controls { it.id != control.id })
+            })
+        })
+    })
+}
+
+// The id has been given out, and not to a board.
+spec fn is_spare(parts: Parts, id: Int) -> Bool {
+  id < parts.next_id and every board in parts.boards { Int(board.id) != id }
+}
+
+// A control's name only has to be its own on its panel, and a connector's on its board.
+pub spec fn has_own_names(parts: Parts) -> Bool {
+  all_read_differently(parts.panels.map(panel => panel.name))
+    and all_read_differently(parts.boards.map(board => board.name))
+    and (every panel in parts.panels { all_read_differently(panel.controls.map(it => it.name)) })
+    and (every board in parts.boards { all_read_differently(board.connectors.map(it => it.name)) })
+}
+
+pub spec fn all_read_differently(names: [Text]) -> Bool {
+  every later in 0..names.size {
+    every earlier in 0..later { not read_alike(names[later], names[earlier]) }
+  }
+}
+
+// They differ at most in their case, or in how an accent was typed.
+spec fn read_alike(one: Str, other: Str) -> Bool {
+  unicode.name_key(one) == unicode.name_key(other)
+}
 
 // The control exists, and so do the pins, which can do what it needs.
 pub fn has_right_pins(parts: Parts, connection: Connection) -> Bool {
