@@ -51,10 +51,20 @@ pub fn explain(parts: Parts, refusal: Refusal) -> Text {
     :ambiguous(:repeated_id) => "Two parts have the same id."
     :disturbs_soldered(_, :over_limit(_)) =>
       "The lamps that are soldered to this board would draw more than its limit."
-    :disturbs_soldered(connection, _) => "{lead_title(parts, connection.lead)} is soldered to {place(parts, connection)}, and this would undo that. Mark it as not soldered first."
+    :disturbs_soldered(connection, _) | :swaps_soldered(connection, :missing) =>
+      locked(parts, connection, "and this would undo that")
+    :swaps_soldered(connection, :other_kind) =>
+      locked(parts, connection, "so it can't become another kind of control")
+    :swaps_soldered(connection, :passed_name(name)) =>
+      locked(parts, connection, "so the name “{name}” can't pass from one part to another")
     :cannot_connect(connection, objection) =>
       "{lead_title(parts, connection.lead)} can't go there. {reason(parts, objection)}"
   }
+}
+
+fn locked(parts: Parts, connection: Connection, consequence: Str) -> Text {
+  title = lead_title(parts, connection.lead)
+  "{title} is soldered to {place(parts, connection)}, {consequence}. Mark it as not soldered first."
 }
 
 fn reason(parts: Parts, objection: Objection) -> Text {

@@ -62,6 +62,8 @@ pub fn Connector.all_pins(self) -> List<Pin> { List.filled_by(@pins.size, index 
 
 pub fn Board.pins(self) -> List<Pin> { @connectors.flat_map(connector => connector.all_pins()) }
 
+pub fn Board.connector_names(self) -> List<Text> { @connectors.map(connector => connector.name) }
+
 // They differ only in their names.
 pub fn Board.is_like(self, other: Board) -> Bool {
   @limit == other.limit and @connectors.map(it => it.pins) == other.connectors.map(it => it.pins)

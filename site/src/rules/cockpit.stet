@@ -7,6 +7,7 @@ import ./connections { Connection }
 import ./controls { ControlId, Lead }
 import ./parts { Ambiguity, Parts }
 import ./promises
+import ./swaps { Swap }
 
 pub type Cockpit { pub readonly parts: Parts, pub readonly connections: List<Connection> }
   claim every connection in @connections { promises.has_right_pins(@parts, connection) }
@@ -20,7 +21,7 @@ pub type Cockpit { pub readonly parts: Parts, pub readonly connections: List<Con
   // A file is tested by the first of these, which is quick, and the second follows from it.
   claim @parts.ambiguity() is none
   claim promises.is_unambiguous(@parts)
-  claim every method except [unsolder] { promises.keeps_soldered(old @connections, @connections) }
+  claim every method except [unsolder] { promises.keeps_soldered(old self, self) }
 
 pub Cockpit is Json
 
@@ -28,6 +29,7 @@ pub type Refusal =
   | ambiguous(Ambiguity)
   | cannot_connect(Connection, Objection)
   | disturbs_soldered(Connection, Objection)
+  | swaps_soldered(Connection, Swap)
 
 pub fn Cockpit.new(parts: Parts) -> Cockpit {
   claim succeeds == promises.is_unambiguous(parts)
@@ -53,19 +55,29 @@ fn Cockpit.connect(edit self, wanted: Connection) -> Objection? {
 }
 
 // Changes the parts. Planned connections that no longer fit are dropped, but if a soldered one
-// wouldn't fit, nothing changes.
+// wouldn't fit, or would join other parts than it did, nothing changes.
 pub fn Cockpit.revise(edit self, revised: Parts) {
   claim if fails { identical(self, old self) } else { @parts == revised }
   claim every connection in @connections { (old @connections).has(connection) }
 
   var next = Cockpit(revised)
-  for connection in @connections {
-    if connection.is_soldered and next.connect(connection) is some(found) {
-      fail Refusal.disturbs_soldered(connection, found)
+  for at, connection in @connections {
+    invariant next.parts == revised
+    invariant next.connections == @connections[..at].filter(it => it.is_soldered)
+    invariant every made in next.connections { promises.means_the_same(@parts, revised, made) }
+
+    if not connection.is_soldered { continue }
+    if next.connect(connection) is some(found) { fail Refusal.disturbs_soldered(connection, found) }
+    if swaps.find(@parts, revised, connection) is some(found) {
+      fail Refusal.swaps_soldered(connection, found)
     }
   }
 
   for connection in @connections {
+    invariant next.parts == revised
+    invariant every made in @connections { not made.is_soldered or next.connections.has(made) }
+    invariant every made in next.connections { @connections.has(made) }
+
     if not connection.is_soldered { _ = next.connect(connection) }
   }
 

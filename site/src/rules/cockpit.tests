@@ -1,3 +1,5 @@
+import ./boards { Connector }
+import ./controls { Kind }
 import ./samples { board, cockpit_of, control, lamp, lead_of, pin, pins, toggles, wire }
 
 fn bench() -> Cockpit {
@@ -94,6 +96,60 @@ test "what's soldered can't be moved or removed until it's unsoldered" {
   it.unsolder([lead])
   it.revise(revised)
   expect it.connections.is_empty()
+}
+
+// Its one connection would fit any of its connectors, and would suit a lamp.
+fn twins(is_soldered: Bool) -> Cockpit {
+  alike = [pins(2, [:input, :scan, :lamp]), pins(2, [:input, :scan, :lamp])].list()
+  var it = cockpit_of([toggles(2), toggles(2)], [board("A", alike), board("B", alike)])
+  it.rewire([Connection { ..wire(it, "S1", :direct(pin(1, 1))), is_soldered }]) catch _ {
+    panic("the sample breaks a rule")
+  }
+
+  it
+}
+
+test "a soldered control keeps its kind, even if its pin would suit another" {
+  var it = twins(true), revised = copy it.parts
+  revised.panels[0].controls[0].kind = each(Kind.lamp, :button, :three_way)
+  expect it.revise(revised) fails Refusal.swaps_soldered(_, :other_kind)
+
+  it = twins(false)
+  it.revise(revised)
+  expect it.connections.size == 1
+}
+
+test "no part takes the id or the name of one that's soldered, or gives it its own" {
+  var it = twins(true), revised = copy it.parts
+  edit plugs = revised.boards[0].connectors
+  edit switches = revised.panels[0].controls
+  slip = each(0..8)
+  match slip {
+    0 => (plugs[0].id, plugs[1].id) = (plugs[1].id, plugs[0].id)
+    1 => plugs = [Connector { ..plugs[1], id: plugs[0].id }]
+    2 => (plugs[0].name, plugs[1].name) = ("J2", "J1")
+    3 => (plugs[0].name, plugs[1].name) = ("J9", "j1")
+    4 => (plugs[0].name, plugs[1].name) = ("j2", "J9")
+    5 => (switches[0].id, switches[1].id) = (switches[1].id, switches[0].id)
+    6 => (revised.boards[0].name, revised.boards[1].name) = ("B", "A")
+    else => (revised.panels[0].name, revised.panels[1].name) = ("P2", "P1")
+  }
+
+  name = ["J2", "J2", "J2", "J1", "j2", "S2", "B", "P2"][slip]
+  expect it.revise(revised) fails Refusal.swaps_soldered(_, :passed_name(name))
+  it = twins(false)
+  expect it.revise(revised) succeeds
+}
+
+test "soldered parts can be renamed and reordered, and others can trade names" {
+  var it = twins(true), revised = copy it.parts
+  (revised.panels[0].name, revised.panels[0].controls[0].name) = ("Overhead", "BATT")
+  (revised.boards[0].name, revised.boards[0].connectors[0].name) = ("a", "Top")
+  (revised.boards[1].connectors[0].name, revised.boards[1].connectors[1].name) = ("J2", "J1")
+  revised.boards[0].connectors.reverse()
+  revised.boards.reverse()
+  it.revise(revised)
+  expect it.connections == twins(true).connections
 }
 
 test "a file reads back, unless it breaks a rule" {

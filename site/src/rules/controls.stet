@@ -90,6 +90,8 @@ pub fn Control.lead_name(self, index: Int) -> Text {
 // The control's name with the lead's, as in "FLAPS down".
 pub fn Control.title(self, index: Int) -> Text { "{@name} {@lead_name(index)}".trim() }
 
+pub fn Panel.control_names(self) -> List<Text> { @controls.map(control => control.name) }
+
 pub fn Panel.lead(self, control: Control, index: Int) -> Lead {
   Lead { panel: @id, control: control.id, index }
 }

@@ -29,12 +29,16 @@ pub fn first_repeated(names: [Text]) -> Text? {
   none
 }
 
+// Whether it could be mistaken for one of `taken`.
+pub fn is_among(name: Str, taken: [Text]) -> Bool {
+  key = unicode.name_key(name)
+  taken.any(other => unicode.name_key(other) == key)
+}
+
 // Returns the first of "J1", "J2" and so on that isn't among `taken`, if `stem` is "J".
 pub fn unused(stem: Str, taken: [Text]) -> Name {
   var number = 1
-  while taken.any(name => unicode.name_key(name) == unicode.name_key("{stem}{number}")) {
-    number += 1
-  }
+  while is_among("{stem}{number}", taken) { number += 1 }
 
   "{stem}{number}"
 }

@@ -54,6 +54,10 @@ pub fn Parts.has_lead(self, lead: Lead) -> Bool {
   @control(lead) is some(control) and 0 <= lead.index < control.lead_count()
 }
 
+pub fn Parts.panel_names(self) -> List<Text> { @panels.map(panel => panel.name) }
+
+pub fn Parts.board_names(self) -> List<Text> { @boards.map(board => board.name) }
+
 pub fn Parts.ambiguity(self) -> Ambiguity? {
   claim (result is none) == promises.is_unambiguous(self)
 

@@ -2,8 +2,9 @@
 // what may be wired is in checks.stet, and is kept apart so that one slip can't change both.
 import unicode
 import ./boards { Ability, Board, BoardId, Pin }
+import ./cockpit { Cockpit }
 import ./connections { Connection, Route }
-import ./controls { Control }
+import ./controls { Control, Lead }
 import ./parts { Parts }
 
 // Each part can be told from the others, by the program and by a person.
@@ -147,7 +148,67 @@ pub fn lamp_current(parts: Parts, connection: Connection, board: BoardId) -> Int
   }
 }
 
-// Whatever was soldered is still soldered, to the same pins of the same board.
-pub fn keeps_soldered(before: [Connection], after: [Connection]) -> Bool {
-  before.all(connection => not connection.is_soldered or after.has(connection))
+// Whatever was soldered is still soldered, from the same control to the same pins.
+pub spec fn keeps_soldered(before: Cockpit, after: Cockpit) -> Bool {
+  every made in before.connections {
+    if made.is_soldered {
+      after.connections.has(made) and means_the_same(before.parts, after.parts, made)
+    }
+  }
+}
+
+// A connection holds only ids. This says that they still stand for the parts that they did.
+pub spec fn means_the_same(before: Parts, after: Parts, made: Connection) -> Bool {
+  is_same_control(before, after, made.lead) and match made.route {
+    :direct(pin) => is_same_connector(before, after, made.board, pin)
+    :grid(row, column) => is_same_connector(before, after, made.board, row)
+      and is_same_connector(before, after, made.board, column)
+  }
+}
+
+pub spec fn is_same_control(before: Parts, after: Parts, lead: Lead) -> Bool {
+  old_panel = before.panel(lead.panel) else return false
+  new_panel = after.panel(lead.panel) else return false
+  was = before.control(lead) else return false
+  now = after.control(lead) else return false
+  was.kind == now.kind
+    and is_at_most_renamed(
+      old_panel.name,
+      new_panel.name,
+      before.panels.map(it => it.name),
+      after.panels.map(it => it.name),
+    )
+    and is_at_most_renamed(
+      was.name,
+      now.name,
+      old_panel.controls.map(it => it.name),
+      new_panel.controls.map(it => it.name),
+    )
+}
+
+pub spec fn is_same_connector(before: Parts, after: Parts, board: BoardId, pin: Pin) -> Bool {
+  old_board = before.board(board) else return false
+  new_board = after.board(board) else return false
+  was = old_board.connector(pin.connector) else return false
+  now = new_board.connector(pin.connector) else return false
+  is_at_most_renamed(
+    old_board.name,
+    new_board.name,
+    before.boards.map(it => it.name),
+    after.boards.map(it => it.name),
+  )
+    and is_at_most_renamed(
+      was.name,
+      now.name,
+      old_board.connectors.map(it => it.name),
+      new_board.connectors.map(it => it.name),
+    )
+}
+
+// People know a part by its name. So it's another part if it takes a name that one of its fellows
+// had, or if one of them takes the name that it had.
+pub spec fn is_at_most_renamed(was: Str, now: Str, before: [Text], after: [Text]) -> Bool {
+  read_alike(was, now)
+    or ((every name in before { not read_alike(name, now) })
+      and (every name in after { not read_alike(name, was) }))
 }

@@ -61,3 +61,21 @@ test "a pin that's soldered can't be taken away, even by replacing its connector
   tab.click("Remove board")
   expect tab.is_visible(refusal) and saved_in(tab) == it
 }
+
+test "a soldered connector can be renamed, but can't trade names with another" {
+  var it = small_cockpit()
+  it.solder([lead_of(it, "FUEL")])
+  tab = open_with(it, address: "/boards")
+  tab.click("Edit A")
+  tab.type("Name of connector 1", "J2")
+  tab.type("Name of connector 2", "J1")
+  tab.click("Save")
+  expect tab.texts(role(:alert)) == [
+    "FUEL is soldered to A J2.2, so the name “J1” can't pass from one part to another. Mark it as not soldered first.",
+  ]
+  tab.type("Name of connector 1", "J1")
+  tab.type("Name of connector 2", "Levers")
+  tab.click("Save")
+  expect tab.texts(css(".silk strong")) == ["J1", "Levers"]
+  expect saved_in(tab).soldered() == it.soldered()
+}

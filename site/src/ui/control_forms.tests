@@ -1,4 +1,5 @@
 import test_tabs { css, role }
+import ../rules/samples { lead_of, pin, wire }
 import ./pages { open_with, saved_in, small_cockpit }
 
 with test_tabs
@@ -61,6 +62,21 @@ test "a soldered lamp can be renamed and rated again, but not past the limit" {
   tab.type("Current in mA", "100")
   tab.click("Save")
   expect tab.is_visible("SMOKE: Soldered") and tab.texts(css(".leads .pin-name")) == ["A J1.6"]
+}
+
+test "a soldered toggle can't be edited into a lamp" {
+  var it = small_cockpit()
+  it.rewire([wire(it, "S1", :direct(pin(1, 1)))])
+  it.solder([lead_of(it, "S1")])
+  tab = open_with(it, address: "/panels")
+  tab.click("S1: Soldered")
+  tab.click("Edit")
+  tab.click("Lamp")
+  tab.click("Save")
+  expect tab.texts(role(:alert)) == [
+    "S1 is soldered to A J1.1, so it can't become another kind of control. Mark it as not soldered first.",
+  ]
+  expect saved_in(tab) == it
 }
 
 test "a control or a panel can be removed only while it isn't soldered" {
