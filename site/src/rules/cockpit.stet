@@ -46,6 +46,7 @@ pub fn Cockpit.empty() -> Cockpit {
 // Makes the connection, or returns why it can't be made.
 fn Cockpit.connect(edit self, wanted: Connection) -> Objection? {
   claim result == checks.objection(@parts, old @connections, wanted)
+  claim (result is none) == promises.is_sound(@parts, old @connections + [wanted])
   claim @parts == old @parts
   claim @connections == if result is none { old @connections + [wanted] } else { old @connections }
 
@@ -54,43 +55,76 @@ fn Cockpit.connect(edit self, wanted: Connection) -> Objection? {
   none
 }
 
+// Makes each of these that still fits when its turn comes.
+fn Cockpit.connect_what_fits(edit self, wanted: [Connection]) {
+  claim @parts == old @parts
+  claim @connections.starts_with(old @connections)
+  claim every made in @connections { (old @connections).has(made) or wanted.has(made) }
+  claim drops_only_misfits(wanted, self)
+
+  for at, connection in wanted {
+    invariant @parts == old @parts and @connections.starts_with(old @connections)
+    invariant every made in @connections { (old @connections).has(made) or wanted.has(made) }
+    invariant drops_only_misfits(wanted[..at], self)
+
+    prove every earlier in wanted[..at] {
+      if promises.is_sound(@parts, @connections + [connection] + [earlier]) {
+        promises.is_sound(@parts, @connections + [earlier])
+      }
+    } by {
+      promises.stays_unsound(@parts, @connections, connection, earlier)
+    }
+
+    _ = @connect(connection)
+  }
+}
+
+// Each of `wanted` is in the cockpit, unless adding it would break a rule.
+spec fn drops_only_misfits(wanted: [Connection], cockpit: Cockpit) -> Bool {
+  every made in wanted {
+    cockpit.connections.has(made)
+      or not promises.is_sound(cockpit.parts, cockpit.connections + [made])
+  }
+}
+
 // Changes the parts. Planned connections that no longer fit are dropped, but if a soldered one
 // wouldn't fit, or would join other parts than it did, nothing changes.
 pub fn Cockpit.revise(edit self, revised: Parts) {
+  spec fixed = (old @connections).filter(it => it.is_soldered)
+  claim succeeds
+    == (promises.is_unambiguous(revised)
+      and promises.is_sound(revised, fixed)
+      and every made in fixed { promises.means_the_same(old @parts, revised, made) })
   claim if fails { identical(self, old self) } else { @parts == revised }
   claim every connection in @connections { (old @connections).has(connection) }
+  claim drops_only_misfits(old @connections, self)
 
   var next = Cockpit(revised)
-  for at, connection in @connections {
-    invariant next.parts == revised
-    invariant next.connections == @connections[..at].filter(it => it.is_soldered)
-    invariant every made in next.connections { promises.means_the_same(@parts, revised, made) }
+  soldered = @soldered()
+  prove soldered == fixed
+  for at, connection in soldered {
+    invariant next.parts == revised and next.connections == soldered[..at]
+    invariant every done in 0..at { promises.means_the_same(@parts, revised, soldered[done]) }
 
-    if not connection.is_soldered { continue }
+    proof promises.start_is_sound(revised, soldered[..at] + [connection], soldered[at + 1..])
+    prove soldered[..at] + [connection] + soldered[at + 1..] == soldered
     if next.connect(connection) is some(found) { fail Refusal.disturbs_soldered(connection, found) }
     if swaps.find(@parts, revised, connection) is some(found) {
       fail Refusal.swaps_soldered(connection, found)
     }
   }
 
-  for connection in @connections {
-    invariant next.parts == revised
-    invariant every made in @connections { not made.is_soldered or next.connections.has(made) }
-    invariant every made in next.connections { @connections.has(made) }
-
-    if not connection.is_soldered { _ = next.connect(connection) }
-  }
-
+  prove every made in @connections { not made.is_soldered or soldered.has(made) }
+  prove every made in soldered { promises.means_the_same(@parts, revised, made) }
+  next.connect_what_fits(@planned())
   self = next
 }
 
 // Replaces all that isn't soldered. If any of `wanted` can't be made, nothing changes.
 pub fn Cockpit.rewire(edit self, wanted: [Connection]) {
-  claim if fails { identical(self, old self) }
-  claim if succeeds {
-    @connections == (old @connections).filter(it => it.is_soldered) + wanted
-  }
-
+  spec fixed = (old @connections).filter(it => it.is_soldered)
+  claim succeeds == promises.is_sound(old @parts, fixed + wanted)
+  claim if fails { identical(self, old self) } else { @connections == fixed + wanted }
   claim @parts == old @parts
 
   var next = Cockpit(@parts)
@@ -98,6 +132,8 @@ pub fn Cockpit.rewire(edit self, wanted: [Connection]) {
   for at, connection in all {
     invariant next.parts == @parts and next.connections == all[..at]
 
+    proof promises.start_is_sound(@parts, all[..at] + [connection], all[at + 1..])
+    prove all[..at] + [connection] + all[at + 1..] == all
     if next.connect(connection) is some(found) { fail Refusal.cannot_connect(connection, found) }
   }
 
@@ -112,12 +148,31 @@ pub fn Cockpit.rewire_control(
   wanted: [Connection],
   displaces: Bool,
 ) {
+  spec fixed = (old @connections).filter(it => it.is_soldered)
+  spec rest = (old @connections).filter(it => not it.is_soldered and it.lead.control != control)
+  claim succeeds
+    == promises.is_sound(old @parts, if displaces { fixed + wanted } else { fixed + rest + wanted })
   claim if fails { identical(self, old self) }
+  claim @parts == old @parts
 
-  others = @planned().filter(connection => connection.lead.control != control)
+  // The control gets just what was asked for, and other controls lose only what's in its way.
+  claim if succeeds {
+    every made in wanted { @connections.has(made) }
+  }
+
+  claim if succeeds {
+    every made in @connections { (fixed + rest + wanted).has(made) }
+  }
+
+  claim drops_only_misfits(rest, self)
+  claim if not displaces {
+    every made in rest { @connections.has(made) }
+  }
+
+  others = @connections.filter(it => not it.is_soldered and it.lead.control != control)
   if not displaces { return @rewire(others + wanted) }
   @rewire(wanted)
-  for connection in others { _ = @connect(connection) }
+  @connect_what_fits(others)
 }
 
 pub fn Cockpit.solder(edit self, leads: [Lead]) {

@@ -80,6 +80,35 @@ test "a lower limit drops a planned lamp, and never the soldered one that was li
   expect it.revise(revised) fails Refusal.disturbs_soldered(_, :over_limit(40))
 }
 
+test "an edit drops only the planned connections that no longer fit" {
+  var it = bench()
+  kept = [wire(it, "S1", :grid(pin(1, 1), pin(1, 2))), wire(it, "L2", :direct(pin(1, 3)))].list()
+  it.rewire([wire(it, "L1", :direct(pin(1, 4))), wire(it, "S2", :direct(pin(1, 6)))].list() + kept)
+  var revised = copy it.parts
+  revised.boards[0].limit = 59
+  revised.boards[0].connectors[0].pins.truncate(5)
+  it.revise(revised)
+  expect it.connections == kept
+}
+
+test "a control that's moved by hand leaves its old pin, and displaces only what's in its way" {
+  var it = bench()
+  (first, second, third) = (
+    wire(it, "S1", :direct(pin(1, 1))),
+    wire(it, "S2", :direct(pin(1, 2))),
+    wire(it, "S3", :direct(pin(1, 3))),
+  )
+  it.rewire([first, second, third])
+  (to_free, to_taken) = (wire(it, "S1", :direct(pin(1, 4))), wire(it, "S1", second.route))
+  it.rewire_control(first.lead.control, [to_free], each(false, true))
+  expect Set.of(it.connections) == Set.of([to_free, second, third])
+  expect it.rewire_control(first.lead.control, [to_taken], false) fails Refusal.cannot_connect(_, _)
+  it.rewire_control(first.lead.control, [to_taken], true)
+  expect Set.of(it.connections) == Set.of([to_taken, third])
+  it.rewire_control(first.lead.control, [], false)
+  expect it.connections == [third]
+}
+
 test "what's soldered can't be moved or removed until it's unsoldered" {
   var it = bench()
   it.rewire([wire(it, "S1", :direct(pin(1, 1)))])

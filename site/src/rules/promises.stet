@@ -148,6 +148,37 @@ pub fn lamp_current(parts: Parts, connection: Connection, board: BoardId) -> Int
   }
 }
 
+// These connections can all be made together.
+pub spec fn is_sound(parts: Parts, all: [Connection]) -> Bool {
+  (every made in all { has_right_pins(parts, made) })
+    and (every later in 0..all.size {
+      every earlier in 0..later { get_along(parts, all[later], all[earlier]) }
+    })
+    and (every board in parts.boards {
+      all.sum(made => lamp_current(parts, made, board.id)) <= board.limit
+    })
+}
+
+// Leaving connections out never makes the rest unsound.
+pub proof fn start_is_sound(parts: Parts, start: [Connection], rest: [Connection]) {
+  claim if is_sound(parts, start + rest) { is_sound(parts, start) }
+
+  prove every at in 0..start.size { (start + rest)[at] == start[at] }
+}
+
+// What has no room now has none after more is added.
+pub proof fn stays_unsound(
+  parts: Parts,
+  made: [Connection],
+  added: Connection,
+  wanted: Connection,
+) {
+  claim if is_sound(parts, made + [added] + [wanted]) { is_sound(parts, made + [wanted]) }
+
+  all = made + [added] + [wanted]
+  prove all[made.size + 1] == wanted and every at in 0..made.size { all[at] == made[at] }
+}
+
 // Whatever was soldered is still soldered, from the same control to the same pins.
 pub spec fn keeps_soldered(before: Cockpit, after: Cockpit) -> Bool {
   every made in before.connections {
@@ -159,6 +190,10 @@ pub spec fn keeps_soldered(before: Cockpit, after: Cockpit) -> Bool {
 
 // A connection holds only ids. This says that they still stand for the parts that they did.
 pub spec fn means_the_same(before: Parts, after: Parts, made: Connection) -> Bool {
+  opaque
+
+  claim if before == after and has_right_pins(before, made) { result }
+
   is_same_control(before, after, made.lead) and match made.route {
     :direct(pin) => is_same_connector(before, after, made.board, pin)
     :grid(row, column) => is_same_connector(before, after, made.board, row)
