@@ -1,11 +1,38 @@
 // Cockpit Panel Wiring. Each screen has a file in ui/, and an address of its own.
 import calls { CallError }
+import widgets/dialog
 import ./ui/boards_screen
 import ./ui/connections_screen
 import ./ui/frame { Frame }
+import ./ui/inspector
 import ./ui/labels_screen
 import ./ui/overview
+import ./ui/panel_actions
 import ./ui/panel_screen
+import ./workshop
+
+// Whatever a handler does to the saved cockpit, it does in one of four ways. `change` is proved to
+// keep what's soldered, and `restore`, for Undo and Redo, to warn if it doesn't.
+claim never uses Storage.set except [workshop.save]
+
+claim never uses workshop.save except [
+  workshop.change,
+  workshop.restore,
+  workshop.unsolder,
+  workshop.replace_with,
+]
+
+claim never uses workshop.restore except [workshop.step_back, workshop.step_forward]
+
+// A mark is taken off only by the three controls that say so.
+claim never uses workshop.unsolder except [
+  inspector.unlock_lead,
+  panel_actions.unlock_panel,
+  connections_screen.unlock_lines,
+]
+
+// The whole cockpit is replaced only once the builder has agreed.
+claim before workshop.replace_with(_) { dialog.confirm returned true }
 
 view Missing(error: CallError) at else in Frame {
   <main class="flow narrow">

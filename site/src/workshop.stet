@@ -7,10 +7,11 @@ import ./reports/figures { Figures }
 import ./reports/progress { Progress }
 import ./reports/wires { Wires }
 import ./reports/wording
-import ./rules/cockpit { Cockpit, Refusal }
+import ./rules/cockpit { Cockpit, Edit }
 import ./rules/connections { Connection }
 import ./rules/controls { Control, ControlId, Lead, Panel, PanelId }
 import ./rules/parts { Parts }
+import ./rules/promises
 
 var history = undo.History<Cockpit>.new(max_steps: 100)
 
@@ -38,27 +39,39 @@ pub fn hue(panel: PanelId) -> Int {
   (70 + 137 * (@parts.panels.find_where(it => it.id == panel) else 0)) % 360
 }
 
-// Makes a change as one step for Undo. Returns why it was refused, if it was.
-fn change(make_change: pure fn(edit Cockpit) fails Refusal) -> Text? {
-  before = @store.change(saved => {
+// Changes the newest saved cockpit, and returns what it was. app.stet limits who may call this.
+fn save<E>(make_change: pure fn(edit Cockpit) fails E) -> Cockpit {
+  @store.change(saved => {
     was = copy saved
     make_change(edit saved)
     was
+  })
+}
+
+// Makes what was just saved one step for Undo.
+fn remember(before: Cockpit) {
+  if before != @cockpit { @history.record(before) }
+}
+
+// Makes an edit, and returns why it was refused, if it was. `choose` is given the newest parts, and
+// never the cockpit itself, so no handler can get round the Cockpit's methods.
+fn change(choose: pure fn(Parts) -> Edit) -> Text? {
+  before = save(saved => {
+    claim promises.keeps_soldered(old saved, saved)
+
+    saved.apply(choose(saved.parts))
   }) catch refusal {
     return wording.explain(@parts, refusal)
   }
 
-  if before != @cockpit { @history.record(before) }
+  remember(before)
   none
 }
 
 // The same, but it warns if the change costs a control the pins that it had, unless that's `meant`.
-fn change_and_warn(
-  make_change: pure fn(edit Cockpit) fails Refusal,
-  meant: ControlId? = none,
-) -> Text? {
+fn change_and_warn(choose: pure fn(Parts) -> Edit, meant: ControlId? = none) -> Text? {
   wired_before = @by_lead.keys().filter(lead => lead.control != meant)
-  problem = change(make_change)
+  problem = change(choose)
   lost = wired_before.count(lead => not @by_lead.has(lead) and @parts.has_lead(lead))
   if lost > 0 {
     counted =
@@ -70,15 +83,15 @@ fn change_and_warn(
 }
 
 pub fn revise(make_change: pure fn(edit Parts)) -> Text? {
-  change_and_warn(saved => {
-    var revised = copy saved.parts
+  change_and_warn(newest => {
+    var revised = copy newest
     make_change(edit revised)
-    saved.revise(revised)
+    :revise(revised)
   })
 }
 
 pub fn rewire_control(control: ControlId, wanted: [Connection], displaces: Bool) -> Text? {
-  change_and_warn(saved => saved.rewire_control(control, wanted, displaces), meant: control)
+  change_and_warn(_ => :rewire_control(control, wanted, displaces), meant: control)
 }
 
 pub fn remove(name: Text, take_out: pure fn(edit Parts)) {
@@ -88,13 +101,13 @@ pub fn remove(name: Text, take_out: pure fn(edit Parts)) {
   }
 }
 
-pub fn rewire(planned: [Connection]) -> Text? { change(saved => saved.rewire(planned)) }
+pub fn rewire(planned: [Connection]) -> Text? { change(_ => :rewire(planned)) }
 
-pub fn mark_soldered(leads: [Lead], is_soldered: Bool) {
-  _ = change(saved => if is_soldered { saved.solder(leads) } else { saved.unsolder(leads) })
-}
+pub fn solder(leads: [Lead]) { _ = change(_ => :solder(leads)) }
 
-pub fn replace_with(other: Cockpit) { _ = change(saved => saved = other) }
+pub fn unsolder(leads: [Lead]) { remember(save(saved => saved.unsolder(leads))) }
+
+pub fn replace_with(other: Cockpit) { remember(save(saved => saved = other)) }
 
 pub fn step_back() {
   var restored = copy @cockpit
@@ -107,9 +120,12 @@ pub fn step_forward() {
 }
 
 // Undo and Redo can take a solder mark away, perhaps on another screen, which mustn't go unnoticed.
-fn restore(version: Cockpit) {
-  unlocked = @cockpit.soldered().count(made => not version.connections.has(made))
-  @store.set(version)
+fn restore(version: Cockpit) { warn_of_lost_marks(save(saved => saved = version), version) }
+
+fn warn_of_lost_marks(was: Cockpit, now: Cockpit) {
+  claim promises.keeps_soldered(was, now) or toasts.show(kind: :warning) called
+
+  unlocked = was.marks_lost_in(now)
   if unlocked > 0 {
     toasts.show(
       "{unlocked.with_noun("connection is", "connections are")} no longer marked as soldered.",

@@ -31,6 +31,13 @@ pub type Refusal =
   | disturbs_soldered(Connection, Objection)
   | swaps_soldered(Connection, Swap)
 
+// The changes that leave what's soldered alone.
+pub type Edit =
+  | revise(Parts)
+  | rewire(List<Connection>)
+  | rewire_control(ControlId, wanted: List<Connection>, displaces: Bool)
+  | solder(List<Lead>)
+
 pub fn Cockpit.new(parts: Parts) -> Cockpit {
   claim succeeds == promises.is_unambiguous(parts)
   claim if succeeds { result.parts == parts and result.connections.is_empty() }
@@ -41,6 +48,15 @@ pub fn Cockpit.new(parts: Parts) -> Cockpit {
 
 pub fn Cockpit.empty() -> Cockpit {
   Cockpit(Parts {}) catch _ { panic("an empty list repeats nothing") }
+}
+
+pub fn Cockpit.apply(edit self, change: Edit) {
+  match change {
+    :revise(revised) => @revise(revised)
+    :rewire(wanted) => @rewire(wanted)
+    :rewire_control(control, wanted, displaces) => @rewire_control(control, wanted, displaces)
+    :solder(leads) => @solder(leads)
+  }
 }
 
 // Makes the connection, or returns why it can't be made.
@@ -203,6 +219,16 @@ pub fn Cockpit.soldered(self) -> List<Connection> { @connections.filter(it => it
 
 // The connections that are only on paper, and so may still move.
 pub fn Cockpit.planned(self) -> List<Connection> { @connections.filter(it => not it.is_soldered) }
+
+// How many soldered connections would be unlocked, or join other parts, if `other` took its place.
+pub fn Cockpit.marks_lost_in(self, other: Cockpit) -> Int {
+  claim result >= 0 and (result == 0) == promises.keeps_soldered(self, other)
+
+  @connections.count(
+    made => made.is_soldered
+      and (not other.connections.has(made) or swaps.find(@parts, other.parts, made) is not none)
+  )
+}
 
 pub fn Cockpit.connection(self, lead: Lead) -> Connection? {
   @connections.first_where(connection => connection.lead == lead)

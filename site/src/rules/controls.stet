@@ -99,3 +99,5 @@ pub fn Panel.lead(self, control: Control, index: Int) -> Lead {
 pub fn Panel.leads(self, control: Control) -> List<Lead> {
   List.filled_by(control.lead_count(), index => @lead(control, index))
 }
+
+pub fn Panel.all_leads(self) -> List<Lead> { @controls.flat_map(control => @leads(control)) }

@@ -1,10 +1,12 @@
 import test_tabs { BrowserTab, css, wait }
+import ../rules/samples { lead_of, pin, wire }
 import ./pages { open_with, saved_in, small_cockpit, totals }
 
 with test_tabs
 
 fn choose_file(tab: BrowserTab, text: Str) {
   tab.add_file("cockpit.json", "application/json", text.bytes)
+  tab.click("Open file")
   tab.type(css("input[type=file]"), "cockpit.json")
   wait(100ms)
 }
@@ -39,4 +41,21 @@ test "nothing is replaced by a file that breaks a rule, or after Cancel" {
   tab.click("Open the example")
   tab.click("Cancel")
   expect saved_in(tab) == small_cockpit()
+}
+
+test "undoing a replacement warns if the same pins stay soldered, but to another control" {
+  var toggle = small_cockpit()
+  toggle.rewire([wire(toggle, "S1", :direct(pin(1, 1)))])
+  var button = copy toggle, revised = copy toggle.parts
+  revised.panels[0].controls[0].kind = :button
+  button.revise(revised)
+  toggle.solder([lead_of(toggle, "S1")])
+  button.solder([lead_of(toggle, "S1")])
+
+  tab = open_with(toggle)
+  choose_file(tab, json.encode(button))
+  tab.click("Replace")
+  expect saved_in(tab) == button
+  tab.click("Undo")
+  expect saved_in(tab) == toggle and tab.is_visible("1 connection is no longer marked as soldered.")
 }

@@ -27,7 +27,8 @@ pub view ConnectionsScreen() at "/connections" in Frame {
   )
 
   fn mark(is_soldered: Bool) {
-    workshop.mark_soldered(@table.rows_when_selected().map(line => line.lead), is_soldered)
+    ticked = @table.rows_when_selected()
+    if is_soldered { workshop.solder(ticked.map(line => line.lead)) } else { unlock_lines(ticked) }
     @table.clear_selection()
   }
 
@@ -73,6 +74,8 @@ pub view ConnectionsScreen() at "/connections" in Frame {
     <data_table.Footer table={@table}/>
   </main>
 }
+
+fn unlock_lines(ticked: [Line]) { workshop.unsolder(ticked.map(line => line.lead)) }
 
 view Cell(line: Line, field: Str, text: Str) {
   match field {

@@ -100,10 +100,12 @@ view LeadRow(control: Control, lead: Lead) {
           type="checkbox"
           aria-label="{title} is soldered"
           checked={made.is_soldered}
-          on.change={workshop.mark_soldered([lead], checked)}
+          on.change={if checked { workshop.solder([lead]) } else { unlock_lead(lead) }}
         />
         "Soldered"
       </label>
     }
   </li>
 }
+
+fn unlock_lead(lead: Lead) { workshop.unsolder([lead]) }

@@ -40,7 +40,6 @@ type Form = adding_controls | renaming
 pub view PanelActions(panel: Panel, totals: Figures) {
   var form: Form? = none
   var problem: Text? = none
-  live leads = panel.controls.flat_map(control => panel.leads(control))
 
   fn rename(name: Name) {
     id = panel.id
@@ -50,17 +49,14 @@ pub view PanelActions(panel: Panel, totals: Figures) {
 
   <button on.click={@form = :adding_controls}><Icon name={icons.plus}/>"Add controls"</button>
   if totals.soldered < totals.connections {
-    <button on.click={workshop.mark_soldered(@leads, true)}>
+    <button on.click={workshop.solder(panel.all_leads())}>
       <Icon name={icons.lock}/>"Mark all soldered"
     </button>
   }
   <menus.Menu aria-label="More for this panel" class="ghost icon">
     view label() { <Icon name={icons.ellipsis}/> }
     <menus.MenuItem on.click={(@form, @problem) = (:renaming, none)}>"Rename panel"</menus.MenuItem>
-    <menus.MenuItem
-      disabled={totals.soldered == 0}
-      on.click={workshop.mark_soldered(@leads, false)}
-    >
+    <menus.MenuItem disabled={totals.soldered == 0} on.click={unlock_panel(panel)}>
       "Mark all not soldered"
     </menus.MenuItem>
     <menus.MenuItem
@@ -85,3 +81,5 @@ pub view PanelActions(panel: Panel, totals: Figures) {
     none => {}
   }
 }
+
+fn unlock_panel(panel: Panel) { workshop.unsolder(panel.all_leads()) }
