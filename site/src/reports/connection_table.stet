@@ -5,6 +5,8 @@ import ../rules/boards { Board }
 import ../rules/cockpit { Cockpit }
 import ../rules/connections { Connection }
 import ../rules/controls { Control, Lead, Panel }
+import ../rules/promises
+import ./paperwork
 import ./progress { Progress }
 
 // `pin` reads or drives the lead, and `other_side` is where the control's other terminals go.
@@ -22,21 +24,34 @@ pub data Line {
 pub Line is fields.Fields
 
 pub fn lines(cockpit: Cockpit) -> List<Line> {
+  // Each lead has one line, there are no others, and each line is right.
+  claim result.all_distinct(line => line.lead)
+  claim every lead: Lead {
+    promises.is_listed(cockpit.parts, lead) == any line in result { line.lead == lead }
+  }
+
+  claim every line in result { paperwork.is_true_line(cockpit, line) }
+
   by_lead = Map.of(cockpit.connections, made => (made.lead, made))
-  cockpit.parts.panels.flat_map(
-    panel => panel.controls.flat_map(control => panel.leads(control).map(lead => {
-      unwired = unwired_line(panel, control, lead)
-      made = by_lead.get(lead) else return unwired
-      board = cockpit.parts.board(made.board) else panic("a connection's board exists")
-      Line {
-        ..unwired,
-        status: progress.of_connection(made).label,
-        board: board.name,
-        pin: board.pin_name(made.route.own_pin()),
-        other_side: other_side(board, control, made),
-      }
-    }))
-  )
+  cockpit.parts.leads().map(lead => line_of(cockpit, lead, by_lead.get(lead)))
+}
+
+fn line_of(cockpit: Cockpit, lead: Lead, connection: Connection?) -> Line {
+  claim result.lead == lead
+  claim if connection == cockpit.connection(lead) { paperwork.is_true_line(cockpit, result) }
+
+  panel = cockpit.parts.panel(lead.panel) else panic("a lead's panel exists")
+  control = cockpit.parts.control(lead) else panic("a lead's control exists")
+  unwired = unwired_line(panel, control, lead)
+  made = connection else return unwired
+  board = cockpit.parts.board(made.board) else panic("a connection's board exists")
+  Line {
+    ..unwired,
+    status: progress.of_connection(made).label,
+    board: board.name,
+    pin: board.pin_name(made.route.own_pin()),
+    other_side: other_side(board, control, made),
+  }
 }
 
 fn unwired_line(panel: Panel, control: Control, lead: Lead) -> Line {

@@ -1,7 +1,9 @@
 // The things that are mounted on a panel, and the wires that each of them needs.
 import json { Json }
 import ./boards { Ability }
+import ./lemmas
 import ./names { Name }
+import ./promises
 
 pub type PanelId = distinct Int
 pub type ControlId = distinct Int
@@ -97,7 +99,22 @@ pub fn Panel.lead(self, control: Control, index: Int) -> Lead {
 }
 
 pub fn Panel.leads(self, control: Control) -> List<Lead> {
+  claim every lead: Lead {
+    result.has(lead)
+      == (lead.panel == @id
+        and lead.control == control.id
+        and 0 <= lead.index < control.lead_count())
+  }
+
+  claim result.all_distinct(lead => lead)
+
   List.filled_by(control.lead_count(), index => @lead(control, index))
 }
 
-pub fn Panel.all_leads(self) -> List<Lead> { @controls.flat_map(control => @leads(control)) }
+pub fn Panel.all_leads(self) -> List<Lead> {
+  claim every lead: Lead { result.has(lead) == promises.is_on(self, lead) }
+  claim if @controls.all_distinct(control => control.id) { result.all_distinct(lead => lead) }
+
+  proof lemmas.pieces_are_distinct(@controls, control => @leads(control))
+  @controls.flat_map(control => @leads(control))
+}

@@ -54,6 +54,14 @@ pub fn Parts.has_lead(self, lead: Lead) -> Bool {
   @control(lead) is some(control) and 0 <= lead.index < control.lead_count()
 }
 
+pub fn Parts.leads(self) -> List<Lead> {
+  claim every lead: Lead { result.has(lead) == promises.is_listed(self, lead) }
+  claim if promises.has_own_ids(self) { result.all_distinct(lead => lead) }
+
+  proof lemmas.pieces_are_distinct(@panels, panel => panel.all_leads())
+  @panels.flat_map(panel => panel.all_leads())
+}
+
 pub fn Parts.panel_names(self) -> List<Text> { @panels.map(panel => panel.name) }
 
 pub fn Parts.board_names(self) -> List<Text> { @boards.map(board => board.name) }

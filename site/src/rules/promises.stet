@@ -4,7 +4,7 @@ import unicode
 import ./boards { Ability, Board, BoardId, Pin }
 import ./cockpit { Cockpit }
 import ./connections { Connection, Route }
-import ./controls { Control, Lead }
+import ./controls { Control, Lead, Panel }
 import ./parts { Parts }
 
 // Each part can be told from the others, by the program and by a person.
@@ -68,6 +68,17 @@ pub fn has_right_pins(parts: Parts, connection: Connection) -> Bool {
       and row != column
       and board.can(row, :scan)
       and board.can(column, :input)
+  }
+}
+
+// The lead is one of a control that's on its panel.
+pub spec fn is_listed(parts: Parts, lead: Lead) -> Bool {
+  any panel in parts.panels { is_on(panel, lead) }
+}
+
+pub spec fn is_on(panel: Panel, lead: Lead) -> Bool {
+  panel.id == lead.panel and any control in panel.controls {
+    control.id == lead.control and need_of(control, lead.index) is not none
   }
 }
 
