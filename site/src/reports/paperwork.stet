@@ -2,10 +2,11 @@
 // functions, which are kept apart from the code so that one slip can't change both.
 import ../rules/boards { BoardId, Pin }
 import ../rules/cockpit { Cockpit }
-import ../rules/connections { Connection }
+import ../rules/connections { Connection, Role }
 import ../rules/controls { Control }
 import ../rules/parts { Parts }
 import ./connection_table { Line }
+import ./wires { Wire }
 
 // The line names its own panel and control, and has that lead's pins, or none if it has none.
 pub spec fn is_true_line(cockpit: Cockpit, line: Line) -> Bool {
@@ -40,4 +41,33 @@ spec fn gives_both_ends(parts: Parts, control: Control, made: Connection, line: 
         and line.pin == "{column_plug.name}.{column.index + 1}"
         and line.other_side == "Row {row_plug.name}.{row.index + 1}"
     }
+}
+
+// What the connection uses this pin for, if it uses it.
+pub spec fn role_at(made: Connection, board: BoardId, pin: Pin) -> Role? {
+  match made.route {
+    _ if made.board != board => none
+    :direct(own) if own == pin => :direct
+    :grid(row, _) if row == pin => :row
+    :grid(_, column) if column == pin => :column
+    else => none
+  }
+}
+
+// A pin has a wire just if it's in use. The wire visits the leads that use the pin and no others,
+// and is finished once they're all soldered.
+pub spec fn is_true_wire(all: [Connection], board: BoardId, pin: Pin, found: Wire?) -> Bool {
+  wire = found else return every made in all { role_at(made, board, pin) is none }
+  wire.leads.size > 0
+    and (every lead in wire.leads {
+      any made in all { made.lead == lead and role_at(made, board, pin) is not none }
+    })
+    and (every made in all {
+      if role_at(made, board, pin) is some(role) {
+        wire.leads.has(made.lead) and wire.role == role and wire.panel == made.lead.panel
+      }
+    })
+    and 0 <= wire.soldered <= wire.leads.size
+    and (wire.soldered == wire.leads.size)
+      == every made in all { made.is_soldered or role_at(made, board, pin) is none }
 }
