@@ -6,6 +6,7 @@ import ../rules/connections { Connection, Role }
 import ../rules/controls { Control }
 import ../rules/parts { Parts }
 import ./connection_table { Line }
+import ./labels { Label, Strand }
 import ./wires { Wire }
 
 // The line names its own panel and control, and has that lead's pins, or none if it has none.
@@ -70,4 +71,81 @@ pub spec fn is_true_wire(all: [Connection], board: BoardId, pin: Pin, found: Wir
     and 0 <= wire.soldered <= wire.leads.size
     and (wire.soldered == wire.leads.size)
       == every made in all { made.is_soldered or role_at(made, board, pin) is none }
+}
+
+// Beside the wire from its pin, a direct lead returns to that connector's ground, and a dial takes
+// its 5 V.
+pub spec fn needs(parts: Parts, made: Connection, pin: Pin, strand: Strand) -> Bool {
+  role = role_at(made, made.board, pin) else return false
+  match strand {
+    :signal => true
+    :ground => role == :direct
+    :supply => role == :direct and parts.control(made.lead)?.kind == :dial
+  }
+}
+
+// The label says where that wire starts, and what it's for. It's on its own panel's sheet, and
+// isn't passed off as soldered while this connection is still to do.
+pub spec fn is_label_for(
+  parts: Parts,
+  made: Connection,
+  pin: Pin,
+  strand: Strand,
+  label: Label,
+) -> Bool {
+  opaque
+
+  board = parts.board(made.board) else return false
+  plug = board.connector(pin.connector) else return false
+  control = parts.control(made.lead) else return false
+  role = role_at(made, made.board, pin) else return false
+  label.panel == made.lead.panel and (made.is_soldered or not label.is_soldered) and match strand {
+    :signal => label.code == "{board.name} {plug.name}.{pin.index + 1}" and match role {
+      :direct => label.purpose == control.title(made.lead.index)
+      :row => label.purpose == "Grid row"
+      :column => label.purpose == "Grid column"
+    }
+    :ground => label.code == "{board.name} {plug.name} GND" and label.purpose == "Ground"
+    :supply => label.code == "{board.name} {plug.name} 5V" and label.purpose == "Supply for dials"
+  }
+}
+
+// If the connection needs that wire, one of these labels is for it.
+pub spec fn is_labeled(
+  parts: Parts,
+  made: Connection,
+  pin: Pin,
+  strand: Strand,
+  all: [Label],
+) -> Bool {
+  not needs(parts, made, pin, strand)
+    or any label in all { is_label_for(parts, made, pin, strand, label) }
+}
+
+// The label is for a wire that some connection needs.
+pub spec fn is_needed(cockpit: Cockpit, label: Label) -> Bool {
+  opaque
+
+  any made in cockpit.connections {
+    any pin: Pin {
+      any strand: Strand {
+        needs(cockpit.parts, made, pin, strand)
+          and is_label_for(cockpit.parts, made, pin, strand, label)
+      }
+    }
+  }
+}
+
+pub proof fn shows_need(
+  cockpit: Cockpit,
+  made: Connection,
+  pin: Pin,
+  strand: Strand,
+  label: Label,
+) {
+  claim if cockpit.connections.has(made)
+      and needs(cockpit.parts, made, pin, strand)
+      and is_label_for(cockpit.parts, made, pin, strand, label) {
+    is_needed(cockpit, label)
+  }
 }

@@ -109,6 +109,11 @@ pub fn Wires.at(self, board: BoardId, pin: Pin) -> read Wire? { @by_pin.get((boa
 
 // The wires of one connector, in the order of its pins.
 pub fn Wires.through(self, board: BoardId, connector: Connector) -> List<(Pin, Wire)> {
+  claim every (pin, wire) in result { pin.connector == connector.id and @at(board, pin) == wire }
+  claim every index in 0..connector.pins.size {
+    if @at(board, connector.pin(index)) is some(wire) { result.has((connector.pin(index), wire)) }
+  }
+
   connector.all_pins().filter_map(pin => some((pin, try @at(board, pin))))
 }
 

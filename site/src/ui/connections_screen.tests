@@ -1,4 +1,5 @@
 import test_tabs { css, in_row, role, wait }
+import ../catalog/example
 import ../rules/samples { lead_of }
 import ./pages { open_with, saved_in, small_cockpit }
 
@@ -48,4 +49,23 @@ test "a printout has the table without its toolbar, and says if it's only a part
   tab.set_printing(true)
   expect not tab.is_visible("Search") and tab.is_visible("J2.2")
   expect tab.texts(css("h1")) == ["Connections (filtered)"]
+}
+
+test "a whole cockpit's lines are all printed, however long the table" {
+  set_time_limit(2m)
+  it = example.trainer()
+  tab = open_with(it, address: "/connections")
+  tab.set_printing(true)
+  expect tab.texts(css("tbody tr:has(.badge)")) == connection_table.lines(it).map(line => {
+    cells = [
+      line.control,
+      line.panel,
+      line.kind,
+      line.board,
+      line.pin,
+      line.other_side,
+      line.status,
+    ]
+    cells.filter(cell => cell != "").join(" ")
+  })
 }

@@ -12,12 +12,13 @@ pub view LabelsScreen() at "/labels" in Frame {
   var skips_soldered = false
   var labels_both_ends = true
 
+  live all = labels.of_cockpit(workshop.cockpit)
   live sheets = workshop.parts.panels
     .filter(panel => @only_panel is none or Int(panel.id) == @only_panel)
     .map(panel => Sheet {
       panel,
-      labels: labels.of_panel(workshop.parts, workshop.wires, panel)
-        .filter(label => not (@skips_soldered and label.is_soldered))
+      labels: @all
+        .filter(label => label.panel == panel.id and not (@skips_soldered and label.is_soldered))
         .flat_map(label => List.filled(if @labels_both_ends { 2 } else { 1 }, label)),
     })
     .filter(sheet => not sheet.labels.is_empty())

@@ -1,4 +1,5 @@
 import test_tabs { css }
+import ../rules/random_cockpits { hand_wired }
 import ../rules/samples { lead_of, pin, wire }
 import ./pages { open_with, small_cockpit }
 
@@ -55,4 +56,17 @@ test "ground keeps its label while anything on it is still to be soldered" {
   tab.click("One for each end")
   tab.click("Leave out what's soldered")
   expect tab.texts(css(".label strong")) == ["A J1.2", "A J1 GND"]
+}
+
+test "a cockpit's labels are all drawn, each on its own panel's sheet" {
+  it = hand_wired(u32(each(0..8)))
+  tab = open_with(it, address: "/labels")
+  all = labels.of_cockpit(it)
+  expected = it.parts.panels.flat_map(
+    panel => all.filter(label => label.panel == panel.id).map(label => {
+      [label.code, label.purpose, label.visits, panel.name].filter(part => part != "").join(" ")
+    })
+  )
+
+  expect tab.texts(css(".label")) == expected.flat_map(text => List.filled(2, text))
 }

@@ -1,0 +1,84 @@
+import ../rules/connections { Connection }
+import ../rules/random_cockpits { hand_wired }
+import ../rules/samples { board, cockpit_of, control, pin, pins, wire }
+
+// A slow model, which asks of each terminal in turn which connections go to it.
+fn plain_labels(it: Cockpit) -> List<Label> {
+  in_order = it.parts.leads().filter_map(lead => it.connection(lead))
+  var found = List<Label>()
+  for each in it.parts.boards {
+    own = in_order.filter(made => made.board == each.id)
+    for plug in each.connectors {
+      var grounded = List<Connection>()
+      for index in 0..plug.pins.size {
+        (code, here) = ("{each.name} {plug.name}.{index + 1}", Pin { connector: plug.id, index })
+        for made in own.filter(made => made.route == :direct(here)) {
+          found.extend(label_if_any([made], code, wording.lead_title(it.parts, made.lead)))
+          grounded.push(made)
+        }
+
+        row = own.filter(made => made.route is :grid(start, _) and start == here)
+        column = own.filter(made => made.route is :grid(_, end) and end == here)
+        found.extend(label_if_any(row, code, "Grid row", stops: stops_on_row(it.parts, row)))
+        found.extend(
+          label_if_any(
+            column,
+            code,
+            "Grid column",
+            stops: column.map(made => wording.lead_title(it.parts, made.lead)),
+          )
+        )
+      }
+
+      dials = grounded.filter(made => it.parts.control(made.lead)?.kind == :dial)
+      found.extend(label_if_any(grounded, "{each.name} {plug.name} GND", "Ground"))
+      found.extend(label_if_any(dials, "{each.name} {plug.name} 5V", "Supply for dials"))
+    }
+  }
+
+  found
+}
+
+fn label_if_any(
+  users: [Connection],
+  code: Str,
+  purpose: Str,
+  stops: List<Text> = [],
+) -> List<Label> {
+  if users.is_empty() { return [] }
+  is_soldered = users.all(made => made.is_soldered)
+  [Label { code, panel: users[0].lead.panel, purpose, visits: stops.join(", "), is_soldered }]
+}
+
+fn stops_on_row(parts: Parts, row: [Connection]) -> List<Text> {
+  var stops = List<Text>()
+  for at, made in row {
+    visited = parts.control(made.lead) else panic("a connection's control exists")
+    if visited.kind is not :three_way | :selector {
+      stops.push(visited.title(made.lead.index))
+    } else if not row[..at].any(earlier => earlier.lead.control == visited.id) {
+      stops.push("{visited.name} common")
+    }
+  }
+
+  stops
+}
+
+test "each wire has just one label, in the order of the pins, which lists all that it visits" (
+  seed: u32,
+) {
+  it = hand_wired(seed)
+  expect of_cockpit(it) == plain_labels(it)
+}
+
+test "a label lists both of two stops that happen to read alike" {
+  var it = cockpit_of(
+    [[control("TRIM", :three_way), control("TRIM up", :button)]],
+    [board("A", [pins(3, [:input, :scan])])],
+  )
+  it.rewire([
+    wire(it, "TRIM", :grid(pin(1, 1), pin(1, 3))),
+    wire(it, "TRIM up", :grid(pin(1, 2), pin(1, 3))),
+  ])
+  expect of_cockpit(it).map(label => label.visits) == ["TRIM common", "TRIM up", "TRIM up, TRIM up"]
+}
