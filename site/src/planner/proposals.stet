@@ -23,6 +23,10 @@ pub data Proposals {
 }
 
 pub fn Proposals.new(cockpit: Cockpit) -> Proposals {
+  // Labels that were printed stay right, and a repack is offered only if it gains something.
+  claim result.in_place.planned.starts_with(cockpit.planned())
+  claim if result.repacked is some(other) { other.figures.cost() < result.in_place.figures.cost() }
+
   (parts, soldered) = (cockpit.parts, cockpit.soldered())
   in_place = Proposal(cockpit, cockpit.planned() + search.complete(parts, cockpit.connections))
   repacked = Proposal(cockpit, search.complete(parts, soldered))

@@ -2,7 +2,9 @@ import ../rules/boards { Ability, Board }
 import ../rules/checks
 import ../rules/connections { Route }
 import ../rules/controls { Control, ControlId, Kind, Lead }
+import ../rules/random_cockpits { hand_wired }
 import ../rules/samples { board, cockpit_of, control, lamp, lead_of, pin, pins, toggles, wire }
+import ./obstacles
 
 fn plain(count: Size) -> List<List<Ability>> { pins(count, [:input, :scan]) }
 
@@ -131,6 +133,30 @@ test "a cockpit that grows is planned within the rules, in whole controls, with 
     it.rewire((if repacks { found.repacked else found.in_place } else { found.in_place }).planned)
     expect_nothing_fits(it)
     it.solder(it.connections.map(made => made.lead).filter(lead => to_solder.has(lead.control)))
+  }
+}
+
+test "any wiring by hand can be planned round, and each plan does what it says" (seed: u32) {
+  set_time_limit(2m)
+  before = hand_wired(seed)
+  found = Proposals(before)
+  for plan in [some(found.in_place), found.repacked].filter_map(it => it) {
+    var after = copy before
+    after.rewire(plan.planned)
+    changes = before.parts.leads().map(lead => (before.connection(lead), after.connection(lead)))
+    expect plan.added == changes.count(it => it is (none, some(_)))
+    expect plan.dropped == changes.count(it => it is (some(_), none))
+    expect plan.moved == changes.count(it => it is (some(was), some(now)) and was != now)
+    expect plan.figures == Figures(after.parts.panels, after.connections)
+
+    // No single lead that's left out has a place, and no control is said to have one.
+    for lead in after.parts.leads().filter(lead => after.connection(lead) is none) {
+      expect after.parts.control(lead)?.lead_count() != 1 or not has_a_place(after, lead)
+    }
+
+    left_out = obstacles.find(after.parts, after.parts.panels, after.connections)
+    expect left_out.size == plan.figures.unwired
+    expect left_out.all(it => it.obstacle != :not_planned)
   }
 }
 
