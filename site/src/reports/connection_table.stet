@@ -31,6 +31,7 @@ pub fn lines(cockpit: Cockpit) -> List<Line> {
   }
 
   claim every line in result { paperwork.is_true_line(cockpit, line) }
+  claim never panics
 
   by_lead = Map.of(cockpit.connections, made => (made.lead, made))
   cockpit.parts.leads().map(lead => line_of(cockpit, lead, by_lead.get(lead)))

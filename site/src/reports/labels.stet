@@ -25,6 +25,7 @@ pub fn of_cockpit(cockpit: Cockpit) -> List<Label> {
   }
 
   claim every label in result { paperwork.is_needed(cockpit, label) }
+  claim never panics
 
   wired = Wires(cockpit)
   var found = List<Label>()
