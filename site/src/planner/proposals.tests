@@ -190,3 +190,20 @@ test "a repack counts the connection that it takes away to make room for two" {
   repacked = Proposals(it).repacked else panic("two controls are better than one")
   expect (repacked.added, repacked.moved, repacked.dropped) == (2, 0, 1)
 }
+
+test "a board that the search did without is used after all for what's left over" {
+  var it = cockpit_of(
+    [
+      [control("GLOW", :dimmed_lamp), control("TRIM", :three_way)],
+      [lamp("L1", 10), control("MODE", :selector), control("CRS", :encoder)],
+      [lamp("L2", 10)],
+    ],
+    [
+      board("Small", [pins(1, [:lamp]) + pins(1, [:input])], limit: 50),
+      board("Large", [pins(4, Ability.all.list()), pins(2, [:input])], limit: 50),
+    ],
+  )
+  it.rewire(Proposals(it).in_place.planned)
+  expect it.connection(lead_of(it, "L2"))?.board == it.parts.boards[0].id
+  expect_nothing_fits(it)
+}

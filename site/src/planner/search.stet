@@ -23,13 +23,7 @@ data Outcome { added: List<Connection>, figures: Figures }
 
 // Returns connections to add to `fixed`, none of which moves.
 pub fn complete(parts: Parts, fixed: [Connection]) -> List<Connection> {
-  work = parts.panels
-    .map(panel => PanelJobs {
-      panel: panel.id,
-      jobs: jobs.left_on(panel, fixed).sorted_by(job => (job.urgency(), -job.control.draw())),
-    })
-    .filter(it => not it.jobs.is_empty())
-    .sorted_by(it => -it.jobs.sum(job => job.leads.size))
+  work = work_left(parts, fixed)
   var sites = parts.boards.map(board => Site(parts, board, fixed))
   var best = best_of(tries_to_fit, parts, fixed, work, sites)
 
@@ -49,7 +43,23 @@ pub fn complete(parts: Parts, fixed: [Connection]) -> List<Connection> {
     if outcome.figures.cost() < best.figures.cost() { best = outcome }
   }
 
-  best.added
+  if best.figures.unwired == 0 { return best.added }
+
+  // The best try may have done without a board that has room for what it left out.
+  so_far = fixed + best.added
+  (rest, _) =
+    wire_in_order(work_left(parts, so_far), parts.boards.map(board => Site(parts, board, so_far)))
+  best.added + rest
+}
+
+fn work_left(parts: Parts, fixed: [Connection]) -> List<PanelJobs> {
+  parts.panels
+    .map(panel => PanelJobs {
+      panel: panel.id,
+      jobs: jobs.left_on(panel, fixed).sorted_by(job => (job.urgency(), -job.control.draw())),
+    })
+    .filter(it => not it.jobs.is_empty())
+    .sorted_by(it => -it.jobs.sum(job => job.leads.size))
 }
 
 fn best_of(
