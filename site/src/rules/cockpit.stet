@@ -79,8 +79,7 @@ fn Cockpit.connect_what_fits(edit self, wanted: [Connection]) {
   claim drops_only_misfits(wanted, self)
 
   for at, connection in wanted {
-    invariant @parts == old @parts and @connections.starts_with(old @connections)
-    invariant every made in @connections { (old @connections).has(made) or wanted.has(made) }
+    // One that didn't fit at its turn still doesn't, since connections are only added.
     invariant drops_only_misfits(wanted[..at], self)
 
     prove every earlier in wanted[..at] {

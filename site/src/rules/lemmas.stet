@@ -4,9 +4,6 @@
 pub proof fn join_is_distinct<T: Exact>(a: [T], b: [T]) {
   claim (a + b).all_distinct(it => it)
     == (a.all_distinct(it => it) and b.all_distinct(it => it) and every x in a { not b.has(x) })
-
-  prove every i in 0..a.size { (a + b)[i] == a[i] }
-  prove every i in 0..b.size { (a + b)[a.size + i] == b[i] }
 }
 
 // The same, for any number of pieces.

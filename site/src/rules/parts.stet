@@ -77,10 +77,6 @@ pub fn Parts.ambiguity(self) -> Ambiguity? {
   }
 
   prove promises.all_read_differently(groups[0]) and promises.all_read_differently(groups[1])
-  prove every at, panel in @panels { groups[2 + at] == panel.controls.map(it => it.name) }
-  prove every at, board in @boards {
-    groups[2 + @panels.size + at] == board.connectors.map(it => it.name)
-  }
 
   if @has_distinct_ids() { none } else { :repeated_id }
 }

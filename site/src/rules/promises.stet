@@ -170,11 +170,9 @@ pub spec fn is_sound(parts: Parts, all: [Connection]) -> Bool {
     })
 }
 
-// Leaving connections out never makes the rest unsound.
+// Leaving connections off the end never makes the rest unsound.
 pub proof fn start_is_sound(parts: Parts, start: [Connection], rest: [Connection]) {
   claim if is_sound(parts, start + rest) { is_sound(parts, start) }
-
-  prove every at in 0..start.size { (start + rest)[at] == start[at] }
 }
 
 // What has no room now has none after more is added.
@@ -185,9 +183,6 @@ pub proof fn stays_unsound(
   wanted: Connection,
 ) {
   claim if is_sound(parts, made + [added] + [wanted]) { is_sound(parts, made + [wanted]) }
-
-  all = made + [added] + [wanted]
-  prove all[made.size + 1] == wanted and every at in 0..made.size { all[at] == made[at] }
 }
 
 // Whatever was soldered is still soldered, from the same control to the same pins.

@@ -12,11 +12,11 @@ pub fn find(before: Parts, after: Parts, made: Connection) -> Swap? {
   claim (result is none) == promises.means_the_same(before, after, made)
 
   if of_control(before, after, made.lead) is some(found) { return found }
-  for (pin, _) in made.route.pins() {
-    if of_connector(before, after, made.board, pin) is some(found) { return found }
+  if made.route.row() is some(row) and of_connector(before, after, made.board, row) is some(found) {
+    return found
   }
 
-  none
+  of_connector(before, after, made.board, made.route.own_pin())
 }
 
 fn of_control(before: Parts, after: Parts, lead: Lead) -> Swap? {
