@@ -12,7 +12,7 @@ import ./ui/panel_screen
 import ./workshop
 
 // Whatever a handler does to the saved cockpit, it does in one of four ways. `change` is proved to
-// keep what's soldered, and `restore`, for Undo and Redo, to warn if it doesn't.
+// keep what's soldered, and `restore`, for Undo and Redo, warns if it doesn't.
 claim never uses Storage.set except [workshop.save]
 
 claim never uses workshop.save except [

@@ -105,7 +105,18 @@ pub fn rewire(planned: [Connection]) -> Text? { change(_ => :rewire(planned)) }
 
 pub fn solder(leads: [Lead]) { _ = change(_ => :solder(leads)) }
 
-pub fn unsolder(leads: [Lead]) { remember(save(saved => saved.unsolder(leads))) }
+pub fn unsolder(leads: [Lead]) {
+  before = save(saved => {
+    claim saved.parts == (old saved).parts
+    claim every made in (old saved).connections {
+      leads.has(made.lead) or saved.connections.has(made)
+    }
+
+    saved.unsolder(leads)
+  })
+
+  remember(before)
+}
 
 pub fn replace_with(other: Cockpit) { remember(save(saved => saved = other)) }
 

@@ -1,6 +1,6 @@
 import test_tabs { css }
 import ../planner/obstacles { Obstacle }
-import ../rules/samples { pin, wire }
+import ../rules/samples { lead_of, pin, wire }
 import ./pages { open_with, plan, saved_in, small_cockpit }
 
 with test_tabs
@@ -56,4 +56,26 @@ test "a control counts as wired, or as soldered, only once all of its leads are"
   expect tab.is_visible("TRIM: Planned") and tab.count(css(".panel-list .badge")) == 0
   tab.click("TRIM down is soldered")
   expect tab.is_visible("TRIM: Soldered")
+}
+
+test "unlocking a lead or a panel leaves every other mark, and Redo warns as it unlocks again" {
+  var it = small_cockpit()
+  it.rewire(
+    it.planned()
+      + List.filled_by(2, index => wire(it, "TRIM", :direct(pin(1, 7 + index)), index: index))
+  )
+  it.solder(it.parts.leads())
+  tab = open_with(it, address: "/panels")
+  tab.click("TRIM: Soldered")
+  tab.click("TRIM down is soldered")
+  expect saved_in(tab).planned().map(made => made.lead) == [lead_of(it, "TRIM", index: 1)]
+  tab.click("More for this panel")
+  tab.click("Mark all not soldered")
+  expect saved_in(tab).soldered().map(made => made.lead) == [lead_of(it, "FUEL")]
+
+  warning = "5 connections are no longer marked as soldered."
+  tab.click("Undo")
+  expect saved_in(tab).soldered().size == 6 and not tab.is_visible(warning)
+  tab.click("Redo")
+  expect tab.is_visible(warning)
 }
