@@ -79,3 +79,14 @@ test "a soldered connector can be renamed, but can't trade names with another" {
   expect tab.texts(css(".silk strong")) == ["J1", "Levers"]
   expect saved_in(tab).soldered() == it.soldered()
 }
+
+test "a connector with too many pins holds up the form, until the number is mended" {
+  tab = open_with(small_cockpit(), address: "/boards")
+  tab.click("Edit A")
+  tab.type("Pins on connector 1", "70")
+  tab.click("Save")
+  expect saved_in(tab) == small_cockpit()
+  tab.type("Pins on connector 1", "64")
+  tab.click("Save")
+  expect tab.is_visible("6 of 66 pins in use")
+}
