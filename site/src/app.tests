@@ -45,6 +45,27 @@ test "saved text that can't be read is reported" {
   )
 }
 
+test "every field for a number takes its limits, and refuses what's outside them" {
+  (steps, field, lowest, highest): (List<Text>, Text, Int, Int) = match each(0..4) {
+    0 => (["Boards", "Edit A"], "Lamp limit in mA", 0, 100_000)
+    1 => (["Boards", "Edit A"], "Pins on connector 1", 1, 64)
+    2 => (["FIRE: Planned", "Edit"], "Current in mA", 1, 5000)
+    else => (["FIRE: Planned", "Edit", "Rotary selector"], "Positions", 2, 24)
+  }
+
+  tab = open_with(small_cockpit(), address: "/panels")
+  for step in steps { tab.click(step) }
+  for typed in ["{lowest - 1}", "{highest + 1}", "", "2.5", "9".repeat(30)] {
+    tab.type(field, typed)
+    tab.click("Save")
+    expect tab.is_visible("Save") and saved_in(tab) == small_cockpit()
+  }
+
+  tab.type(field, "{each(lowest, highest)}")
+  tab.click("Save")
+  expect not tab.is_visible("Save") and saved_in(tab) != small_cockpit()
+}
+
 test "every screen has something to say about an empty cockpit" {
   set_time_limit(2m)
   tab = open_with(Cockpit.empty())
