@@ -107,7 +107,7 @@ pub view BoardForm(start: Board, is_new: Bool, on.close) {
 
 view ConnectorFields(number: Int, edit draft: Draft, on.remove) {
   var is_expanded = false
-  live count = PinCount.of(@draft.pins.size) else 1
+  live count: PinCount = PinCount.of(@draft.pins.size) else 1
 
   <div class="connector">
     <input aria-label="Name of connector {number}" value={edit @draft.name}/>
