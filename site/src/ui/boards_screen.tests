@@ -1,4 +1,4 @@
-import test_tabs { css, role }
+import test_tabs { css, open_tab, role }
 import ../rules/samples { lead_of }
 import ./pages { open_with, saved_in, small_cockpit }
 
@@ -89,4 +89,24 @@ test "a connector with too many pins holds up the form, until the number is mend
   tab.type("Pins on connector 1", "64")
   tab.click("Save")
   expect tab.is_visible("6 of 66 pins in use")
+}
+
+test "a form that was left open doesn't put back a limit that another tab has lowered" {
+  first = open_with(small_cockpit(), address: "/boards")
+  second = open_tab("/boards")
+  first.click("Edit A")
+  second.click("Edit A")
+  second.type("Lamp limit in mA", "50")
+  second.click("Save")
+  first.type("Name", "Left")
+  first.click("Save")
+  expect first.is_visible("40 of 50 mA")
+  expect first.texts(role(:alert))
+    == ["“A” was changed in another tab. Cancel, and edit it again, to keep that change."]
+
+  first.click("Cancel")
+  first.click("Edit A")
+  first.type("Name", "Left")
+  first.click("Save")
+  expect saved_in(first).parts.boards.map(it => (it.name, it.limit)) == [("Left", 50)]
 }
