@@ -1,5 +1,7 @@
+import json
 import test_tabs { css, open_blank_tab, open_tab, role }
 import ./rules/cockpit { Cockpit }
+import ./rules/samples { control }
 import ./ui/pages { open_with, plan, saved_in, small_cockpit, totals }
 
 with test_tabs
@@ -34,6 +36,43 @@ test "two tabs keep each other's work, and neither can undo the other's" {
   second.click("Mark all soldered")
   expect first.is_disabled("Undo") and first.is_visible("S2: Soldered")
   expect second.texts(css(".engraving")) == ["S2", "S3", "FIRE", "TRIM"]
+}
+
+test "no form undoes a change that another tab made while it was open" {
+  set_time_limit(2m)
+  (form, change, is_heard) = (each(0..3), each(0..6), each(true, false))
+  var theirs = small_cockpit(), revised = copy theirs.parts
+  match change {
+    0 => revised.boards[0].limit = 50
+    1 => revised.boards[0].connectors[1].pins.push([:dimmer])
+    2 => revised.panels[0].controls[3].milliamps = 90
+    3 => revised.panels[0].controls[3].kind = :dimmed_lamp
+    4 => revised.panels[0].controls[0].name = "BATT"
+    else => revised.add_control(revised.panels[0].id, control("HORN", :button))
+  }
+
+  theirs.revise(revised)
+  steps: List<List<Text>> = [
+    ["Boards", "Edit A"],
+    ["FIRE: Planned", "Edit"],
+    ["More for this panel", "Rename panel"],
+  ]
+  tab = open_with(small_cockpit(), address: "/panels")
+  for step in steps[form] { tab.click(step) }
+  tab.type("Name", "NEW")
+  tab.store(:local, "cockpit", json.encode(theirs), is_heard: is_heard)
+  tab.click("Save")
+
+  // It's refused just if both changed the same board or control.
+  is_refused = (form, change) is (0, 0 | 1) | (1, 2 | 3)
+  match form {
+    _ if is_refused => {}
+    0 => revised.boards[0].name = "NEW"
+    1 => revised.panels[0].controls[3].name = "NEW"
+    else => revised.panels[0].name = "NEW"
+  }
+
+  expect saved_in(tab).parts == revised and tab.is_visible("Save") == is_refused
 }
 
 test "saved text that can't be read is reported" {

@@ -1,5 +1,6 @@
+import json
 import test_tabs { css, role }
-import ../rules/samples { board, cockpit_of, control, pins }
+import ../rules/samples { board, cockpit_of, control, pin, pins, wire }
 import ./pages { open_with, saved_in, small_cockpit }
 
 with test_tabs
@@ -67,4 +68,18 @@ test "a push encoder is moved to another board, where only its button joins a ro
   tab.type("Column for HDG push", "J1.4 · free")
   tab.click("Save")
   expect tab.texts(css(".leads .pin-name")) == ["B J1.2", "B J1.3", "B J1.1 × J1.4"]
+}
+
+test "a form that was left open doesn't take away a pin that another tab has chosen" {
+  tab = open_with(small_cockpit(), address: "/panels")
+  tab.click("TRIM: Needs pins")
+  tab.click("Choose pins")
+  tab.type("Pin for TRIM up", "J1.5 · free")
+  var theirs = small_cockpit()
+  theirs.rewire(theirs.planned() + [wire(theirs, "TRIM", :direct(pin(1, 8)), index: 1)])
+  tab.store(:local, "cockpit", json.encode(theirs))
+  tab.click("Save")
+  expect saved_in(tab) == theirs
+  expect tab.texts(role(:alert))
+    == ["“TRIM” was changed in another tab. Cancel, and edit it again, to keep that change."]
 }
