@@ -7,7 +7,7 @@ import ./reports/figures { Figures }
 import ./reports/progress { Progress }
 import ./reports/wires { Wires }
 import ./reports/wording
-import ./rules/cockpit { Cockpit, Edit }
+import ./rules/cockpit { Cockpit, Edit, Refusal }
 import ./rules/connections { Connection }
 import ./rules/controls { Control, ControlId, Lead, Panel, PanelId }
 import ./rules/parts { Parts }
@@ -55,7 +55,7 @@ fn remember(before: Cockpit) {
 
 // Makes an edit, and returns why it was refused, if it was. `choose` is given the newest parts, and
 // never the cockpit itself, so no handler can get round the Cockpit's methods.
-fn change(choose: pure fn(Parts) -> Edit) -> Text? {
+fn change(choose: pure fn(Parts) -> Edit fails Refusal) -> Text? {
   before = save(saved => {
     claim promises.keeps_soldered(old saved, saved)
 
@@ -69,7 +69,10 @@ fn change(choose: pure fn(Parts) -> Edit) -> Text? {
 }
 
 // The same, but it warns if the change costs a control the pins that it had, unless that's `meant`.
-fn change_and_warn(choose: pure fn(Parts) -> Edit, meant: ControlId? = none) -> Text? {
+fn change_and_warn(
+  choose: pure fn(Parts) -> Edit fails Refusal,
+  meant: ControlId? = none,
+) -> Text? {
   wired_before = @by_lead.keys().filter(lead => lead.control != meant)
   problem = change(choose)
   lost = wired_before.count(lead => not @by_lead.has(lead) and @parts.has_lead(lead))
@@ -82,7 +85,7 @@ fn change_and_warn(choose: pure fn(Parts) -> Edit, meant: ControlId? = none) -> 
   problem
 }
 
-pub fn revise(make_change: pure fn(edit Parts)) -> Text? {
+pub fn revise(make_change: pure fn(edit Parts) fails Refusal) -> Text? {
   change_and_warn(newest => {
     var revised = copy newest
     make_change(edit revised)

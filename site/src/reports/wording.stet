@@ -59,6 +59,8 @@ pub fn explain(parts: Parts, refusal: Refusal) -> Text {
       locked(parts, connection, "so the name “{name}” can't pass from one part to another")
     :cannot_connect(connection, objection) =>
       "{lead_title(parts, connection.lead)} can't go there. {reason(parts, objection)}"
+    :outdated(name) =>
+      "“{name}” was changed in another tab. Cancel, and edit it again, to keep that change."
   }
 }
 

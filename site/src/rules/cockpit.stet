@@ -30,6 +30,7 @@ pub type Refusal =
   | cannot_connect(Connection, Objection)
   | disturbs_soldered(Connection, Objection)
   | swaps_soldered(Connection, Swap)
+  | outdated(name: Text)
 
 // The changes that leave what's soldered alone.
 pub type Edit =

@@ -1,6 +1,7 @@
 // Everything that the builders have listed, before any of it is wired.
 import json { Json }
 import ./boards { Board, BoardId }
+import ./cockpit { Refusal }
 import ./controls { Control, ControlId, Lead, Panel, PanelId }
 import ./lemmas
 import ./names { Name }
@@ -144,17 +145,28 @@ pub fn Parts.rename_panel(edit self, id: PanelId, name: Name) {
   }
 }
 
-pub fn Parts.replace_control(edit self, changed: Control) {
+// `seen` is the control as it was when the builder began to change it. If it has changed since,
+// this is refused, so that one tab can't undo another's work.
+pub fn Parts.replace_control(edit self, seen: Control, changed: Control) {
+  claim succeeds == any panel in old @panels { panel.controls.has(seen) }
+  claim if fails { identical(self, old self) }
+
+  if not @panels.any(panel => panel.controls.has(seen)) { fail Refusal.outdated(seen.name) }
   for edit panel in @panels {
     for edit control in panel.controls {
-      if control.id == changed.id { control = changed }
+      if control.id == seen.id { control = changed }
     }
   }
 }
 
-pub fn Parts.replace_board(edit self, changed: Board) {
+// The same, for a board.
+pub fn Parts.replace_board(edit self, seen: Board, changed: Board) {
+  claim succeeds == (old @boards).has(seen)
+  claim if fails { identical(self, old self) }
+
+  if not @boards.has(seen) { fail Refusal.outdated(seen.name) }
   for edit board in @boards {
-    if board.id == changed.id { board = changed }
+    if board.id == seen.id { board = changed }
   }
 }
 

@@ -28,6 +28,7 @@ fn allow(edit pin: List<Ability>, ability: Ability, is_allowed: Bool) {
 
 // With `is_new`, it adds a board that starts out like `start`. Otherwise it changes `start`.
 pub view BoardForm(start: Board, is_new: Bool, on.close) {
+  var opened = start  // `start` follows what other tabs save.
   var name: Text = start.name
   var limit: CurrentLimit? = start.limit
   var connectors = drafts_of(start)
@@ -62,7 +63,8 @@ pub view BoardForm(start: Board, is_new: Bool, on.close) {
     }
 
     if is_new { return workshop.revise(parts => parts.add_board(board)) }
-    workshop.revise(parts => parts.replace_board(board))
+    seen = @opened
+    workshop.revise(parts => parts.replace_board(seen, board))
   }
 
   <FormDialog

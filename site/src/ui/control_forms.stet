@@ -92,6 +92,7 @@ fn explain(mistake: Mistake) -> Text {
 }
 
 pub view EditControl(control: Control, on.close) {
+  var opened = control  // `control` follows what other tabs save.
   var traits = Traits(control)
   var typed: Text = control.name
   var problem: Text? = none
@@ -99,7 +100,8 @@ pub view EditControl(control: Control, on.close) {
   fn save() -> Text? {
     name = names.read(@typed) else return form_dialog.name_rule
     changed = @traits.applied_to(Control { ..control, name }) else return @traits.complaint()
-    workshop.revise(parts => parts.replace_control(changed))
+    seen = @opened
+    workshop.revise(parts => parts.replace_control(seen, changed))
   }
 
   <FormDialog

@@ -34,11 +34,16 @@ fn Choice.connection(self, control: Control, lead: Lead) -> Connection? {
   Connection { lead, board: @board.id, route }
 }
 
+fn connections_of(leads: [Lead]) -> List<Connection> {
+  leads.filter_map(lead => workshop.by_lead.get(lead))
+}
+
 fn is_soldered(lead: Lead) -> Bool { workshop.by_lead.get(lead)?.is_soldered else false }
 
 // There has to be at least one board.
 pub view PinForm(panel: Panel, control: Control, on.close) {
   var choice = Choice(first_board(panel.leads(control)), panel.leads(control))
+  var opened = connections_of(panel.leads(control))
   var displaces = false
   var problem: Text? = none
   live leads = panel.leads(control)
@@ -49,6 +54,11 @@ pub view PinForm(panel: Panel, control: Control, on.close) {
   }
 
   fn save() {
+    if connections_of(@leads) != @opened {
+      @problem = wording.explain(workshop.parts, :outdated(control.name))
+      return
+    }
+
     wanted = @leads
       .filter(lead => not is_soldered(lead))
       .filter_map(lead => @choice.connection(control, lead))
@@ -105,7 +115,7 @@ pub view PinForm(panel: Panel, control: Control, on.close) {
 
 // The control's own board, or else one that its panel uses, or else the first.
 fn first_board(leads: [Lead]) -> Board {
-  near = leads.filter_map(lead => workshop.by_lead.get(lead)).first()
+  near = connections_of(leads).first()
     else workshop.cockpit.connections.first_where(it => it.lead.panel == leads[0].panel)
   workshop.parts.boards.first_where(board => board.id == near?.board) else workshop.parts.boards[0]
 }
