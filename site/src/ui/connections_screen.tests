@@ -1,7 +1,7 @@
 import test_tabs { css, in_row, role, wait }
 import ../catalog/example
-import ../rules/samples { lead_of }
-import ./pages { open_with, saved_in, small_cockpit }
+import ../rules/samples { board, cockpit_of, lead_of, pin, pins, toggles, wire }
+import ./pages { open_plans, open_with, saved_in, small_cockpit }
 
 with test_tabs
 
@@ -68,4 +68,17 @@ test "a whole cockpit's lines are all printed, however long the table" {
     ]
     cells.filter(cell => cell != "").join(" ")
   })
+}
+
+test "a line that a repack moves after it's ticked isn't locked at its new pin" {
+  plain = [pins(2, [:input])].list()
+  var it = cockpit_of([toggles(2)], [board("A", plain), board("B", plain)])
+  it.rewire([wire(it, "S1", :direct(pin(1, 2))), wire(it, "S2", :direct(pin(1, 1)), on_board: 1)])
+  tab = open_with(it, address: "/connections")
+  tab.click(in_row("S1", role(:checkbox)))
+  open_plans(tab)
+  tab.click("Use this plan: Repack what isn't soldered")
+  tab.click("Mark soldered")
+  expect saved_in(tab).soldered().is_empty()
+  expect tab.is_visible("Not marked, since they changed after they were ticked: S1.")
 }
