@@ -1,3 +1,4 @@
+import json
 import test_tabs { css, in_row, role, wait }
 import ../catalog/example
 import ../rules/samples { board, cockpit_of, lead_of, pin, pins, toggles, wire }
@@ -81,4 +82,37 @@ test "a line that a repack moves after it's ticked isn't locked at its new pin" 
   tab.click("Mark soldered")
   expect saved_in(tab).soldered().is_empty()
   expect tab.is_visible("Not marked, since they changed after they were ticked: S1.")
+}
+
+test "a tick marks or unlocks only the connection that was ticked, whatever happens meanwhile" {
+  set_time_limit(2m)
+  (was_soldered, change) = (each(false, true), each(0..6))
+  var it = small_cockpit()
+  if was_soldered { it.solder(it.parts.leads()) }
+  tab = open_with(it, address: "/connections")
+  for name in ["S1", "FUEL"] { tab.click(in_row(name, role(:checkbox))) }
+
+  // Another tab changes S1, except in the last case.
+  it = small_cockpit()
+  var revised = copy it.parts
+  revised.add_board(board("B", [pins(8, [:input, :scan])]))
+  if change == 4 { revised.panels[0].controls[0].name = "HORN" }
+  if change == 5 { revised.panels[0].controls[1].name = "HORN" }
+  it.revise(revised)
+  moved = match change {
+    0 => wire(it, "S1", :grid(pin(1, 1), pin(1, 5)))
+    1 => wire(it, "S1", :grid(pin(1, 2), pin(1, 3)))
+    2 => wire(it, "S1", :direct(pin(1, 3)))
+    3 => wire(it, "S1", :grid(pin(1, 1), pin(1, 3)), on_board: 1)
+    else => it.connections[0]
+  }
+
+  it.rewire_control(moved.lead.control, [moved], false)
+  if was_soldered { it.solder(it.parts.leads()) }
+  tab.store(:local, "cockpit", json.encode(it))
+  tab.click(if was_soldered { "Mark not soldered" } else { "Mark soldered" })
+
+  marked = saved_in(tab).connections.filter(made => made.is_soldered != was_soldered)
+  expect Set.of(marked.map(made => made.lead))
+    == Set.of([lead_of(it, "FUEL")].list() + if change == 5 { [moved.lead] } else { [] })
 }
