@@ -2,6 +2,7 @@
 import browser
 import icons { Icon }
 import extra/data_table
+import widgets/toasts
 import ../reports/connection_table { Line }
 import ../workshop
 import ./frame { Frame }
@@ -26,10 +27,19 @@ pub view ConnectionsScreen() at "/connections" in Frame {
     selectable: true,
   )
 
+  // A tick is for the pins that the line had then, and a plan or an Undo may have moved it since.
   fn mark(is_soldered: Bool) {
     ticked = @table.rows_when_selected()
-    if is_soldered { workshop.solder(ticked.map(line => line.lead)) } else { unlock_lines(ticked) }
+    same = ticked.filter(line => @lines.has(line))
+    if is_soldered { workshop.solder(same.map(line => line.lead)) } else { unlock_lines(same) }
     @table.clear_selection()
+    if same.size < ticked.size {
+      changed = (ticked.size - same.size).with_noun(
+        "line has changed since it was ticked, so it was",
+        "lines have changed since they were ticked, so they were",
+      )
+      toasts.show("{changed} left alone.", kind: :warning)
+    }
   }
 
   fn download() {

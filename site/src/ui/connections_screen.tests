@@ -81,7 +81,7 @@ test "a line that a repack moves after it's ticked isn't locked at its new pin" 
   tab.click("Use this plan: Repack what isn't soldered")
   tab.click("Mark soldered")
   expect saved_in(tab).soldered().is_empty()
-  expect tab.is_visible("Not marked, since they changed after they were ticked: S1.")
+  expect tab.is_visible("1 line has changed since it was ticked, so it was left alone.")
 }
 
 test "a tick marks or unlocks only the connection that was ticked, whatever happens meanwhile" {
