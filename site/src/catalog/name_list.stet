@@ -44,3 +44,4 @@ expect read("CB 1..200").size == 200
 expect read("CB 1..200\nONE MORE") fails Mistake.too_many
 expect read("CB 0..999999999999") fails Mistake.too_many
 expect read("x".repeat(33)) fails Mistake.too_long(_)
+expect read("CB\t1..2\u{a0}") == ["CB 1", "CB 2"]

@@ -98,3 +98,12 @@ test "a control or a panel can be removed only while it isn't soldered" {
   tab.click("Remove panel")
   expect tab.texts(css("h1")) == ["P2"] and tab.is_visible("Removed P1. Undo brings it back.")
 }
+
+test "names that differ only in their spaces count as the same" {
+  tab = open_with(small_cockpit(), address: "/panels")
+  tab.click("Add controls")
+  tab.type("Names", "GEAR HORN\nGEAR{each("  ", "\u{a0}", " \t")}HORN")
+  tab.click("Add 2 controls")
+  expect tab.texts(role(:alert))
+    == ["The name “GEAR HORN” is taken, and two labels would read alike."]
+}
