@@ -1,4 +1,5 @@
 // Reads many names at once, as they're typed or pasted from a spreadsheet's column.
+import unicode
 import ../rules/names { Name }
 
 // This stops a slip such as "CB 1..10000" from filling a panel.
@@ -9,9 +10,9 @@ pub type Mistake = no_names | too_many | too_long(Text) | backward_range(Text)
 // Each line is a name, except that one such as "CB 1..3" stands for CB 1, CB 2 and CB 3.
 pub fn read(typed: Str) -> List<Name> {
   var found = List<Name>()
-  for line in typed.replace("\t", " ").lines() {
+  for line in typed.lines() {
     if line.is_blank() { continue }
-    for each in expand(line.trim()) {
+    for each in expand(unicode.trim(line)) {
       found.push(names.read(each) else fail Mistake.too_long(each))
     }
 

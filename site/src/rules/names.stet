@@ -8,8 +8,9 @@ pub const longest_name = 32
 pub type Name = Text
   where not it.is_blank() and it.char_count() <= longest_name, "A name has from 1 to 32 characters."
 
-// Returns the name without the spaces round it, or none if it's blank or too long.
-pub fn read(typed: Str) -> Name? { Name.of(unicode.trim(typed)) }
+// Returns the name with one plain space between its words, which is how it will look on a label.
+// It's none if that's blank or too long.
+pub fn read(typed: Str) -> Name? { Name.of(unicode.words(unicode.trim(typed)).join(" ")) }
 
 // Returns the first name that could be mistaken for an earlier one.
 pub fn first_repeated(names: [Text]) -> Text? {
