@@ -82,3 +82,15 @@ test "a label lists both of two stops that happen to read alike" {
   ])
   expect of_cockpit(it).map(label => label.visits) == ["TRIM common", "TRIM up", "TRIM up, TRIM up"]
 }
+
+test "a lamp's label doesn't read like that of the switch beside it" {
+  var it = cockpit_of(
+    [[control("GEAR", :three_way), control("GEAR DOWN", :lamp)]],
+    [board("A", [pins(2, [:input, :lamp])])],
+  )
+  it.rewire([
+    wire(it, "GEAR", :direct(pin(1, 1)), index: 1),
+    wire(it, "GEAR DOWN", :direct(pin(1, 2))),
+  ])
+  expect of_cockpit(it).map(label => label.purpose) == ["GEAR down", "GEAR DOWN (lamp)", "Ground"]
+}
