@@ -1,6 +1,10 @@
+import ../planner/search
+import ../rules/boards { Ability }
 import ../rules/connections { Connection }
+import ../rules/controls { Control, Kind }
+import ../rules/names
 import ../rules/random_cockpits { hand_wired }
-import ../rules/samples { board, cockpit_of, control, pin, pins, wire }
+import ../rules/samples { board, cockpit_of, control, pin, pins, toggles, wire }
 
 // A slow model, which asks of each terminal in turn which connections go to it.
 fn plain_labels(it: Cockpit) -> List<Label> {
@@ -93,4 +97,32 @@ test "a lamp's label doesn't read like that of the switch beside it" {
     wire(it, "GEAR DOWN", :direct(pin(1, 2))),
   ])
   expect of_cockpit(it).map(label => label.purpose) == ["GEAR down", "GEAR DOWN (lamp)", "Ground"]
+}
+
+// What the labels of a panel call its wires and their stops.
+fn wordings(mounted: List<Control>) -> List<Text> {
+  var it = cockpit_of([mounted], [board("A", [pins(40, Ability.all.list())])])
+  it.rewire(search.complete(it.parts, []))
+  all = of_cockpit(it)
+  stops = all.flat_map(label => label.visits.split_text(", ").list().map(stop => "{stop}"))
+  Set.of(all.map(label => label.purpose) + stops).keys().filter(text => text != "")
+}
+
+test "whatever a label says, a control that's given that name is told apart from it" (kind: Kind) {
+  // These have every kind of lead and of wire, with the contacts in a grid.
+  mounted = Kind.all.map(it => control("C{Int(it)}", it)) + toggles(6)
+  before = wordings(mounted)
+  expect before.has("Grid row") and before.has("C3 common") and before.has("C5 push")
+
+  for text in before {
+    // The second takes its name from the label of the first.
+    var name = text.upper_ascii(), said = copy before
+    for _ in 0..2 {
+      if names.is_among(name, mounted.map(it => it.name)) or name.size > 32 { break }
+      added = control(name, kind)
+      for index in 0..added.lead_count() { said.push(added.title(index)) }
+      expect names.first_repeated(said) is none
+      name = added.title(0)
+    }
+  }
 }
