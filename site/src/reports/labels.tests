@@ -75,7 +75,7 @@ test "each wire has just one label, in the order of the pins, which lists all th
   expect of_cockpit(it) == plain_labels(it)
 }
 
-test "a label lists both of two stops that happen to read alike" {
+test "a label lists both of two stops whose names are alike" {
   var it = cockpit_of(
     [[control("TRIM", :three_way), control("TRIM up", :button)]],
     [board("A", [pins(3, [:input, :scan])])],
@@ -84,7 +84,8 @@ test "a label lists both of two stops that happen to read alike" {
     wire(it, "TRIM", :grid(pin(1, 1), pin(1, 3))),
     wire(it, "TRIM up", :grid(pin(1, 2), pin(1, 3))),
   ])
-  expect of_cockpit(it).map(label => label.visits) == ["TRIM common", "TRIM up", "TRIM up, TRIM up"]
+  expect of_cockpit(it).map(label => label.visits)
+    == ["TRIM common", "TRIM up (push button)", "TRIM up, TRIM up (push button)"]
 }
 
 test "a lamp's label doesn't read like that of the switch beside it" {

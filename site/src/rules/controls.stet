@@ -89,8 +89,24 @@ pub fn Control.lead_name(self, index: Int) -> Text {
   }
 }
 
-// The control's name with the lead's, as in "FLAPS down".
-pub fn Control.title(self, index: Int) -> Text { "{@name} {@lead_name(index)}".trim() }
+// The control's name with the lead's, as in "FLAPS down". A lamp whose own name reads like that
+// gets its kind too, as in "FLAPS DOWN (lamp)", so that their wires aren't mixed up.
+pub fn Control.title(self, index: Int) -> Text {
+  if @lead_count() == 1 and reads_like_a_wire(@name) { return "{@name} {@kind.tag()}" }
+  "{@name} {@lead_name(index)}".trim()
+}
+
+fn Kind.tag(self) -> Text { "({@label.lower_ascii()})" }
+
+// Whether a label could say this of a shared wire, or of another control's lead.
+fn reads_like_a_wire(name: Str) -> Bool {
+  said = name.lower_ascii()
+  (start, last_word) = said.cut_last(' ')
+  said is "ground" | "grid row" | "grid column" | "supply for dials"
+    or last_word is some("up" | "down" | "a" | "b" | "push" | "common")
+    or (start.ends_with(" pos") and last_word?.parse_digits(10) is not none)
+    or Kind.all.any(kind => said.ends_with(kind.tag()))
+}
 
 pub fn Panel.control_names(self) -> List<Text> { @controls.map(control => control.name) }
 

@@ -11,6 +11,15 @@ test "each kind of control has the leads that it needs" {
   expect control("FIRE", :lamp).draw() == 20 and control("BAT", :toggle).draw() == 0
 }
 
+test "a title gives the control's kind only if its name could be mistaken" {
+  for name in ["UP", "A", "BACKUP", "POS 1", "SEAT POS", "GROUND PWR", "FIRE (L)"] {
+    expect control(name, :button).title(0) == name
+  }
+
+  expect control("MODE POS 12", :button).title(0) == "MODE POS 12 (push button)"
+  expect control("PUMP A", :three_way).title(0) == "PUMP A up"
+}
+
 test "two panels may have controls of the same name, but one panel may not" {
   var parts = Parts {}
   left = parts.add_panel("Left")
