@@ -1,5 +1,6 @@
 import test_tabs { BrowserTab, css, wait }
-import ../rules/samples { lead_of, pin, wire }
+import ../rules/boards { Ability }
+import ../rules/samples { board, cockpit_of, lead_of, pin, pins, wire }
 import ./pages { open_with, saved_in, small_cockpit, totals }
 
 with test_tabs
@@ -58,4 +59,13 @@ test "undoing a replacement warns if the same pins stay soldered, but to another
   expect saved_in(tab) == button
   tab.click("Undo")
   expect saved_in(tab) == toggle and tab.is_visible("1 connection is no longer marked as soldered.")
+}
+
+test "a very large cockpit's own file can be opened" {
+  set_time_limit(2m)
+  connectors = List.filled(10, pins(64, Ability.all.list()))
+  tab = open_with(cockpit_of([], List.filled_by(20, at => board("B{at}", connectors))))
+  tab.click("Save file")
+  choose_file(tab, tab.downloads()[0].body.utf8_lossy())
+  expect tab.is_visible("Open “My cockpit”?")
 }
