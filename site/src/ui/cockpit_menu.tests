@@ -1,5 +1,6 @@
 import test_tabs { BrowserTab, css, wait }
 import ../rules/boards { Ability }
+import ../rules/random_cockpits { hand_wired }
 import ../rules/samples { board, cockpit_of, lead_of, pin, pins, wire }
 import ./pages { open_with, saved_in, small_cockpit, totals }
 
@@ -68,4 +69,15 @@ test "a very large cockpit's own file can be opened" {
   tab.click("Save file")
   choose_file(tab, tab.downloads()[0].body.utf8_lossy())
   expect tab.is_visible("Open “My cockpit”?")
+}
+
+test "whatever a cockpit is made of, its file can be opened if the browser could hold it" {
+  storage_size = 5 * 1024 * 1024
+
+  // Pins that can do nothing gain the most from a file's indentation.
+  blank = cockpit_of([], [board("A", List.filled(20, pins(64, [])))])
+  tab = open_with(each(blank, hand_wired(1), hand_wired(2)))
+  tab.click("Save file")
+  saved_size = json.encode(saved_in(tab)).char_count()
+  expect tab.downloads()[0].body.size * storage_size / saved_size <= largest_file
 }
