@@ -12,8 +12,9 @@ import ../rules/names { Name }
 import ../workshop
 import ./form_dialog { NameDialog }
 
-// A cockpit of a thousand controls takes a small part of this.
-const largest_file = 2_000_000
+// A browser holds about 5 MB of cockpit, and indenting that for a file makes it several times
+// larger.
+const largest_file = 50_000_000
 
 pub view CockpitMenu() {
   var is_renaming = false
