@@ -116,3 +116,12 @@ test "a tick marks or unlocks only the connection that was ticked, whatever happ
   expect Set.of(marked.map(made => made.lead))
     == Set.of([lead_of(it, "FUEL")].list() + if change == 5 { [moved.lead] } else { [] })
 }
+
+test "a long name for a connector doesn't hide the pin's number" {
+  var it = small_cockpit(), revised = copy it.parts
+  revised.boards[0].connectors[0].name = "Upper left ribbon header"
+  it.revise(revised)
+  tab = open_with(it, address: "/connections")
+  expect tab.is_visible("Upper left ribbon header.3")
+  expect not tab.overflows_horizontally(css("td:has(.pin-name)"))
+}
