@@ -125,3 +125,18 @@ test "a long name for a connector doesn't hide the pin's number" {
   expect tab.is_visible("Upper left ribbon header.3")
   expect not tab.overflows_horizontally(css("td:has(.pin-name)"))
 }
+
+test "no cell is cut off, however long the names" {
+  set_time_limit(2m)
+  long = each("Captain side console main board", "W".repeat(32))
+  var it = small_cockpit(), revised = copy it.parts
+  (revised.panels[0].name, revised.panels[0].controls[4].name) = (long, long)
+  (revised.boards[0].name, revised.boards[0].connectors[0].name) = (long, long)
+  revised.panels[0].controls[3].kind = :dimmed_lamp
+  it.revise(revised)
+  tab = open_with(it, address: "/connections")
+  for width in [1280, 800, 360] {
+    tab.resize(width, 900)
+    expect tab.is_visible("{long}.3") and not tab.overflows_horizontally(css("td"))
+  }
+}
