@@ -7,13 +7,14 @@ import ../reports/connection_table { Line }
 import ../workshop
 import ./frame { Frame }
 
+// Cells wrap, since a pin's number comes last and would be the first thing to be cut off.
 const columns = [
   data_table.column("control", "Control", cell_class: "wrap"),
-  data_table.column("panel", "Panel", filter: true),
-  data_table.column("kind", "Kind"),
-  data_table.column("board", "Board", filter: true),
-  data_table.column("pin", "Pin"),
-  data_table.column("other_side", "Other side"),
+  data_table.column("panel", "Panel", filter: true, cell_class: "wrap"),
+  data_table.column("kind", "Kind", cell_class: "wrap"),
+  data_table.column("board", "Board", filter: true, cell_class: "wrap"),
+  data_table.column("pin", "Pin", cell_class: "wrap"),
+  data_table.column("other_side", "Other side", cell_class: "wrap"),
   data_table.column("status", "Status", filter: true),
 ]
 

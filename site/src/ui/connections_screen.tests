@@ -139,4 +139,10 @@ test "no cell is cut off, however long the names" {
     tab.resize(width, 900)
     expect tab.is_visible("{long}.3") and not tab.overflows_horizontally(css("td"))
   }
+
+  // This is the width of a sheet of A4, within its margins.
+  tab.resize(718, 900)
+  tab.set_printing(true)
+  printed = tab.bounding_box(css("table"))
+  expect printed.x + printed.width <= 718.0 and not tab.overflows_horizontally(css("td"))
 }
