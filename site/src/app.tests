@@ -131,6 +131,13 @@ test "every screen fits a phone" {
   }
 }
 
+test "the bar fits a tablet" {
+  tab = open_with(small_cockpit(), address: "/labels")
+  tab.resize(800, 1100)
+  button = tab.bounding_box("Plan wiring")
+  expect button.x + button.width <= 800.0
+}
+
 test "random use never breaks the page" {
   set_time_limit(4m)
   tab = open_with(small_cockpit(), address: each("/", "/panels", "/boards"))
