@@ -138,6 +138,20 @@ test "the bar fits a tablet" {
   expect button.x + button.width <= 800.0
 }
 
+test "every screen fits each width between a phone's and a laptop's" {
+  set_time_limit(2m)
+  tab = open_with(small_cockpit())
+  for screen in screens {
+    tab.click(role(:link, screen))
+
+    // A layout is tightest just past the width at which it starts.
+    for width in 385..=1025 by 64 {
+      tab.resize(width, 900)
+      expect not tab.overflows_horizontally(css("html"))
+    }
+  }
+}
+
 test "random use never breaks the page" {
   set_time_limit(4m)
   tab = open_with(small_cockpit(), address: each("/", "/panels", "/boards"))
