@@ -134,7 +134,11 @@ pub fn step_forward() {
 }
 
 // Undo and Redo can take a solder mark away, perhaps on another screen, which mustn't go unnoticed.
-fn restore(version: Cockpit) { warn_of_lost_marks(save(saved => saved = version), version) }
+fn restore(version: Cockpit) {
+  claim warn_of_lost_marks(now: version) called
+
+  warn_of_lost_marks(save(saved => saved = version), version)
+}
 
 fn warn_of_lost_marks(was: Cockpit, now: Cockpit) {
   claim promises.keeps_soldered(was, now) or toasts.show(kind: :warning) called
