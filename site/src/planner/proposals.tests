@@ -143,6 +143,7 @@ test "any wiring by hand can be planned round, and each plan does what it says" 
   for plan in [some(found.in_place), found.repacked].filter_map(it => it) {
     var after = copy before
     after.rewire(plan.planned)
+    expect after.soldered() == before.soldered()
     changes = before.parts.leads().map(lead => (before.connection(lead), after.connection(lead)))
     expect plan.added == changes.count(it => it is (none, some(_)))
     expect plan.dropped == changes.count(it => it is (some(_), none))
