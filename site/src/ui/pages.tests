@@ -1,6 +1,7 @@
 // What the page tests share.
 import json
 import test_tabs { BrowserTab, css, open_blank_tab, wait }
+import ../catalog/models { Model }
 import ../rules/cockpit { Cockpit }
 import ../rules/samples { board, cockpit_of, control, lamp, pin, pins, toggles, wire }
 
@@ -28,6 +29,19 @@ pub fn plan(tab: BrowserTab) {
 }
 
 pub fn totals(tab: BrowserTab) -> List<Text> { tab.texts(css(".totals .figure")) }
+
+// Opens the Panels screen of a cockpit whose switch BAT and lamp FIRE have just been planned.
+pub fn open_planned() -> BrowserTab {
+  mounted = [control("BAT", :toggle), lamp("FIRE", 20)].list()
+  tab = open_with(cockpit_of([mounted], [Model.kestrel.board("Left")]), address: "/panels")
+  plan(tab)
+  tab
+}
+
+// Whether both of its controls show this progress, such as "Soldered".
+pub fn shows_all(tab: BrowserTab, progress: Str) -> Bool {
+  tab.is_visible("BAT: {progress}") and tab.is_visible("FIRE: {progress}")
+}
 
 // Wired by hand, so that tests know where everything is. Board A has a grid of three switches and a
 // lamp of P1 on J1, and P2's dial on J2. P1's TRIM has no pins yet.
