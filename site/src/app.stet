@@ -1,6 +1,7 @@
 // Cockpit Panel Wiring. Each screen has a file in ui/, and an address of its own.
 import calls { CallError }
 import widgets/dialog
+import ./rules/promises
 import ./ui/boards_screen
 import ./ui/connections_screen
 import ./ui/frame { Frame }
@@ -23,6 +24,11 @@ claim never uses workshop.save except [
 ]
 
 claim never uses workshop.restore except [workshop.step_back, workshop.step_forward]
+
+// Undo and Redo lose a mark only once the builder has agreed.
+claim before workshop.restore(seen, version) {
+  promises.keeps_soldered(seen, version) or dialog.confirm returned true
+}
 
 // A mark is taken off only by the three controls that say so.
 claim never uses workshop.unsolder except [

@@ -125,16 +125,16 @@ pub fn replace_with(other: Cockpit) { remember(save(saved => saved = other)) }
 
 pub fn step_back() {
   var restored = copy @cockpit
-  if @history.undo(edit restored) { restore(restored) }
+  if @history.undo(edit restored) { restore(@cockpit, restored) }
 }
 
 pub fn step_forward() {
   var restored = copy @cockpit
-  if @history.redo(edit restored) { restore(restored) }
+  if @history.redo(edit restored) { restore(@cockpit, restored) }
 }
 
 // Undo and Redo can take a solder mark away, perhaps on another screen, which mustn't go unnoticed.
-fn restore(version: Cockpit) {
+fn restore(_seen: Cockpit, version: Cockpit) {
   claim warn_of_lost_marks(now: version) called
 
   warn_of_lost_marks(save(saved => saved = version), version)

@@ -1,6 +1,9 @@
 // Undo and Redo, which ask before they lose a solder mark.
+import json
 import test_tabs { BrowserTab, css, open_tab }
-import ./pages { open_planned, saved_in, shows_all }
+import ../rules/cockpit { Cockpit }
+import ../rules/samples { lead_of }
+import ./pages { open_planned, open_with, saved_in, shows_all, small_cockpit }
 
 with test_tabs
 
@@ -62,4 +65,83 @@ test "a yes changes nothing if another tab has changed the cockpit meanwhile" {
   first.click(yes)
   expect first.is_visible(overtaken)
   expect shows_all(first, "Soldered") and shows_all(second, "Soldered")
+}
+
+type Step = undo(is_agreed: Bool) | redo(is_agreed: Bool) | mark_one | mark_all | unmark_all
+type Steps = List<Step> where it.size <= 8
+
+test "whatever came before, a step asks just if it loses marks, and says how many" (steps: Steps) {
+  set_time_limit(4m)
+  tab = open_with(small_cockpit(), address: "/panels")
+  tab.click("S1: Planned")
+
+  // A plain model of the history.
+  var versions: List<Cockpit> = [small_cockpit()], at = 0
+  for step in [Step.mark_one, :mark_all].list() + steps + [:undo(false), :undo(true)] {
+    if step is :undo(is_agreed) | :redo(is_agreed) {
+      to = if step is :undo(_) { at - 1 } else { at + 1 }
+      next = versions.get(to) else versions[at]
+      lost = versions[at].soldered().count(made => not next.connections.has(made))
+      tab.press(if step is :undo(_) { "control+z" } else { "control+shift+z" })
+      expect tab.count(css("dialog")) == min(1, lost)
+      if lost > 0 {
+        expect question(tab)[1].starts_with("{lost} connection") and saved_in(tab) == versions[at]
+        tab.click(if is_agreed { yes } else { "Cancel" })
+      }
+
+      if (lost == 0 or is_agreed) and 0 <= to < versions.size { at = to }
+      expect saved_in(tab) == versions[at]
+    } else if mark(tab, step) {
+      versions = versions[..=at] + [saved_in(tab)]
+      at += 1
+    }
+
+    expect tab.is_enabled("Undo") == (at > 0) and tab.is_enabled("Redo") == (at < versions.size - 1)
+  }
+}
+
+// Returns false if there was nothing to do.
+fn mark(tab: BrowserTab, step: Step) -> Bool {
+  match step {
+    :mark_all if not tab.is_visible("Mark all soldered") => return false
+    :mark_all => tab.click("Mark all soldered")
+    :unmark_all if saved_in(tab).soldered().is_empty() => return false
+    :unmark_all => {
+      tab.click("More for this panel")
+      tab.click("Mark all not soldered")
+    }
+    else => tab.click("S1 is soldered")
+  }
+
+  true
+}
+
+test "no yes loses a mark that another tab made after the question was asked" {
+  set_time_limit(2m)
+  (asking, accept): (List<Text>, Text) = match each(0..3) {
+    0 => (["Mark all soldered", "Undo"], yes)
+    1 => (
+      ["Mark all soldered", "More for this panel", "Mark all not soldered", "Undo", "Redo"],
+      yes,
+    )
+    else => (["Cockpit", "More for this cockpit", "Start an empty cockpit"], "Replace")
+  }
+
+  tab = open_with(small_cockpit(), address: "/panels")
+  for step in asking { tab.click(step) }
+  var theirs = saved_in(tab)
+  theirs.solder([lead_of(theirs, "FUEL")])
+  tab.store(:local, "cockpit", json.encode(theirs), is_heard: each(true, false))
+  tab.click(accept)
+  expect saved_in(tab) == theirs and tab.is_visible(overtaken)
+}
+
+test "an Undo that had no need to ask keeps a mark that this tab hasn't heard of" {
+  tab = open_planned()
+  var theirs = saved_in(tab)
+  theirs.solder([lead_of(theirs, "BAT")])
+  tab.store(:local, "cockpit", json.encode(theirs), is_heard: false)
+  tab.click("Undo")
+  expect saved_in(tab) == theirs and tab.is_visible(overtaken)
+  expect tab.is_visible("BAT: Soldered") and tab.is_disabled("Undo") and tab.is_disabled("Redo")
 }
