@@ -13,7 +13,7 @@ import ./ui/panel_screen
 import ./workshop
 
 // Whatever a handler does to the saved cockpit, it does in one of four ways. `change` is proved to
-// keep what's soldered, and `restore`, for Undo and Redo, warns if it doesn't.
+// keep what's soldered, and the other three have their rules below.
 claim never uses Storage.set except [workshop.save]
 
 claim never uses workshop.save except [
@@ -23,7 +23,7 @@ claim never uses workshop.save except [
   workshop.replace_with,
 ]
 
-claim never uses workshop.restore except [workshop.step_back, workshop.step_forward]
+claim never uses workshop.restore except [workshop.step]
 
 // Undo and Redo lose a mark only once the builder has agreed.
 claim before workshop.restore(seen, version) {
@@ -38,7 +38,7 @@ claim never uses workshop.unsolder except [
 ]
 
 // The whole cockpit is replaced only once the builder has agreed.
-claim before workshop.replace_with(_) { dialog.confirm returned true }
+claim before workshop.replace_with(_, _) { dialog.confirm returned true }
 
 view Missing(error: CallError) at else in Frame {
   <main class="flow narrow">

@@ -17,12 +17,16 @@ test "a first visit shows the example, whose new panel is planned without moving
   expect totals(tab)[..2] == ["171 of 171", "33 of 204"] and tab.count(css(".plate.waiting")) == 0
 }
 
-test "Undo says so when it takes a solder mark away" {
+test "Undo asks before it takes away a solder mark that's on another screen" {
   tab = open_with(small_cockpit(), address: "/panels")
   tab.click("Mark all soldered")
   tab.click("Boards")
   tab.press("control+z")
-  expect tab.is_visible("4 connections are no longer marked as soldered.")
+  expect tab.is_visible(
+    "4 connections would stop being marked as soldered: S1 (P1) at A J1.1 × J1.3, S2 (P1) at A J1.1 × J1.4, S3 (P1) at A J1.2 × J1.4, FIRE (P1) at A J1.6."
+  )
+  tab.click("Take the marks off")
+  expect saved_in(tab).soldered().is_empty()
   tab.click("Redo")
   expect saved_in(tab).soldered().size == 4
 }

@@ -1,6 +1,7 @@
 // The cockpit that's being worked on, which is saved in the browser.
 import storage
 import extra/undo
+import widgets/dialog
 import widgets/toasts
 import ./catalog/example
 import ./reports/figures { Figures }
@@ -23,8 +24,6 @@ pub live parts = @cockpit.parts
 pub live wires = Wires(@cockpit)
 pub live figures = Figures(@parts.panels, @cockpit.connections)
 pub live is_unreadable = @store.is_unreadable
-pub live can_undo = @history.can_undo()
-pub live can_redo = @history.can_redo()
 pub live by_lead = Map.of(@cockpit.connections, made => (made.lead, made))
 
 pub fn progress_of(panel: Panel, control: Control) -> Progress {
@@ -121,33 +120,74 @@ pub fn unsolder(leads: [Lead]) {
   remember(before)
 }
 
-pub fn replace_with(other: Cockpit) { remember(save(saved => saved = other)) }
+// `seen` is the cockpit that the builder agreed to give up.
+pub fn replace_with(seen: Cockpit, other: Cockpit) {
+  before = save(saved => {
+    // It loses no mark that was made after the question was asked.
+    claim saved == old saved or promises.keeps_soldered(old saved, seen)
 
-pub fn step_back() {
-  var restored = copy @cockpit
-  if @history.undo(edit restored) { restore(@cockpit, restored) }
-}
-
-pub fn step_forward() {
-  var restored = copy @cockpit
-  if @history.redo(edit restored) { restore(@cockpit, restored) }
-}
-
-// Undo and Redo can take a solder mark away, perhaps on another screen, which mustn't go unnoticed.
-fn restore(_seen: Cockpit, version: Cockpit) {
-  claim warn_of_lost_marks(now: version) called
-
-  warn_of_lost_marks(save(saved => saved = version), version)
-}
-
-fn warn_of_lost_marks(was: Cockpit, now: Cockpit) {
-  claim promises.keeps_soldered(was, now) or toasts.show(kind: :warning) called
-
-  unlocked = was.marks_lost_in(now)
-  if unlocked > 0 {
-    toasts.show(
-      "{unlocked.with_noun("connection is", "connections are")} no longer marked as soldered.",
-      kind: :warning,
-    )
+    if not saved.marks_lost_in(seen).is_empty() { fail Refusal.overtaken }
+    saved = other
+  }) catch _ {
+    return say_overtaken()
   }
+
+  remember(before)
 }
+
+pub table Direction | label: Str {
+  undo              | "Undo"
+  redo              | "Redo"
+}
+
+pub fn can_step(direction: Direction) -> Bool {
+  if direction == :undo { @history.can_undo() } else { @history.can_redo() }
+}
+
+// Takes one step of Undo or Redo, and asks first if that would lose a solder mark.
+pub action step(direction: Direction) {
+  skip if running
+
+  if not can_step(direction) { return }
+  seen = copy @cockpit
+
+  // Going there and back leaves the history as it was, in case the answer is no.
+  version = move_in_history(direction, seen)
+  _ = move_in_history(if direction == :undo { :redo } else { :undo }, version)
+
+  lost = seen.marks_lost_in(version)
+  if not lost.is_empty() {
+    is_agreed = await dialog.confirm(
+      "{direction.label}, and lose {lost.size.with_noun("solder mark", "solder marks")}?",
+      detail: wording.lost_marks(seen.parts, lost),
+      accept: "Take the marks off",
+      is_destructive: true,
+    )
+    if not is_agreed { return }
+
+    // Another tab's change clears the history, even if that tab has put everything back since.
+    if not can_step(direction) { return say_overtaken() }
+  }
+
+  restore(seen, version) catch _ { return say_overtaken() }
+  _ = move_in_history(direction, seen)
+}
+
+// Returns the version that's one step from `current`.
+fn move_in_history(direction: Direction, current: Cockpit) -> Cockpit {
+  var version = copy current
+  if direction == :undo { @history.undo(edit version) } else { @history.redo(edit version) }
+  version
+}
+
+fn restore(seen: Cockpit, version: Cockpit) {
+  _ = save(saved => {
+    // Nothing is replaced but the cockpit that the builder was looking at.
+    claim saved == old saved or (old saved == seen and saved == version)
+
+    if saved != seen { fail Refusal.overtaken }
+    saved = version
+  })
+}
+
+fn say_overtaken() { toasts.show(wording.explain(@parts, :overtaken), kind: :warning) }

@@ -7,6 +7,9 @@ import ../rules/controls { Lead }
 import ../rules/parts { Parts }
 import ./wires { Wire }
 
+// How many connections are named when their solder marks are about to go.
+const most_named = 4
+
 // Such as "FLAPS pos 2".
 pub fn lead_title(parts: Parts, lead: Lead) -> Text {
   parts.control(lead)?.title(lead.index) else "A control that has been removed"
@@ -43,6 +46,18 @@ pub fn abilities(pins: [List<Ability>]) -> Text {
   if listed.is_empty() { "Nothing yet" } else { listed.join(", ") }
 }
 
+// Says which connections a step of Undo or Redo would unlock. `parts` are as they are before it.
+pub fn lost_marks(parts: Parts, lost: [Connection]) -> Text {
+  named = lost[..min(most_named, lost.size)].map(made => {
+    panel = parts.panel(made.lead.panel) else panic("a connection's panel exists")
+    "{lead_title(parts, made.lead)} ({panel.name}) at {place(parts, made)}"
+  })
+
+  rest = if lost.size > named.size { " and {lost.size - named.size} more" } else { "" }
+  counted = lost.size.with_noun("connection", "connections")
+  "{counted} would stop being marked as soldered: {named.join(", ")}{rest}."
+}
+
 // `parts` are as they were before the change that was refused.
 pub fn explain(parts: Parts, refusal: Refusal) -> Text {
   match refusal {
@@ -61,6 +76,7 @@ pub fn explain(parts: Parts, refusal: Refusal) -> Text {
       "{lead_title(parts, connection.lead)} can't go there. {reason(parts, objection)}"
     :outdated(name) =>
       "“{name}” was changed in another tab. Cancel, and edit it again, to keep that change."
+    :overtaken => "The cockpit was changed in another tab, so nothing was changed here."
   }
 }
 

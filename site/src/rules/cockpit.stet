@@ -31,6 +31,7 @@ pub type Refusal =
   | disturbs_soldered(Connection, Objection)
   | swaps_soldered(Connection, Swap)
   | outdated(name: Text)
+  | overtaken  // The cockpit is no longer the one that the builder saw.
 
 // The changes that leave what's soldered alone.
 pub type Edit =
@@ -220,11 +221,15 @@ pub fn Cockpit.soldered(self) -> List<Connection> { @connections.filter(it => it
 // The connections that are only on paper, and so may still move.
 pub fn Cockpit.planned(self) -> List<Connection> { @connections.filter(it => not it.is_soldered) }
 
-// How many soldered connections would be unlocked, or join other parts, if `other` took its place.
-pub fn Cockpit.marks_lost_in(self, other: Cockpit) -> Int {
-  claim result >= 0 and (result == 0) == promises.keeps_soldered(self, other)
+// The soldered connections that would be unlocked, or join other parts, if `other` took its place.
+pub fn Cockpit.marks_lost_in(self, other: Cockpit) -> List<Connection> {
+  claim result.is_empty() == promises.keeps_soldered(self, other)
+  claim result == @connections.filter(
+    made => made.is_soldered
+      and not (other.connections.has(made) and promises.means_the_same(@parts, other.parts, made))
+  )
 
-  @connections.count(
+  @connections.filter(
     made => made.is_soldered
       and (not other.connections.has(made) or swaps.find(@parts, other.parts, made) is not none)
   )

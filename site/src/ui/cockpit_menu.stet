@@ -79,8 +79,9 @@ action open_file(file: File) {
 action switch_to(other: Cockpit, question: Text) {
   skip if running
 
-  detail = "It takes the place of “{workshop.parts.name}”, with its record of what's soldered. Save that to a file first if you want to keep it."
+  seen = copy workshop.cockpit
+  detail = "It takes the place of “{seen.parts.name}”, with its record of what's soldered. Save that to a file first if you want to keep it."
   if await dialog.confirm(question, detail: detail, accept: "Replace", is_destructive: true) {
-    workshop.replace_with(other)
+    workshop.replace_with(seen, other)
   }
 }

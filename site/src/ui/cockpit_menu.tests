@@ -45,7 +45,7 @@ test "nothing is replaced by a file that breaks a rule, or after Cancel" {
   expect saved_in(tab) == small_cockpit()
 }
 
-test "undoing a replacement warns if the same pins stay soldered, but to another control" {
+test "undoing a replacement asks if the same pins stay soldered, but to another control" {
   var toggle = small_cockpit()
   toggle.rewire([wire(toggle, "S1", :direct(pin(1, 1)))])
   var button = copy toggle, revised = copy toggle.parts
@@ -59,7 +59,9 @@ test "undoing a replacement warns if the same pins stay soldered, but to another
   tab.click("Replace")
   expect saved_in(tab) == button
   tab.click("Undo")
-  expect saved_in(tab) == toggle and tab.is_visible("1 connection is no longer marked as soldered.")
+  expect tab.is_visible("1 connection would stop being marked as soldered: S1 (P1) at A J1.1.")
+  tab.click("Take the marks off")
+  expect saved_in(tab) == toggle
 }
 
 test "a very large cockpit's own file can be opened" {

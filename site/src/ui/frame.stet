@@ -5,14 +5,12 @@ import widgets/dialog
 import widgets/shortcuts
 import widgets/toasts
 import widgets/tooltips
-import ../workshop
+import ../workshop { Direction }
 import ./plan_dialog { PlanDialog }
 
-type Command = undo | redo
-
 const commands = [
-  shortcuts.Command { id: Command.undo, label: "Undo", keys: "mod+z" },
-  shortcuts.Command { id: Command.redo, label: "Redo", keys: "mod+shift+z" },
+  shortcuts.Command { id: Direction.undo, label: "Undo", keys: "mod+z" },
+  shortcuts.Command { id: Direction.redo, label: "Redo", keys: "mod+shift+z" },
 ]
 
 pub view Frame(children: view()) {
@@ -20,10 +18,7 @@ pub view Frame(children: view()) {
 
   <div
     class="shell"
-    on.keydown={match @listener.press(event, commands) else return {
-      :undo => workshop.step_back()
-      :redo => workshop.step_forward()
-    }}
+    on.keydown={workshop.step(@listener.press(event, commands) else return)}
   >
     <header>
       <a class="brand" href="/" aria-label="Cockpit Wiring">
@@ -47,8 +42,8 @@ pub view Frame(children: view()) {
           class="ghost icon"
           aria-label="Undo"
           data-tip="Undo"
-          disabled={not workshop.can_undo}
-          on.click={workshop.step_back()}
+          disabled={not workshop.can_step(:undo)}
+          on.click={workshop.step(:undo)}
         >
           <Icon name={icons.undo_2}/>
         </button>
@@ -56,8 +51,8 @@ pub view Frame(children: view()) {
           class="ghost icon"
           aria-label="Redo"
           data-tip="Redo"
-          disabled={not workshop.can_redo}
-          on.click={workshop.step_forward()}
+          disabled={not workshop.can_step(:redo)}
+          on.click={workshop.step(:redo)}
         >
           <Icon name={icons.redo_2}/>
         </button>

@@ -58,7 +58,7 @@ test "a control counts as wired, or as soldered, only once all of its leads are"
   expect tab.is_visible("TRIM: Soldered")
 }
 
-test "unlocking a lead or a panel leaves every other mark, and Redo warns as it unlocks again" {
+test "unlocking a lead or a panel leaves every other mark, and Redo asks before it unlocks again" {
   var it = small_cockpit()
   it.rewire(
     it.planned()
@@ -73,7 +73,7 @@ test "unlocking a lead or a panel leaves every other mark, and Redo warns as it 
   tab.click("Mark all not soldered")
   expect saved_in(tab).soldered().map(made => made.lead) == [lead_of(it, "FUEL")]
 
-  warning = "5 connections are no longer marked as soldered."
+  warning = "5 connections would stop being marked as soldered: S1 (P1) at A J1.1 × J1.3, S2 (P1) at A J1.1 × J1.4, S3 (P1) at A J1.2 × J1.4, FIRE (P1) at A J1.6 and 1 more."
   tab.click("Undo")
   expect saved_in(tab).soldered().size == 6 and not tab.is_visible(warning)
   tab.click("Redo")

@@ -1,5 +1,6 @@
 // Undo and Redo, which ask before they lose a solder mark.
 import json
+import random
 import test_tabs { BrowserTab, css, open_tab }
 import ../rules/cockpit { Cockpit }
 import ../rules/samples { lead_of }
@@ -67,17 +68,33 @@ test "a yes changes nothing if another tab has changed the cockpit meanwhile" {
   expect shows_all(first, "Soldered") and shows_all(second, "Soldered")
 }
 
-type Step = undo(is_agreed: Bool) | redo(is_agreed: Bool) | mark_one | mark_all | unmark_all
-type Steps = List<Step> where it.size <= 8
+test "a yes changes nothing even if the other tab has undone its change" {
+  first = open_planned()
+  first.click("Mark all soldered")
+  first.click("Undo")
+  second = open_tab("/panels")
+  for step in ["FIRE: Soldered", "FIRE is soldered", "Undo"] { second.click(step) }
+  first.click(yes)
+  expect first.is_visible(overtaken) and shows_all(first, "Soldered")
+}
 
-test "whatever came before, a step asks just if it loses marks, and says how many" (steps: Steps) {
-  set_time_limit(4m)
+type Step = undo(is_agreed: Bool) | redo(is_agreed: Bool) | mark_one | mark_all | unmark_all
+
+const kinds_of_step: List<Step> = [
+  :undo(true), :undo(true), :undo(false), :redo(true), :redo(true), :redo(false), :mark_one,
+  :mark_all, :unmark_all,
+]
+
+test "whatever came before, a step asks just if it loses marks, and says how many" {
+  set_time_limit(2m)
+  var rng = random.new(each(1..=6))
   tab = open_with(small_cockpit(), address: "/panels")
   tab.click("S1: Planned")
 
   // A plain model of the history.
   var versions: List<Cockpit> = [small_cockpit()], at = 0
-  for step in [Step.mark_one, :mark_all].list() + steps + [:undo(false), :undo(true)] {
+  for _ in 0..40 {
+    step = kinds_of_step[rng.below(kinds_of_step.size)]
     if step is :undo(is_agreed) | :redo(is_agreed) {
       to = if step is :undo(_) { at - 1 } else { at + 1 }
       next = versions.get(to) else versions[at]
