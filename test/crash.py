@@ -1,6 +1,8 @@
 #!/usr/bin/env -S python3 -B
 """Kills Chromium soon after a change, and looks at what the page shows when it's opened again."""
+import json
 import os
+import random
 import tempfile
 import time
 
@@ -10,6 +12,26 @@ from cockpits import unwired
 URL = serve(os.environ["SITE"])
 BAT_AND_FIRE = unwired([[("BAT", "toggle"), ("FIRE", "lamp")]], [160])
 PLAN = ["Plan wiring", "Use this plan: Leave the rest in place"]
+
+# The panel's heading, and each of its controls with its progress.
+PANEL = """[
+    ...document.querySelectorAll('.screen-heading hgroup, .mounted'),
+].map(it => it.ariaLabel ?? it.textContent).join(' | ')"""
+
+# Records each different thing that the page draws, however briefly.
+RECORD = f"""window.drawn = []
+new MutationObserver(() => {{
+    const now = {PANEL}
+    if (now && now != drawn.at(-1)) drawn.push(now)
+}}).observe(document, {{subtree: true, childList: true, characterData: true, attributes: true}})"""
+
+# Keeps each of the named databases busy for the page's first second, as a slow disk would.
+SLOW_DISK = """for (const name of NAMES) indexedDB.open(name).onsuccess = ({target: {result: db}}) => {
+    const stores = [...db.objectStoreNames]
+    const store = db.transaction(stores, 'readwrite').objectStore(stores[0])
+    const spin = () => performance.now() < 1000 ? store.count().onsuccess = spin : db.close()
+    spin()
+}"""
 
 
 def start_with(profile, text):
@@ -35,6 +57,41 @@ def marks_outlast_a_crash(profile):
         expect(browser.texts(".connections .pin-name"), pins, "The pins")
 
 
-for check in [marks_outlast_a_crash]:
+def only_the_latest_is_ever_shown(profile):
+    """Whatever the changes were, no earlier cockpit is drawn after a crash, even for a moment."""
+    rng = random.Random(1)
+    start_with(profile, unwired([[(f"S{at}", "toggle") for at in range(12)]], [160]))
+    latest = None
+    for session in range(6):
+        with Browser(profile, URL) as browser:
+            browser.visit("/blank")
+            names = browser.run("indexedDB.databases().then(all => all.map(it => it.name))")
+            slow_disk = SLOW_DISK.replace("NAMES", json.dumps(names if session % 2 else []))
+            browser.call("Page.addScriptToEvaluateOnNewDocument", source=f"{RECORD};{slow_disk}")
+            browser.visit("/panels")
+            time.sleep(1.5)
+            if latest:
+                expect(browser.run("drawn"), [latest], f"What was drawn after crash {session}")
+
+            for label in PLAN if session == 0 else []:
+                browser.click(label)
+            for _ in range(rng.randint(1, 3)):
+                change_something(browser, rng)
+            latest = browser.run(PANEL)
+            time.sleep(1)
+
+
+def change_something(browser, rng):
+    """Marks a control, unmarks it, removes it or undoes one of those."""
+    control = rng.choice(browser.run(PANEL).split(" | ")[1:])
+    name, progress = control.split(": ")
+    box = f"{name} is soldered"
+    other_way = [box, "Undo"] if progress == "Soldered" else ["Remove"]
+    picking = [] if browser.texts(".inspector h2") == [name] else [control]
+    for label in picking + rng.choice([[box], [box], other_way]):
+        browser.click(label)
+
+
+for check in [marks_outlast_a_crash, only_the_latest_is_ever_shown]:
     with tempfile.TemporaryDirectory(ignore_cleanup_errors=True) as folder:
         check(folder)
