@@ -92,6 +92,26 @@ def change_something(browser, rng):
         browser.click(label)
 
 
-for check in [marks_outlast_a_crash, only_the_latest_is_ever_shown]:
+def a_full_browser_can_move_the_earlier_copy(profile):
+    with Browser(profile, URL) as browser:
+        browser.store_as_earlier_page(BAT_AND_FIRE)
+
+        # This leaves room for the change, but not for a second copy.
+        browser.run(f"""for (let size = 1 << 23, text = ''; size >= 1; size >>= 1) {{
+            try {{ localStorage.filler = text + 'x'.repeat(size); text = localStorage.filler }} catch {{}}
+        }}
+        localStorage.filler = localStorage.filler.slice({len(BAT_AND_FIRE) // 2})""")
+        browser.visit("/panels")
+        for label in PLAN + ["Mark all soldered"]:
+            browser.click(label)
+        browser.visit("/panels")
+        expect(browser.run(PANEL).split(" | ")[1:], ["BAT: Soldered", "FIRE: Soldered"], "The marks")
+
+
+for check in [
+    marks_outlast_a_crash,
+    only_the_latest_is_ever_shown,
+    a_full_browser_can_move_the_earlier_copy,
+]:
     with tempfile.TemporaryDirectory(ignore_cleanup_errors=True) as folder:
         check(folder)

@@ -2,6 +2,7 @@
 import calls { CallError }
 import widgets/dialog
 import ./rules/promises
+import ./saving
 import ./ui/boards_screen
 import ./ui/connections_screen
 import ./ui/frame { Frame }
@@ -14,9 +15,9 @@ import ./workshop
 
 // Whatever a handler does to the saved cockpit, it does in one of four ways. `change` is proved to
 // keep what's soldered, and the other three have their rules below.
-claim never uses Storage.set except [workshop.save]
+claim never uses Storage.set except [saving.save]
 
-claim never uses workshop.save except [
+claim never uses saving.save except [
   workshop.change,
   workshop.restore,
   workshop.unsolder,

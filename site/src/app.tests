@@ -1,8 +1,7 @@
-import json
 import test_tabs { css, open_blank_tab, open_tab, role }
 import ./rules/cockpit { Cockpit }
 import ./rules/samples { control }
-import ./ui/pages { open_with, plan, saved_in, small_cockpit, totals }
+import ./ui/pages { open_with, plan, save_from_other_tab, saved_in, small_cockpit, totals }
 
 with test_tabs
 
@@ -64,7 +63,7 @@ test "no form undoes a change that another tab made while it was open" {
   tab = open_with(small_cockpit(), address: "/panels")
   for step in steps[form] { tab.click(step) }
   tab.type("Name", "NEW")
-  tab.store(:local, "cockpit", json.encode(theirs), is_heard: is_heard)
+  save_from_other_tab(tab, theirs, is_heard: is_heard)
   tab.click("Save")
 
   // It's refused just if both changed the same board or control.

@@ -1,9 +1,7 @@
-// The cockpit that's being worked on, which is saved in the browser.
-import storage
+// The cockpit that's being worked on, and the ways to change it.
 import extra/undo
 import widgets/dialog
 import widgets/toasts
-import ./catalog/example
 import ./reports/figures { Figures }
 import ./reports/progress { Progress }
 import ./reports/wires { Wires }
@@ -13,17 +11,14 @@ import ./rules/connections { Connection }
 import ./rules/controls { Control, ControlId, Lead, Panel, PanelId }
 import ./rules/parts { Parts }
 import ./rules/promises
+import ./saving { save }
 
 var history = undo.History<Cockpit>.new(max_steps: 100)
 
-// Undo would wipe out what another tab has done, such as marking a wire as soldered.
-live store = storage.slot("cockpit", example.trainer(), on.outside_change: @history.clear())
-
-pub live cockpit = @store.value
+pub live cockpit = saving.cockpit
 pub live parts = @cockpit.parts
 pub live wires = Wires(@cockpit)
 pub live figures = Figures(@parts.panels, @cockpit.connections)
-pub live is_unreadable = @store.is_unreadable
 pub live by_lead = Map.of(@cockpit.connections, made => (made.lead, made))
 
 pub fn progress_of(panel: Panel, control: Control) -> Progress {
@@ -38,14 +33,8 @@ pub fn hue(panel: PanelId) -> Int {
   (70 + 137 * (@parts.panels.find_where(it => it.id == panel) else 0)) % 360
 }
 
-// Changes the newest saved cockpit, and returns what it was. app.stet limits who may call this.
-fn save<E>(make_change: pure fn(edit Cockpit) fails E) -> Cockpit {
-  @store.change(saved => {
-    was = copy saved
-    make_change(edit saved)
-    was
-  })
-}
+// Undo would wipe out what another tab has done, such as marking a wire as soldered.
+pub fn forget_history() { @history.clear() }
 
 // Makes what was just saved one step for Undo.
 fn remember(before: Cockpit) {
@@ -190,4 +179,6 @@ fn restore(seen: Cockpit, version: Cockpit) {
   })
 }
 
-fn say_overtaken() { toasts.show(wording.explain(@parts, :overtaken), kind: :warning) }
+fn say_overtaken() {
+  toasts.show(wording.explain(@parts, :overtaken), kind: :warning)
+}

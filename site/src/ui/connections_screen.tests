@@ -1,8 +1,7 @@
-import json
 import test_tabs { css, in_row, role, wait }
 import ../catalog/example
 import ../rules/samples { board, cockpit_of, lead_of, pin, pins, toggles, wire }
-import ./pages { open_plans, open_with, saved_in, small_cockpit }
+import ./pages { open_plans, open_with, save_from_other_tab, saved_in, small_cockpit }
 
 with test_tabs
 
@@ -109,7 +108,7 @@ test "a tick marks or unlocks only the connection that was ticked, whatever happ
 
   it.rewire_control(moved.lead.control, [moved], false)
   if was_soldered { it.solder(it.parts.leads()) }
-  tab.store(:local, "cockpit", json.encode(it))
+  save_from_other_tab(tab, it)
   tab.click(if was_soldered { "Mark not soldered" } else { "Mark soldered" })
 
   marked = saved_in(tab).connections.filter(made => made.is_soldered != was_soldered)

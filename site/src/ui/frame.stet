@@ -5,6 +5,7 @@ import widgets/dialog
 import widgets/shortcuts
 import widgets/toasts
 import widgets/tooltips
+import ../saving
 import ../workshop { Direction }
 import ./plan_dialog { PlanDialog }
 
@@ -16,10 +17,7 @@ const commands = [
 pub view Frame(children: view()) {
   var listener = shortcuts.Listener()
 
-  <div
-    class="shell"
-    on.keydown={workshop.step(@listener.press(event, commands) else return)}
-  >
+  <div class="shell" on.keydown={workshop.step(@listener.press(event, commands) else return)}>
     <header>
       <a class="brand" href="/" aria-label="Cockpit Wiring">
         <Icon name={icons.plane}/><span class="wide-only">"Cockpit Wiring"</span>
@@ -61,13 +59,17 @@ pub view Frame(children: view()) {
         </button>
       </div>
     </header>
-    if workshop.is_unreadable {
-      <p class="alert danger" role="alert">
-        "The cockpit that was saved in this browser can't be read, so this is the example."
-      </p>
+    if saving.is_loading {
+      <p class="row opening" role="status"><span class="spinner"></span>"Opening the cockpit…"</p>
+    } else {
+      if saving.is_unreadable {
+        <p class="alert danger" role="alert">
+          "The cockpit that was saved in this browser can't be read, so this is the example."
+        </p>
+      }
+      children()
+      <PlanDialog/>
     }
-    children()
-    <PlanDialog/>
     <dialog.ConfirmDialog/>
     <toasts.ToastList/>
     <tooltips.Tooltips/>

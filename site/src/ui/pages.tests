@@ -5,7 +5,8 @@ import ../catalog/models { Model }
 import ../rules/cockpit { Cockpit }
 import ../rules/samples { board, cockpit_of, control, lamp, pin, pins, toggles, wire }
 
-// Opens the page in a browser that has this cockpit saved.
+// Opens the page in a browser that has this cockpit saved. It's where the page's first version kept
+// it, since a test can't write to :unsent before the page is open.
 pub fn open_with(saved: Cockpit, address: Str = "/") -> BrowserTab {
   tab = open_blank_tab()
   tab.store(:local, "cockpit", json.encode(saved))
@@ -14,8 +15,12 @@ pub fn open_with(saved: Cockpit, address: Str = "/") -> BrowserTab {
 }
 
 pub fn saved_in(tab: BrowserTab) -> Cockpit {
-  json.try_decode<Cockpit>(tab.stored(:local, "cockpit") else "")
-    else panic("nothing readable is saved")
+  text = tab.stored(:unsent, "cockpit") else tab.stored(:local, "cockpit") else ""
+  json.try_decode<Cockpit>(text) else panic("nothing readable is saved")
+}
+
+pub fn save_from_other_tab(tab: BrowserTab, theirs: Cockpit, is_heard: Bool = true) {
+  tab.store(:unsent, "cockpit", json.encode(theirs), is_heard: is_heard)
 }
 
 pub fn open_plans(tab: BrowserTab) {

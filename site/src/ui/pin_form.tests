@@ -1,7 +1,6 @@
-import json
 import test_tabs { css, role }
 import ../rules/samples { board, cockpit_of, control, pin, pins, wire }
-import ./pages { open_with, saved_in, small_cockpit }
+import ./pages { open_with, save_from_other_tab, saved_in, small_cockpit }
 
 with test_tabs
 
@@ -77,7 +76,7 @@ test "a form that was left open doesn't take away a pin that another tab has cho
   tab.type("Pin for TRIM up", "J1.5 · free")
   var theirs = small_cockpit()
   theirs.rewire(theirs.planned() + [wire(theirs, "TRIM", :direct(pin(1, 8)), index: 1)])
-  tab.store(:local, "cockpit", json.encode(theirs))
+  save_from_other_tab(tab, theirs)
   tab.click("Save")
   expect saved_in(tab) == theirs
   expect tab.texts(role(:alert))

@@ -1,8 +1,7 @@
-import json
 import test_tabs { css, open_tab, wait }
 import ../rules/cockpit { Cockpit }
 import ../rules/samples { board, cockpit_of, control, lamp, lead_of, pin, pins, toggles, wire }
-import ./pages { open_plans, open_with, plan, saved_in, totals }
+import ./pages { open_plans, open_with, plan, save_from_other_tab, saved_in, totals }
 
 with test_tabs
 
@@ -58,7 +57,7 @@ test "a wire that another tab solders while the plans are showing isn't moved" {
   open_plans(tab)
   expect tab.is_visible("Repack what isn't soldered")
   it.solder([lead_of(it, "S1")])
-  tab.store(:local, "cockpit", json.encode(it))
+  save_from_other_tab(tab, it)
   wait(100ms)
   expect not tab.is_visible("Repack what isn't soldered")
   expect tab.is_visible("Moving soldered connections would save 1 board. They stay where they are.")

@@ -1,10 +1,9 @@
 // Undo and Redo, which ask before they lose a solder mark.
-import json
 import random
 import test_tabs { BrowserTab, css, open_tab }
 import ../rules/cockpit { Cockpit }
 import ../rules/samples { lead_of }
-import ./pages { open_planned, open_with, saved_in, shows_all, small_cockpit }
+import ./pages { open_planned, open_with, save_from_other_tab, saved_in, shows_all, small_cockpit }
 
 with test_tabs
 
@@ -148,7 +147,7 @@ test "no yes loses a mark that another tab made after the question was asked" {
   for step in asking { tab.click(step) }
   var theirs = saved_in(tab)
   theirs.solder([lead_of(theirs, "FUEL")])
-  tab.store(:local, "cockpit", json.encode(theirs), is_heard: each(true, false))
+  save_from_other_tab(tab, theirs, is_heard: each(true, false))
   tab.click(accept)
   expect saved_in(tab) == theirs and tab.is_visible(overtaken)
 }
@@ -157,7 +156,7 @@ test "an Undo that had no need to ask keeps a mark that this tab hasn't heard of
   tab = open_planned()
   var theirs = saved_in(tab)
   theirs.solder([lead_of(theirs, "BAT")])
-  tab.store(:local, "cockpit", json.encode(theirs), is_heard: false)
+  save_from_other_tab(tab, theirs, is_heard: false)
   tab.click("Undo")
   expect saved_in(tab) == theirs and tab.is_visible(overtaken)
   expect tab.is_visible("BAT: Soldered") and tab.is_disabled("Undo") and tab.is_disabled("Redo")
