@@ -1,5 +1,7 @@
 import json
-import test_tabs { BrowserTab, css, open_blank_tab, role }
+import random
+import test_tabs { BrowserTab, css, open_blank_tab, open_tab, role }
+import ../catalog/example
 import ./pages { small_cockpit }
 
 with test_tabs
@@ -52,4 +54,68 @@ test "a text that the first version set aside is offered beside the cockpit that
   tab.visit("/panels")
   expect offered(tab) == ["oops"] and tab.is_visible("S1: Planned")
   expect tab.is_visible(set_aside) and not tab.is_visible(in_its_place)
+}
+
+type Step = damage | damage_unheard | change | change_while_full | undo | reload | discard
+
+test "whatever is done, each text is offered exactly until it's discarded" {
+  set_time_limit(4m)
+  seed = each(0..6)
+  var rng = random.new(seed), kept = List<Text>()
+  tab = open_blank_tab()
+  tab.store(:local, "cockpit", json.encode(small_cockpit()))
+  for (key, is_damaged) in [("cockpit", seed % 3 == 0), ("cockpit.unread", seed % 2 == 0)] {
+    if not is_damaged { continue }
+    kept.push("\u{feff} \{\"was\": \"{key}\",\r\n\t é 🛩 ")
+    tab.store(:local, key, kept[kept.size - 1])
+  }
+
+  tab.visit("/panels")
+
+  // The text that's where the cockpit should be. The test mustn't destroy that itself.
+  var latest: Text? = none
+  for turn in 0..14 {
+    step = Step.all[rng.below(Step.all.size)]
+    match step {
+      :damage | :damage_unheard => if latest is none or tab.stored(:unsent, "cockpit") != latest {
+        kept.push("x".repeat(turn))
+        latest = "x".repeat(turn)
+        tab.store(:unsent, "cockpit", latest, is_heard: step == :damage)
+        if step == :damage_unheard { add_panel(tab, "N{turn}") }
+      }
+      :change => add_panel(tab, "N{turn}")
+      :change_while_full => {
+        tab.set_storage_full(true)
+        add_panel(tab, "N{turn}")
+        tab.set_storage_full(false)
+        tab.reload()
+      }
+      :undo => tab.press("control+z")
+      :reload => tab.reload()
+      :discard => if not kept.is_empty() {
+        at = rng.below(kept.size)
+        chosen = offered(tab).get(at) else panic("a text isn't offered")
+        tab.click(css(".unread:nth-of-type({at + 1}) button", text: "Discard it"))
+        tab.click("Discard")
+        kept.retain(text => text != chosen)
+      }
+    }
+
+    expect offered(tab).sorted() == kept.sorted()
+    if tab.is_visible(in_its_place) {
+      expect tab.texts(css(".panel-list .title")) == example.trainer().parts.panel_names()
+    }
+  }
+}
+
+test "the notice follows what another tab does" {
+  first = open_blank_tab()
+  first.store(:local, each("cockpit", "cockpit.unread"), "oops")
+  first.visit("/panels")
+  second = open_tab("/panels")
+  add_panel(second, "Overhead")
+  expect first.is_visible(set_aside) and not first.is_visible(in_its_place)
+  second.click("Discard it")
+  second.click("Discard")
+  expect first.count(role(:alert)) == 0
 }
