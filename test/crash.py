@@ -108,10 +108,40 @@ def a_full_browser_can_move_the_earlier_copy(profile):
         expect(browser.run(PANEL).split(" | ")[1:], ["BAT: Soldered", "FIRE: Soldered"], "The marks")
 
 
+def a_crash_neither_loses_an_unreadable_text_nor_undoes_a_discard(profile):
+    start_with(profile, BAT_AND_FIRE[:-20])
+    with Browser(profile, URL) as browser:
+        browser.visit("/panels")
+        for label in ["More for this panel", "Mark all not soldered"]:
+            browser.click(label)
+        browser.visit("/blank")
+        browser.run("""for (const key of Object.keys(localStorage)) {
+            if (key.endsWith('/cockpit')) localStorage[key] = localStorage[key].slice(0, -20)
+        }""")
+        browser.visit("/panels")
+        for label in ["More for this panel", "Mark all not soldered"]:
+            browser.click(label)
+        time.sleep(1)
+
+    for left in [2, 1, 0]:
+        # This visit lets the last crash's repairs reach the disk.
+        with Browser(profile, URL) as browser:
+            browser.visit("/panels")
+            expect(len(browser.texts(".unread")), left, "The texts on offer")
+            browser.quit()
+        if left > 0:
+            with Browser(profile, URL) as browser:
+                browser.visit("/panels")
+                browser.click("Discard it")
+                browser.click("Discard")
+                time.sleep(1)
+
+
 for check in [
     marks_outlast_a_crash,
     only_the_latest_is_ever_shown,
     a_full_browser_can_move_the_earlier_copy,
+    a_crash_neither_loses_an_unreadable_text_nor_undoes_a_discard,
 ]:
     with tempfile.TemporaryDirectory(ignore_cleanup_errors=True) as folder:
         check(folder)

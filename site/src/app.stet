@@ -15,7 +15,7 @@ import ./workshop
 
 // Whatever a handler does to the saved cockpit, it does in one of four ways. `change` is proved to
 // keep what's soldered, and the other three have their rules below.
-claim never uses Storage.set except [saving.save]
+claim never uses Storage.set except [saving.save, saving.discard]
 
 claim never uses saving.save except [
   workshop.change,
@@ -40,6 +40,9 @@ claim never uses workshop.unsolder except [
 
 // The whole cockpit is replaced only once the builder has agreed.
 claim before workshop.replace_with(_, _) { dialog.confirm returned true }
+
+// A saved text that can't be read is discarded only once the builder has agreed.
+claim before saving.discard(_) { dialog.confirm returned true }
 
 view Missing(error: CallError) at else in Frame {
   <main class="flow narrow">

@@ -94,7 +94,9 @@ pub fn remove(name: Text, take_out: pure fn(edit Parts)) {
 
 pub fn rewire(planned: [Connection]) -> Text? { change(_ => :rewire(planned)) }
 
-pub fn solder(leads: [Lead]) { _ = change(_ => :solder(leads)) }
+pub fn solder(leads: [Lead]) {
+  if change(_ => :solder(leads)) is some(problem) { toasts.show(problem, kind: :warning) }
+}
 
 pub fn unsolder(leads: [Lead]) {
   before = save(saved => {
@@ -104,7 +106,9 @@ pub fn unsolder(leads: [Lead]) {
     }
 
     saved.unsolder(leads)
-  })
+  }) catch refusal {
+    return report(refusal)
+  }
 
   remember(before)
 }
@@ -117,8 +121,8 @@ pub fn replace_with(seen: Cockpit, other: Cockpit) {
 
     if not saved.marks_lost_in(seen).is_empty() { fail Refusal.overtaken }
     saved = other
-  }) catch _ {
-    return say_overtaken()
+  }) catch refusal {
+    return report(refusal)
   }
 
   remember(before)
@@ -155,10 +159,10 @@ pub action step(direction: Direction) {
     if not is_agreed { return }
 
     // Another tab's change clears the history, even if that tab has put everything back since.
-    if not can_step(direction) { return say_overtaken() }
+    if not can_step(direction) { return report(:overtaken) }
   }
 
-  restore(seen, version) catch _ { return say_overtaken() }
+  restore(seen, version) catch refusal { return report(refusal) }
   _ = move_in_history(direction, seen)
 }
 
@@ -179,6 +183,4 @@ fn restore(seen: Cockpit, version: Cockpit) {
   })
 }
 
-fn say_overtaken() {
-  toasts.show(wording.explain(@parts, :overtaken), kind: :warning)
-}
+fn report(refusal: Refusal) { toasts.show(wording.explain(@parts, refusal), kind: :warning) }

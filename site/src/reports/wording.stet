@@ -77,6 +77,7 @@ pub fn explain(parts: Parts, refusal: Refusal) -> Text {
     :outdated(name) =>
       "“{name}” was changed in another tab. Cancel, and edit it again, to keep that change."
     :overtaken => "The cockpit was changed in another tab, so nothing was changed here."
+    :no_room => "Nothing was changed, since the browser has no room to keep the text that can't be read. Download that and discard it first."
   }
 }
 

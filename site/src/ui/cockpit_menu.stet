@@ -18,10 +18,11 @@ const largest_file = 50_000_000
 
 pub view CockpitMenu() {
   var is_renaming = false
+  var problem: Text? = none
 
   fn rename(name: Name) {
-    _ = workshop.revise(parts => parts.name = name)
-    @is_renaming = false
+    @problem = workshop.revise(parts => parts.name = name)
+    @is_renaming = @problem is not none
   }
 
   <div class="row files">
@@ -36,7 +37,7 @@ pub view CockpitMenu() {
     </uploads.FileButton>
     <menus.Menu aria-label="More for this cockpit" class="small icon">
       view label() { <Icon name={icons.ellipsis}/> }
-      <menus.MenuItem on.click={@is_renaming = true}>"Rename cockpit"</menus.MenuItem>
+      <menus.MenuItem on.click={(@is_renaming, @problem) = (true, none)}>"Rename cockpit"</menus.MenuItem>
       <menus.MenuItem on.click={switch_to(Cockpit.empty(), "Start an empty cockpit?")}>
         "Start an empty cockpit"
       </menus.MenuItem>
@@ -50,7 +51,7 @@ pub view CockpitMenu() {
       title="Rename the cockpit"
       accept="Save"
       initial={workshop.parts.name}
-      problem={none}
+      problem={@problem}
       on.submit={rename(value)}
       on.close={@is_renaming = false}
     />

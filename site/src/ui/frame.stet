@@ -8,6 +8,7 @@ import widgets/tooltips
 import ../saving
 import ../workshop { Direction }
 import ./plan_dialog { PlanDialog }
+import ./unread_notice { UnreadNotices }
 
 const commands = [
   shortcuts.Command { id: Direction.undo, label: "Undo", keys: "mod+z" },
@@ -62,11 +63,7 @@ pub view Frame(children: view()) {
     if saving.is_loading {
       <p class="row opening" role="status"><span class="spinner"></span>"Opening the cockpit…"</p>
     } else {
-      if saving.is_unreadable {
-        <p class="alert danger" role="alert">
-          "The cockpit that was saved in this browser can't be read, so this is the example."
-        </p>
-      }
+      <UnreadNotices/>
       children()
       <PlanDialog/>
     }

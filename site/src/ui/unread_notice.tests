@@ -1,8 +1,8 @@
 import json
 import random
-import test_tabs { BrowserTab, css, open_blank_tab, open_tab, role }
+import test_tabs { BrowserTab, css, open_blank_tab, open_tab, role, wait }
 import ../catalog/example
-import ./pages { small_cockpit }
+import ./pages { save_from_other_tab, small_cockpit }
 
 with test_tabs
 
@@ -14,8 +14,11 @@ const set_aside = "A cockpit that was saved in this browser earlier can't be rea
 // Downloads each text that's offered.
 fn offered(tab: BrowserTab) -> List<Text> {
   List.filled_by(tab.count(css(".unread")), at => {
+    // A browser drops a burst of more than ten downloads.
+    wait(2s)
+    earlier = tab.downloads().size
     tab.click(css(".unread:nth-of-type({at + 1}) button", text: "Download the text"))
-    tab.downloads().last()?.text() else panic("nothing was downloaded")
+    tab.downloads().get(earlier)?.text() else panic("nothing was downloaded")
   })
 }
 
@@ -23,6 +26,9 @@ fn add_panel(tab: BrowserTab, name: Str) {
   tab.click("Add panel")
   tab.type("Name", name)
   tab.click("Add")
+
+  // It's refused if there's no room to keep a text.
+  if tab.is_visible(role(:button, "Add")) { tab.click("Cancel") }
 }
 
 test "a text that can't be read is offered through edits and reloads, until it's discarded" {
@@ -106,6 +112,22 @@ test "whatever is done, each text is offered exactly until it's discarded" {
       expect tab.texts(css(".panel-list .title")) == example.trainer().parts.panel_names()
     }
   }
+}
+
+test "a change is refused, and says why, while there's no room to keep the text" {
+  tab = open_tab("/panels")
+  save_from_other_tab(tab, small_cockpit())
+  tab.store(:unsent, "cockpit", "oops")
+  tab.set_storage_full(true)
+  tab.click("Mark all soldered")
+  expect tab.has_text(css(".toasts"), "the browser has no room") and tab.is_visible("S1: Planned")
+  expect offered(tab) == ["oops"] and not tab.is_visible(in_its_place)
+
+  // The cockpit that was open when its text was damaged is saved again.
+  tab.set_storage_full(false)
+  tab.click("Mark all soldered")
+  tab.reload()
+  expect offered(tab) == ["oops"] and tab.is_visible("S1: Soldered")
 }
 
 test "the notice follows what another tab does" {
