@@ -1,0 +1,59 @@
+#!/usr/bin/env -S python3 -B
+"""Plans large cockpits in Chromium. A page test can't time this, since its workers aren't real."""
+import hashlib
+import os
+import tempfile
+import time
+
+from chromium import Browser, expect, serve
+from cockpits import unwired
+
+URL = serve(os.environ["SITE"])
+KINDS = ["toggle", "lamp", "button", "three_way", "toggle", "encoder", "lamp", "selector", "dial", "button"]
+OVERFULL = unwired(
+    [[(f"C{at}", KINDS[(panel + at) % len(KINDS)]) for at in range(20)] for panel in range(35)],
+    [60 + 7 * at for at in range(20)],
+)
+IS_OPEN = "document.querySelector('dialog[open]') != null"
+HAS_PLANS = "document.querySelector('dialog .options') != null"
+STORED = "JSON.stringify(Object.entries(localStorage).filter(([key]) => key.includes('cockpit')))"
+
+
+def within_a_second(what, steps):
+    began = time.monotonic()
+    steps()
+    taken = time.monotonic() - began
+    expect(taken < 1, True, f"{what} took {taken:.1f} s. Under a second")
+
+
+def planning_can_be_left_and_gives_the_same_plans(browser):
+    browser.store_as_earlier_page(OVERFULL)
+    browser.visit("/")
+    before = browser.run(STORED)
+    for name, close in [("Escape", browser.press_escape), ("Close", lambda: browser.click("Close"))]:
+        browser.click("Plan wiring")
+        time.sleep(0.5)
+        within_a_second(name, lambda: (close(), browser.wait_for(f"!({IS_OPEN})")))
+
+    within_a_second("Opening Labels", lambda: (
+        browser.click("Labels"), browser.wait_for("document.querySelector('h1')?.textContent == 'Wire labels'")))
+    expect(browser.run(STORED) == before, True, "Nothing was saved")
+
+    # These are what the page offered before it planned in a worker.
+    browser.click("Plan wiring")
+    browser.wait_for(HAS_PLANS, seconds=240)
+    expect(browser.texts("dialog :is(h3, hgroup p, dd, .left-out strong)"), [
+        "Leave the rest in place", "Adds 934 connections and moves none.",
+        "700 → 86", "0 → 20", "0 → 86", "0 → 549",
+        "C13 (P29), C18 (P29), C2 (P30), C7 (P30) and 22 more",
+        "C5 (P21), C8 (P21), C15 (P21), C18 (P21) and 56 more",
+    ], "The plans")
+    browser.click("Use this plan: Leave the rest in place")
+    saved = browser.run("Object.entries(localStorage).find(([key]) => key.endsWith('cockpit'))[1]")
+    expect(hashlib.sha256(saved.encode()).hexdigest()[:16], "82071dbe696a4149", "The plan's digest")
+
+
+for check in [planning_can_be_left_and_gives_the_same_plans]:
+    with tempfile.TemporaryDirectory(ignore_cleanup_errors=True) as folder:
+        with Browser(folder, URL) as opened:
+            check(opened)
