@@ -53,7 +53,24 @@ def planning_can_be_left_and_gives_the_same_plans(browser):
     expect(hashlib.sha256(saved.encode()).hexdigest()[:16], "82071dbe696a4149", "The plan's digest")
 
 
-for check in [planning_can_be_left_and_gives_the_same_plans]:
+def the_page_is_never_held_up(browser):
+    """From the press until the plans are drawn, whichever part of the work is the long one."""
+    for shape, text in [
+        ("many boards to spare", unwired([[(f"C{at}", kind) for at, kind in enumerate(KINDS * 2)]] * 35, [900] * 40)),
+        ("many reasons to find", unwired([[(f"C{at}", "dimmed_lamp") for at in range(40)]] * 35, [160] * 20)),
+    ]:
+        browser.store_as_earlier_page(text)
+        browser.visit("/labels")
+        browser.run("""window.longest = 0; let last = performance.now()
+        setInterval(() => { longest = Math.max(longest, performance.now() - last); last = performance.now() }, 10)""")
+        browser.click("Plan wiring")
+        browser.wait_for(HAS_PLANS, seconds=240)
+        time.sleep(0.1)
+        longest = browser.run("longest")
+        expect(longest < 1000, True, f"With {shape}, the page was held up for {longest:.0f} ms. Under a second")
+
+
+for check in [planning_can_be_left_and_gives_the_same_plans, the_page_is_never_held_up]:
     with tempfile.TemporaryDirectory(ignore_cleanup_errors=True) as folder:
         with Browser(folder, URL) as opened:
             check(opened)

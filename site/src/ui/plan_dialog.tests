@@ -65,6 +65,36 @@ test "a wire that another tab solders while the plans are showing isn't moved" {
   expect saved_in(tab).soldered() == it.soldered() and totals(tab)[5] == "2 of 2"
 }
 
+test "no plan is offered or made for a cockpit that another tab has changed" {
+  (is_searching, is_heard) = (each(true, false), each(true, false))
+  var theirs = spread_out(), revised = copy theirs.parts
+  match each(0..3) {
+    0 => theirs.solder([lead_of(theirs, "S1")])
+    1 => theirs.rewire([wire(theirs, "S1", :direct(pin(1, 1)))])
+    else => {
+      revised.add_control(revised.panels[0].id, control("HORN", :button))
+      theirs.revise(revised)
+    }
+  }
+
+  tab = open_with(spread_out(), address: "/labels")
+  tab.click("Plan wiring")
+  if not is_searching { wait(100ms) }
+  save_from_other_tab(tab, theirs, is_heard: is_heard)
+  if is_heard {
+    expect tab.count(css("dialog .options")) == 0
+  } else {
+    wait(100ms)
+    tab.click("Use this plan: Leave the rest in place")
+    expect saved_in(tab) == theirs
+  }
+
+  wait(100ms)
+  tab.click("Use this plan: Leave the rest in place")
+  theirs.rewire(Proposals(theirs).in_place.planned)
+  expect saved_in(tab) == theirs
+}
+
 test "a control that doesn't fit is named, with the reason" {
   tab = open_with(cockpit_of([[lamp("L1", 80), lamp("L2", 30)]], [board("A", [pins(4, [:lamp])])]))
   plan(tab)
