@@ -13,7 +13,7 @@ import threading
 import time
 
 
-def serve(folder):
+def serve(folder, is_missing=lambda path: False):
     """Serves a built site on the loopback address until the script ends, and returns its URL."""
 
     class Handler(http.server.SimpleHTTPRequestHandler):
@@ -21,6 +21,8 @@ def serve(folder):
             super().__init__(*args, directory=folder)
 
         def do_GET(self):
+            if is_missing(self.path):
+                return self.send_error(404)
             if self.path == "/blank":
                 self.send_response(200)
                 self.send_header("content-type", "text/html")

@@ -8,7 +8,8 @@ import time
 from chromium import Browser, expect, serve
 from cockpits import unwired
 
-URL = serve(os.environ["SITE"])
+missing = []
+URL = serve(os.environ["SITE"], is_missing=lambda path: any(part in path for part in missing))
 KINDS = ["toggle", "lamp", "button", "three_way", "toggle", "encoder", "lamp", "selector", "dial", "button"]
 OVERFULL = unwired(
     [[(f"C{at}", KINDS[(panel + at) % len(KINDS)]) for at in range(20)] for panel in range(35)],
@@ -70,7 +71,31 @@ def the_page_is_never_held_up(browser):
         expect(longest < 1000, True, f"With {shape}, the page was held up for {longest:.0f} ms. Under a second")
 
 
-for check in [planning_can_be_left_and_gives_the_same_plans, the_page_is_never_held_up]:
+def it_plans_without_a_network_once_it_has_loaded(browser):
+    browser.call("Network.enable")
+    browser.call("Network.setCacheDisabled", cacheDisabled=True)
+    missing[:] = ["worker"]
+    browser.visit("/labels")
+    browser.click("Plan wiring")
+    browser.wait_for("document.querySelector('dialog .alert')?.textContent.includes('be loaded')")
+    missing.clear()
+    browser.click("Close")
+    browser.click("Plan wiring")
+    browser.wait_for(HAS_PLANS)
+
+    browser.visit("/labels")
+    time.sleep(2)
+    missing[:] = ["/"]
+    browser.click("Plan wiring")
+    browser.wait_for(HAS_PLANS)
+    missing.clear()
+
+
+for check in [
+    planning_can_be_left_and_gives_the_same_plans,
+    the_page_is_never_held_up,
+    it_plans_without_a_network_once_it_has_loaded,
+]:
     with tempfile.TemporaryDirectory(ignore_cleanup_errors=True) as folder:
         with Browser(folder, URL) as opened:
             check(opened)

@@ -42,11 +42,14 @@ fn remember(before: Cockpit) {
 }
 
 // Makes an edit, and returns why it was refused, if it was. `choose` is given the newest parts, and
-// never the cockpit itself, so no handler can get round the Cockpit's methods.
-fn change(choose: pure fn(Parts) -> Edit fails Refusal) -> Text? {
+// never the cockpit itself, so no handler can get round the Cockpit's methods. An edit that suits
+// only the cockpit that was `seen` is refused if another has been saved since.
+fn change(choose: pure fn(Parts) -> Edit fails Refusal, seen: read Cockpit? = none) -> Text? {
   before = save(saved => {
     claim promises.keeps_soldered(old saved, saved)
+    claim seen is none or seen == old saved or saved == old saved
 
+    if seen is some(expected) and saved != expected { fail Refusal.overtaken }
     saved.apply(choose(saved.parts))
   }) catch refusal {
     return wording.explain(@parts, refusal)
@@ -92,7 +95,9 @@ pub fn remove(name: Text, take_out: pure fn(edit Parts)) {
   }
 }
 
-pub fn rewire(planned: [Connection]) -> Text? { change(_ => :rewire(planned)) }
+pub fn rewire(seen: Cockpit, planned: [Connection]) -> Text? {
+  change(_ => :rewire(planned), seen: seen)
+}
 
 pub fn solder(leads: [Lead]) {
   if change(_ => :solder(leads)) is some(problem) { toasts.show(problem, kind: :warning) }
@@ -183,4 +188,6 @@ fn restore(seen: Cockpit, version: Cockpit) {
   })
 }
 
-fn report(refusal: Refusal) { toasts.show(wording.explain(@parts, refusal), kind: :warning) }
+fn report(refusal: Refusal) {
+  toasts.show(wording.explain(@parts, refusal), kind: :warning)
+}

@@ -2,6 +2,7 @@
 import ../reports/figures { Figures }
 import ../rules/cockpit { Cockpit }
 import ../rules/connections { Connection }
+import ./obstacles { Unwired }
 import ./search
 
 // `planned` is to replace all that isn't soldered. The counts compare it with what's there now.
@@ -11,6 +12,7 @@ pub data Proposal {
   added: Int,
   moved: Int,
   dropped: Int,
+  left_out: List<Unwired> = [],
 }
 
 pub data Proposals {
@@ -34,8 +36,8 @@ pub fn Proposals.new(cockpit: Cockpit) -> Proposals {
   best = if is_better { repacked.figures } else { in_place.figures }
   ideal = if soldered.is_empty() { best } else { Figures(parts.panels, search.complete(parts, [])) }
   Proposals {
-    in_place,
-    repacked: if is_better { repacked } else { none },
+    in_place: in_place.with_reasons(cockpit),
+    repacked: if is_better { repacked.with_reasons(cockpit) } else { none },
     boards_held_by_solder: if ideal.unwired <= best.unwired {
       max(0, best.boards - ideal.boards)
     } else {
@@ -54,4 +56,11 @@ fn Proposal.new(cockpit: Cockpit, planned: [Connection]) -> Proposal {
     moved: kept.count(connection => before.get(connection.lead) != connection),
     dropped: before.size - kept.size,
   }
+}
+
+// This can take seconds, so it's only done for a plan that's offered.
+fn Proposal.with_reasons(self, cockpit: Cockpit) -> Proposal {
+  if @figures.unwired == 0 { return self }
+  made = cockpit.soldered() + @planned
+  Proposal { ..self, left_out: obstacles.find(cockpit.parts, cockpit.parts.panels, made) }
 }

@@ -32,7 +32,7 @@ pub type Refusal =
   | swaps_soldered(Connection, Swap)
   | outdated(name: Text)
   | overtaken  // The cockpit is no longer the one that the builder saw.
-  | no_room  // Saving would write over a text that can't be read.
+  | no_room    // Saving would write over a text that can't be read.
 
 // The changes that leave what's soldered alone.
 pub type Edit =

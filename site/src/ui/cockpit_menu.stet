@@ -37,7 +37,9 @@ pub view CockpitMenu() {
     </uploads.FileButton>
     <menus.Menu aria-label="More for this cockpit" class="small icon">
       view label() { <Icon name={icons.ellipsis}/> }
-      <menus.MenuItem on.click={(@is_renaming, @problem) = (true, none)}>"Rename cockpit"</menus.MenuItem>
+      <menus.MenuItem on.click={(@is_renaming, @problem) = (true, none)}>
+        "Rename cockpit"
+      </menus.MenuItem>
       <menus.MenuItem on.click={switch_to(Cockpit.empty(), "Start an empty cockpit?")}>
         "Start an empty cockpit"
       </menus.MenuItem>

@@ -1,9 +1,11 @@
 // Works out new plans, and lets the builders choose one.
 import icons { Icon }
+import worker
 import widgets/dialog
 import widgets/toasts
 import ../planner/obstacles { Obstacle }
 import ../planner/proposals { Proposal, Proposals }
+import ../rules/cockpit { Cockpit }
 import ../workshop
 
 // How many of the controls that don't fit are named, for each reason.
@@ -12,6 +14,9 @@ const most_named = 4
 var is_open = false
 
 pub fn open() { @is_open = true }
+
+// This fetches the planner with the page, so that it still plans if the network goes later.
+task fetch_planner { _ = await worker.run(() => true) }
 
 // The frame draws this once.
 pub view PlanDialog() {
@@ -22,29 +27,41 @@ pub view PlanDialog() {
   }
 }
 
-view Choices() {
-  var found: Proposals? = none
+// `plans` is none if the browser couldn't load the planner.
+data Search { cockpit: Cockpit, plans: Proposals? }
 
+view Choices() {
+  var latest: Search? = none
+  live is_done = @latest?.cockpit == workshop.cockpit
+
+  // The worker is stopped when the dialog closes or the cockpit changes.
   task search {
     restart on workshop.cockpit
 
-    // The pause lets the dialog show before the search holds up the page.
-    @found = none
-    await sleep(50ms)
-    @found = Proposals(workshop.cockpit)
+    cockpit = copy workshop.cockpit
+    plans = await worker.run(() => Proposals(cockpit))
+    @latest = Search { cockpit, plans }
   }
 
   <h2>"Plan the wiring"</h2>
-  if @found is some(plans) {
+  if not @is_done {
+    <p role="status" class="row"><span class="spinner"></span>"Trying pins, grids and boards…"</p>
+  } else if @latest is some(done) and done.plans is some(plans) {
     <p class="muted">{soldered_note(workshop.figures.soldered)}</p>
     <div class="options">
       <Choice
         title="Leave the rest in place"
+        seen={done.cockpit}
         proposal={plans.in_place}
         is_best={plans.repacked is none}
       />
       if plans.repacked is some(repacked) {
-        <Choice title="Repack what isn't soldered" proposal={repacked} is_best={true}/>
+        <Choice
+          title="Repack what isn't soldered"
+          seen={done.cockpit}
+          proposal={repacked}
+          is_best={true}
+        />
       }
     </div>
     if plans.repacked is none {
@@ -57,7 +74,9 @@ view Choices() {
       </p>
     }
   } else {
-    <p role="status" class="row"><span class="spinner"></span>"Trying pins, grids and boards…"</p>
+    <p class="alert danger" role="alert">
+      "The planner couldn't be loaded. Check your connection, and try again."
+    </p>
   }
   <footer><button on.click={@is_open = false}>"Close"</button></footer>
 }
@@ -67,9 +86,9 @@ fn soldered_note(count: Int) -> Text {
   "{count.with_noun("soldered connection stays", "soldered connections stay")} fixed."
 }
 
-view Choice(title: Str, proposal: Proposal, is_best: Bool) {
+view Choice(title: Str, seen: Cockpit, proposal: Proposal, is_best: Bool) {
   fn apply() {
-    if workshop.rewire(proposal.planned) is some(problem) {
+    if workshop.rewire(seen, proposal.planned) is some(problem) {
       return toasts.show(problem, kind: :error)
     }
 
@@ -127,15 +146,10 @@ view Change(name: Str, now: Int, next: Int) {
 }
 
 view LeftOut(proposal: Proposal) {
-  live unwired = obstacles.find(
-    workshop.parts,
-    workshop.parts.panels,
-    workshop.cockpit.soldered() + proposal.planned,
-  )
-
   for obstacle in Obstacle.all {
-    names =
-      @unwired.filter(it => it.obstacle == obstacle).map(it => "{it.control.name} ({it.panel})")
+    names = proposal.left_out
+      .filter(it => it.obstacle == obstacle)
+      .map(it => "{it.control.name} ({it.panel})")
     if names.is_empty() { continue }
     <div class="alert warning left-out">
       <strong>
