@@ -181,6 +181,17 @@ test "soldered parts can be renamed and reordered, and others can trade names" {
   expect it.connections == twins(true).connections
 }
 
+test "a fresh name is a rename, even if three of them make two connectors trade names" {
+  var it = twins(true), revised = copy it.parts
+  for (at, name) in [(0, "X"), (1, "J1"), (0, "J2")] {
+    revised.boards[0].connectors[at].name = name
+    it.revise(revised)
+  }
+
+  expect it.connections == twins(true).connections
+  expect it.parts.boards[0].pin_name(it.connections[0].route.own_pin()) == "J2.1"
+}
+
 test "a file reads back, unless it breaks a rule" {
   var it = bench()
   it.rewire([
