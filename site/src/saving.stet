@@ -15,8 +15,7 @@ live store =
   storage.slot(key, example.trainer(), area: :unsent, on.outside_change: workshop.forget_history())
 
 // Where the page's first version saved the cockpit. It counts only while `store` has no text at
-// all, and nothing ever empties that, so this copy can't come back once the cockpit has been
-// changed.
+// all, and nothing ever empties that, so this copy can't come back after a change.
 live earlier = storage.slot(key, Cockpit.empty())
 live is_moved = @store.found is not none or @store.is_unreadable
 
