@@ -6,10 +6,16 @@ import ./checks { Objection }
 import ./connections { Connection }
 import ./controls { ControlId, Lead }
 import ./parts { Ambiguity, Parts }
+import ./prices { PriceList }
 import ./promises
 import ./swaps { Swap }
 
-pub type Cockpit { pub readonly parts: Parts, pub readonly connections: List<Connection> }
+pub type Cockpit {
+  pub readonly parts: Parts,
+  pub readonly connections: List<Connection>,
+  // It's none while it's the starting list, which then takes no room in the browser.
+  own_prices: PriceList? = none,
+}
   claim every connection in @connections { promises.has_right_pins(@parts, connection) }
   // allow(slow-guard): Even a large cockpit has only a thousand or so connections.
   claim every later in 0..@connections.size {
@@ -22,6 +28,7 @@ pub type Cockpit { pub readonly parts: Parts, pub readonly connections: List<Con
   claim @parts.ambiguity() is none
   claim promises.is_unambiguous(@parts)
   claim every method except [unsolder] { promises.keeps_soldered(old self, self) }
+  claim every method except [change_prices, apply] { @own_prices == old @own_prices }
 
 pub Cockpit is Json
 
@@ -40,6 +47,7 @@ pub type Edit =
   | rewire(List<Connection>)
   | rewire_control(ControlId, wanted: List<Connection>, displaces: Bool)
   | solder(List<Lead>)
+  | change_prices(prices.Change)
 
 pub fn Cockpit.new(parts: Parts) -> Cockpit {
   claim succeeds == promises.is_unambiguous(parts)
@@ -59,7 +67,18 @@ pub fn Cockpit.apply(edit self, change: Edit) {
     :rewire(wanted) => @rewire(wanted)
     :rewire_control(control, wanted, displaces) => @rewire_control(control, wanted, displaces)
     :solder(leads) => @solder(leads)
+    :change_prices(wanted) => @change_prices(wanted)
   }
+}
+
+pub fn Cockpit.price_list(self) -> PriceList { @own_prices else PriceList.starting() }
+
+pub fn Cockpit.change_prices(edit self, change: prices.Change) {
+  claim @parts == old @parts and @connections == old @connections
+  claim if fails { identical(self, old self) }
+
+  changed = @price_list().after(change, @parts)
+  @own_prices = if changed == PriceList.starting() { none } else { changed }
 }
 
 // Makes the connection, or returns why it can't be made.
@@ -135,7 +154,7 @@ pub fn Cockpit.revise(edit self, revised: Parts) {
   prove every made in @connections { not made.is_soldered or soldered.has(made) }
   prove every made in soldered { promises.means_the_same(@parts, revised, made) }
   next.connect_what_fits(@planned())
-  self = next
+  self = Cockpit { ..next, own_prices: @own_prices }
 }
 
 // Replaces all that isn't soldered. If any of `wanted` can't be made, nothing changes.
@@ -155,7 +174,7 @@ pub fn Cockpit.rewire(edit self, wanted: [Connection]) {
     if next.connect(connection) is some(found) { fail Refusal.cannot_connect(connection, found) }
   }
 
-  self = next
+  self = Cockpit { ..next, own_prices: @own_prices }
 }
 
 // Replaces one control's connections, apart from any that are soldered. Planned connections that
