@@ -10,6 +10,7 @@ import ./rules/cockpit { Cockpit, Edit, Refusal }
 import ./rules/connections { Connection }
 import ./rules/controls { Control, ControlId, Lead, Panel, PanelId }
 import ./rules/parts { Parts }
+import ./rules/prices
 import ./rules/promises
 import ./saving { save }
 
@@ -98,6 +99,8 @@ pub fn remove(name: Text, take_out: pure fn(edit Parts)) {
 pub fn rewire(seen: Cockpit, planned: [Connection]) -> Text? {
   change(_ => :rewire(planned), seen: seen)
 }
+
+pub fn change_prices(wanted: prices.Change) -> Text? { change(_ => :change_prices(wanted)) }
 
 pub fn solder(leads: [Lead]) {
   if change(_ => :solder(leads)) is some(problem) { toasts.show(problem, kind: :warning) }

@@ -9,6 +9,7 @@ import ../rules/names { Name }
 import ../workshop
 import ./board_form { BoardForm }
 import ./frame { Frame }
+import ./price_list { PriceListSection }
 
 pub view BoardsScreen() at "/boards" in Frame {
   var adding: Board? = none
@@ -40,6 +41,7 @@ pub view BoardsScreen() at "/boards" in Frame {
         <h2>"No boards yet"</h2><p>"Add one, so that the controls have pins to go to."</p>
       </div>
     }
+    <PriceListSection/>
     if @adding is some(start) {
       <BoardForm key={start.name} start={start} is_new={true} on.close={@adding = none}/>
     }

@@ -33,6 +33,14 @@ pub fn plan(tab: BrowserTab) {
   tab.click("Use this plan: Leave the rest in place")
 }
 
+// On the Boards screen.
+pub fn set_terms(tab: BrowserTab, design: Str, price: Str, cap: Str = "") {
+  tab.click("Edit design {design}")
+  tab.type("Price", price)
+  tab.type("Cap", cap)
+  tab.click("Save")
+}
+
 pub fn totals(tab: BrowserTab) -> List<Text> { tab.texts(css(".totals .figure")) }
 
 // Opens the Panels screen of a cockpit whose switch BAT and lamp FIRE have just been planned.
