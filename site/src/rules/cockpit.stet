@@ -5,6 +5,7 @@ import ./boards { Ability, Board, Pin }
 import ./checks { Objection }
 import ./connections { Connection }
 import ./controls { ControlId, Lead }
+import ./orders { Order }
 import ./parts { Ambiguity, Parts }
 import ./prices { PriceList }
 import ./promises
@@ -48,6 +49,7 @@ pub type Edit =
   | rewire_control(ControlId, wanted: List<Connection>, displaces: Bool)
   | solder(List<Lead>)
   | change_prices(prices.Change)
+  | buy(Order)
 
 pub fn Cockpit.new(parts: Parts) -> Cockpit {
   claim succeeds == promises.is_unambiguous(parts)
@@ -68,6 +70,7 @@ pub fn Cockpit.apply(edit self, change: Edit) {
     :rewire_control(control, wanted, displaces) => @rewire_control(control, wanted, displaces)
     :solder(leads) => @solder(leads)
     :change_prices(wanted) => @change_prices(wanted)
+    :buy(order) => @buy(order)
   }
 }
 
@@ -210,6 +213,31 @@ pub fn Cockpit.rewire_control(
   if not displaces { return @rewire(others + wanted) }
   @rewire(wanted)
   @connect_what_fits(others)
+}
+
+// Adds an order's boards and makes its plan, or does neither.
+pub fn Cockpit.buy(edit self, order: Order) {
+  claim if fails { identical(self, old self) }
+  claim if succeeds { order.items.map(item => item.design) == (old self).price_list().designs }
+  claim if succeeds { @parts.boards == (old @parts).boards + order.boards }
+  claim @parts.panels == (old @parts).panels and @parts.name == (old @parts).name
+  claim if succeeds {
+    every made: Connection {
+      @connections.has(made)
+        == (order.planned.has(made) or (made.is_soldered and (old @connections).has(made)))
+    }
+  }
+
+  if order.items.map(item => item.design) != @price_list().designs { fail Refusal.overtaken }
+  var next = copy self
+  next.revise(Parts {
+    ..@parts,
+    boards: @parts.boards + order.boards,
+    next_id: @parts.next_id + order.boards.size,
+  })
+
+  next.rewire(order.planned)
+  self = next
 }
 
 pub fn Cockpit.solder(edit self, leads: [Lead]) {

@@ -44,8 +44,45 @@ pub fn unused(stem: Str, taken: [Text]) -> Name {
   "{stem}{number}"
 }
 
+// Gives each stem in turn the lowest number that's free, as in "Wren 24 #1".
+pub fn numbered(stems: [Text], taken: [Text]) -> List<Name> {
+  claim result.size == stems.size
+
+  var keys = Set.of(taken.map(name => unicode.name_key(name)))
+  var latest = Map<Text, Int>(), given = List<Name>()
+  for stem in stems {
+    edit number = latest.get_or_insert(stem, 1)
+    while keys.has(unicode.name_key(with_number(stem, number))) { number += 1 }
+
+    name = with_number(stem, number)
+    keys.add(unicode.name_key(name))
+    given.push(name)
+  }
+
+  given
+}
+
+// If it's too long, the stem loses whole letters, so that none is parted from its accent.
+fn with_number(stem: Str, number: Int) -> Name {
+  var start = ""
+  for letter in unicode.graphemes(stem) {
+    if "{start}{letter} #{number}".char_count() > longest_name { break }
+    start.add(letter)
+  }
+
+  read("{start} #{number}") else panic("it was cut to fit")
+}
+
 expect unused("J", ["j1", "J3"]) == "J2"
 expect read("  GEAR ") == "GEAR"
 expect read("  ") is none and read("x".repeat(33)) is none
 expect first_repeated(["Gear", "Flaps", "GEAR"]) == "GEAR"
 expect first_repeated(["Gear 1", "Gear 2"]) is none
+expect numbered(["A", "A", "B", "A"], ["a #1", "A #3"]) == ["A #2", "A #4", "B #1", "A #5"]
+
+test "a stem is shortened only as far as its number needs" {
+  long = "x".repeat(28)
+  expect numbered(List.filled(10, "{long}y"), [])[8..] == ["{long}y #9", "{long} #10"]
+  expect numbered(["{long}yA", "{long}yB"], []) == ["{long}y #1", "{long}y #2"]
+  expect numbered(["{long} end", "{long}e\u{301}"], []) == ["{long} #1", "{long} #2"]
+}

@@ -5,7 +5,9 @@ import ./boards { Ability, Board, BoardId, Pin }
 import ./cockpit { Cockpit }
 import ./connections { Connection, Route }
 import ./controls { Control, Lead, Panel }
+import ./orders { Item }
 import ./parts { Parts }
+import ./prices { Design }
 
 // Each part can be told from the others, by the program and by a person.
 pub spec fn is_unambiguous(parts: Parts) -> Bool { has_own_ids(parts) and has_own_names(parts) }
@@ -252,4 +254,17 @@ pub spec fn is_at_most_renamed(was: Str, now: Str, before: [Text], after: [Text]
   read_alike(was, now)
     or ((every name in before { not read_alike(name, now) })
       and (every name in after { not read_alike(name, was) }))
+}
+
+// The design of each board that an order lists.
+pub spec fn each_board(items: [Item]) -> [Design] {
+  items.flat_map(item => List.filled(item.count, item.design))
+}
+
+// They're just the boards that were listed, in that order, each as its design describes.
+pub spec fn are_as_ordered(boards: [Board], items: [Item]) -> Bool {
+  listed = each_board(items)
+  boards.size == listed.size and every at in 0..boards.size {
+    boards[at].limit == listed[at].limit and boards[at].connectors == listed[at].connectors
+  }
 }
