@@ -2,6 +2,7 @@
 import ../reports/figures { Figures }
 import ../rules/cockpit { Cockpit }
 import ../rules/connections { Connection }
+import ../rules/parts { Parts }
 import ./obstacles { Unwired }
 import ./search
 
@@ -34,19 +35,24 @@ pub fn Proposals.new(cockpit: Cockpit) -> Proposals {
   repacked = Proposal(cockpit, search.complete(parts, soldered))
   is_better = repacked.figures.cost() < in_place.figures.cost()
   best = if is_better { repacked.figures } else { in_place.figures }
-  ideal = if soldered.is_empty() { best } else { Figures(parts.panels, search.complete(parts, [])) }
   Proposals {
     in_place: in_place.with_reasons(cockpit),
     repacked: if is_better { repacked.with_reasons(cockpit) } else { none },
-    boards_held_by_solder: if ideal.unwired <= best.unwired {
-      max(0, best.boards - ideal.boards)
-    } else {
+    boards_held_by_solder: if soldered.is_empty() {
       0
+    } else {
+      boards_saved_without_solder(parts, best)
     },
   }
 }
 
-fn Proposal.new(cockpit: Cockpit, planned: [Connection]) -> Proposal {
+// How many fewer boards than `best` a plan would use if everything could move.
+pub fn boards_saved_without_solder(parts: Parts, best: Figures) -> Int {
+  ideal = Figures(parts.panels, search.complete(parts, []))
+  if ideal.unwired <= best.unwired { max(0, best.boards - ideal.boards) } else { 0 }
+}
+
+pub fn Proposal.new(cockpit: Cockpit, planned: [Connection]) -> Proposal {
   before = Map.of(cockpit.planned(), connection => (connection.lead, connection))
   kept = planned.filter(connection => before.has(connection.lead))
   Proposal {

@@ -14,6 +14,7 @@ import ./site { Offer, Site }
 // search leaves a control with no pins, but on a later one it only costs a board.
 const tries_to_fit = 24
 const tries_to_save_a_board = 4
+const tries_to_sketch = 4
 
 // How many boards to try as the first, for a panel that has to be spread over several.
 const first_choices = 3
@@ -50,6 +51,46 @@ pub fn complete(parts: Parts, fixed: [Connection]) -> List<Connection> {
   (rest, _) =
     wire_in_order(work_left(parts, so_far), parts.boards.map(board => Site(parts, board, so_far)))
   best.added + rest
+}
+
+// Like `complete`, but it gives up sooner, and doesn't try to do without a board.
+pub fn sketch(parts: Parts, fixed: [Connection]) -> List<Connection> {
+  sites = parts.boards.map(board => Site(parts, board, fixed))
+  best_of(tries_to_sketch, parts, fixed, work_left(parts, fixed), sites).added
+}
+
+// The controls that a plan has left out.
+pub type Leftovers { work: List<PanelJobs> }
+
+pub fn Leftovers.new(parts: Parts, made: [Connection]) -> Leftovers {
+  Leftovers { work: work_left(parts, made) }
+}
+
+// How many of them this board would take, if it were empty.
+pub fn Leftovers.count_held(self, parts: Parts, board: Board) -> Int {
+  (_, missed) = wire_in_order(@work, [Site(parts, board, [])])
+  @work.sum(each => each.jobs.size) - missed.size
+}
+
+// Wires them to these boards until no more will go, and returns the new connections.
+pub fn Leftovers.place_on(
+  edit self,
+  parts: Parts,
+  boards: [Board],
+  made: [Connection],
+) -> List<Connection> {
+  var added = List<Connection>()
+  while not @work.is_empty() {
+    so_far = made + added
+    (more, missed) = wire_in_order(@work, boards.map(board => Site(parts, board, so_far)))
+    if more.is_empty() { break }
+    added.extend(more)
+    waiting = Set.of(missed.map(job => job.control.id))
+    for edit each in @work { each.jobs.retain(job => waiting.has(job.control.id)) }
+    @work.retain(each => not each.jobs.is_empty())
+  }
+
+  added
 }
 
 fn work_left(parts: Parts, fixed: [Connection]) -> List<PanelJobs> {

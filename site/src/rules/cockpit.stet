@@ -218,7 +218,10 @@ pub fn Cockpit.rewire_control(
 // Adds an order's boards and makes its plan, or does neither.
 pub fn Cockpit.buy(edit self, order: Order) {
   claim if fails { identical(self, old self) }
-  claim if succeeds { order.items.map(item => item.design) == (old self).price_list().designs }
+  claim if succeeds {
+    order.items.map(item => item.design) == (old self).price_list().designs
+  }
+
   claim if succeeds { @parts.boards == (old @parts).boards + order.boards }
   claim @parts.panels == (old @parts).panels and @parts.name == (old @parts).name
   claim if succeeds {

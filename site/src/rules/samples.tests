@@ -17,6 +17,11 @@ pub fn toggles(count: Size) -> List<Control> {
   List.filled_by(count, index => control("S{index + 1}", :toggle))
 }
 
+// Makes lamps named "L1", "L2" and so on.
+pub fn lamps(count: Size, milliamps: LampCurrent) -> List<Control> {
+  List.filled_by(count, index => lamp("L{index + 1}", milliamps))
+}
+
 pub fn pins(count: Size, abilities: List<Ability>) -> List<List<Ability>> {
   List.filled(count, abilities)
 }
