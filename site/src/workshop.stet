@@ -9,6 +9,7 @@ import ./reports/wording
 import ./rules/cockpit { Cockpit, Edit, Refusal }
 import ./rules/connections { Connection }
 import ./rules/controls { Control, ControlId, Lead, Panel, PanelId }
+import ./rules/orders { Order }
 import ./rules/parts { Parts }
 import ./rules/prices
 import ./rules/promises
@@ -99,6 +100,8 @@ pub fn remove(name: Text, take_out: pure fn(edit Parts)) {
 pub fn rewire(seen: Cockpit, planned: [Connection]) -> Text? {
   change(_ => :rewire(planned), seen: seen)
 }
+
+pub fn buy(seen: Cockpit, order: Order) -> Text? { change(_ => :buy(order), seen: seen) }
 
 pub fn change_prices(wanted: prices.Change) -> Text? { change(_ => :change_prices(wanted)) }
 

@@ -64,6 +64,8 @@ pub fn Proposal.new(cockpit: Cockpit, planned: [Connection]) -> Proposal {
   }
 }
 
+pub fn Proposal.changes_something(self) -> Bool { @added + @moved + @dropped > 0 }
+
 // This can take seconds, so it's only done for a plan that's offered.
 fn Proposal.with_reasons(self, cockpit: Cockpit) -> Proposal {
   if @figures.unwired == 0 { return self }

@@ -1,6 +1,5 @@
 import random { Rng }
 import ../catalog/example
-import ../catalog/models { Model }
 import ../rules/boards { Ability, BoardId }
 import ../rules/controls { Control, Kind }
 import ../rules/prices { Cap, Design, Price }

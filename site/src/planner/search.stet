@@ -81,7 +81,7 @@ pub fn Leftovers.place_on(
 ) -> List<Connection> {
   var added = List<Connection>()
   while not @work.is_empty() {
-    so_far = made + added
+    so_far = made + copy added
     (more, missed) = wire_in_order(@work, boards.map(board => Site(parts, board, so_far)))
     if more.is_empty() { break }
     added.extend(more)

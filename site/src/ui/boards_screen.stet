@@ -9,6 +9,7 @@ import ../rules/names { Name }
 import ../workshop
 import ./board_form { BoardForm }
 import ./frame { Frame }
+import ./order_dialog
 import ./price_list { PriceListSection }
 
 pub view BoardsScreen() at "/boards" in Frame {
@@ -27,6 +28,9 @@ pub view BoardsScreen() at "/boards" in Frame {
           "Square pins are soldered. Each connector also has ground and 5 V, apart from its pins."
         </p>
       </hgroup>
+      <button on.click={order_dialog.open()}>
+        <Icon name={icons.shopping_cart}/>"Find boards to buy"
+      </button>
       <button on.click={@adding = Model.kestrel.board(new_name())}>
         <Icon name={icons.plus}/>"Add board"
       </button>

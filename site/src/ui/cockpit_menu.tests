@@ -1,17 +1,10 @@
-import test_tabs { BrowserTab, css, wait }
+import test_tabs { css }
 import ../rules/boards { Ability }
 import ../rules/random_cockpits { hand_wired }
 import ../rules/samples { board, cockpit_of, lead_of, pin, pins, wire }
-import ./pages { open_with, saved_in, small_cockpit, totals }
+import ./pages { choose_file, open_with, saved_in, small_cockpit, totals }
 
 with test_tabs
-
-fn choose_file(tab: BrowserTab, text: Str) {
-  tab.add_file("cockpit.json", "application/json", text.bytes)
-  tab.click("Open file")
-  tab.type(css("input[type=file]"), "cockpit.json")
-  wait(100ms)
-}
 
 test "a cockpit that's saved to a file comes back after starting over" {
   tab = open_with(small_cockpit())

@@ -7,6 +7,7 @@ import widgets/toasts
 import widgets/tooltips
 import ../saving
 import ../workshop { Direction }
+import ./order_dialog { OrderDialog }
 import ./plan_dialog { PlanDialog }
 import ./unread_notice { UnreadNotices }
 
@@ -66,6 +67,7 @@ pub view Frame(children: view()) {
       <UnreadNotices/>
       children()
       <PlanDialog/>
+      <OrderDialog/>
     }
     <dialog.ConfirmDialog/>
     <toasts.ToastList/>

@@ -23,6 +23,13 @@ pub fn save_from_other_tab(tab: BrowserTab, theirs: Cockpit, is_heard: Bool = tr
   tab.store(:unsent, "cockpit", json.encode(theirs), is_heard: is_heard)
 }
 
+pub fn choose_file(tab: BrowserTab, text: Str) {
+  tab.add_file("cockpit.json", "application/json", text.bytes)
+  tab.click("Open file")
+  tab.type(css("input[type=file]"), "cockpit.json")
+  wait(100ms)
+}
+
 pub fn open_plans(tab: BrowserTab) {
   tab.click("Plan wiring")
   wait(100ms)

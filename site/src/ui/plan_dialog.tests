@@ -2,6 +2,7 @@ import test_tabs { css, open_tab, wait }
 import ../rules/cockpit { Cockpit }
 import ../rules/samples { board, cockpit_of, control, lamp, lead_of, pin, pins, toggles, wire }
 import ./pages { open_plans, open_with, plan, save_from_other_tab, saved_in, totals }
+import ../planner/obstacles { Obstacle }
 
 with test_tabs
 
@@ -47,6 +48,7 @@ test "a repack is offered when it saves a board" {
   ]
   expect tab.texts(css("dialog dd"))
     == ["1 → 0", "1 → 2", "1 → 2", "1 → 2", "1 → 0", "1", "1 → 2", "1 → 2"]
+  expect not tab.is_visible("Find boards to buy")
   tab.click("Use this plan: Repack what isn't soldered")
   expect totals(tab)[5] == "1 of 2"
 }
@@ -101,5 +103,5 @@ test "a control that doesn't fit is named, with the reason" {
   open_plans(tab)
   expect tab.texts(css(".left-out strong")) == ["L2 (P1)"]
   expect tab.is_visible(Obstacle.no_current.advice) and tab.is_visible("Nothing more fits.")
-  expect tab.count(css("dialog section button")) == 0
+  expect tab.texts(css("dialog section button")) == ["Find boards to buy"]
 }

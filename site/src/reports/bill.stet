@@ -1,0 +1,37 @@
+// An order's lines and its total, as they're shown and downloaded.
+import csv
+import fields
+import ../rules/orders { Order }
+
+// `price` is none on the last line, which has the totals.
+pub data Line { design: Text, count: Int, price: Int?, sum: Int }
+
+pub Line is fields.Fields
+
+pub fn lines(order: Order) -> List<Line> {
+  // The last line counts the boards that will be added, and adds up the lines above it.
+  claim result.size > 0 and result[result.size - 1].count == order.boards.size
+  claim result[result.size - 1].sum == result[..result.size - 1].sum(line => line.sum)
+
+  order.bought().map(item => Line {
+    design: item.design.name,
+    count: item.count,
+    price: item.design.price,
+    sum: item.sum(),
+  }) + [Line { design: "Total", count: order.boards.size, price: none, sum: order.total() }]
+}
+
+pub fn Line.price_text(self) -> Text {
+  if @price is some(each) { "{each}" } else { "" }
+}
+
+pub fn as_csv(order: Order) -> Text {
+  var out = csv.Writer.for_people(',')
+  out.write_row(["Design", "Count", "Price", "Sum"])
+  for it in lines(order) {
+    out.write_row([it.design, "{it.count}", it.price_text(), "{it.sum}"])
+  }
+
+  // Without this mark, Excel misreads any name that isn't ASCII.
+  "\u{feff}{out.take_text()}"
+}

@@ -1,0 +1,93 @@
+// What's shown of a plan, whether or not it comes with boards to buy.
+import icons { Icon }
+import ../planner/obstacles { Obstacle }
+import ../planner/proposals { Proposal }
+import ../workshop
+
+// The choices, side by side. If there's no repack among them, `no_repack` is what they're called.
+pub view Options(no_repack: Str?, boards_held: Int, children: view()) {
+  <p class="muted">{soldered_note(workshop.figures.soldered)}</p>
+  <div class="options">children()</div>
+  if no_repack is some(noun) {
+    <p class="muted">"No better {noun} was found by moving what isn't soldered."</p>
+  }
+  if boards_held > 0 {
+    <p class="alert held">
+      <Icon name={icons.lock}/>
+      "Moving soldered connections would save {boards_held.with_noun("board", "boards")}. They stay where they are."
+    </p>
+  }
+}
+
+pub view NoPlanner() {
+  <p class="alert danger" role="alert">
+    "The planner couldn't be loaded. Check your connection, and try again."
+  </p>
+}
+
+fn soldered_note(count: Int) -> Text {
+  if count == 0 { return "Nothing is soldered yet." }
+  "{count.with_noun("soldered connection stays", "soldered connections stay")} fixed."
+}
+
+// `most_named` is how many of the controls that don't fit are named, for each reason.
+pub view Outcome(title: Str, proposal: Proposal, most_named: Int, children: view()) {
+  (now, next) = (workshop.figures, proposal.figures)
+
+  <hgroup><h3>{title}</h3><p>{summary(proposal)}</p></hgroup>
+  children()
+  <dl>
+    <Change name="Controls without pins" now={now.unwired} next={next.unwired}/>
+    <Change name="Boards" now={now.boards} next={next.boards}/>
+    <Change name="Connectors" now={now.connectors} next={next.connectors}/>
+    <Change name="Signal wires" now={now.wires} next={next.wires}/>
+  </dl>
+  <LeftOut proposal={proposal} most_named={most_named}/>
+}
+
+fn summary(proposal: Proposal) -> Text {
+  Proposal { added, moved, dropped, .. } = proposal
+  if not proposal.changes_something() {
+    return if proposal.figures.unwired > 0 {
+      "Nothing more fits."
+    } else {
+      "There's nothing to add."
+    }
+  }
+
+  adds = "Adds {added.with_noun("connection", "connections")}"
+  if moved + dropped == 0 { return "{adds} and moves none." }
+  drops = if dropped > 0 {
+    " It also undoes {dropped.with_noun("connection", "connections")}."
+  } else {
+    ""
+  }
+
+  "{adds} and moves {moved}, so print the labels again.{drops}"
+}
+
+view Change(name: Str, now: Int, next: Int) {
+  <div>
+    <dt>{name}</dt>
+    <dd>
+      if now != next { <span class="muted">"{now} → "</span> } <strong>"{next}"</strong>
+    </dd>
+  </div>
+}
+
+view LeftOut(proposal: Proposal, most_named: Int) {
+  for obstacle in Obstacle.all {
+    names = proposal.left_out
+      .filter(it => it.obstacle == obstacle)
+      .map(it => "{it.control.name} ({it.panel})")
+    if names.is_empty() { continue }
+    <div class="alert warning left-out">
+      <strong>
+        {names[..min(most_named, names.size)].join(", ")} if names.size > most_named {
+          " and {names.size - most_named} more"
+        }
+      </strong>
+      <p>{obstacle.advice}</p>
+    </div>
+  }
+}
