@@ -21,11 +21,16 @@ pub fn Balance.add_need(edit self, ability: Ability, count: Int = 1) { @adjust([
 pub fn Balance.remove_need(edit self, ability: Ability) { @adjust([ability], 1) }
 
 fn Balance.adjust(edit self, abilities: [Ability], change: Int) {
-  var members = 0
-  for ability in abilities { members = members | bit(ability) }
+  members = set_of(abilities)
   for set in 0..set_count {
     if (set & members) != 0 { @spare[set] += change }
   }
+}
+
+pub fn set_of(abilities: [Ability]) -> Int {
+  var members = 0
+  for ability in abilities { members = members | bit(ability) }
+  members
 }
 
 fn bit(ability: Ability) -> Int { 1 << Int(ability) }

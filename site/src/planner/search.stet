@@ -136,11 +136,7 @@ fn wire_in_order(work: [PanelJobs], start: [Site]) -> (List<Connection>, List<Jo
   var sites = start.list(), added = List<Connection>(), missed = List<Job>()
   for each in work {
     spread = best_spread(each, sites)
-    for (at, offer) in spread {
-      sites[at].accept(offer)
-      added.extend(offer.connections)
-    }
-
+    for (at, offer) in spread { added.extend(sites[at].accept(offer, each.panel, each.jobs)) }
     missed.extend(left_by(spread, each.jobs))
   }
 
@@ -150,13 +146,42 @@ fn wire_in_order(work: [PanelJobs], start: [Site]) -> (List<Connection>, List<Jo
 // Offers for one panel from different sites, each with its site's position.
 type Spread = List<(Int, Offer)>
 
+// The positions, in order, of sites that would make a panel the same offer. Only the first is
+// asked.
+type Twins = List<Int>
+
 fn left_by(spread: Spread, wanted: [Job]) -> List<Job> {
   wanted.filter(job => not spread.any(((_, offer)) => offer.controls.has(job.control.id)))
 }
 
+fn twins_among(sites: [Site], panel: PanelId) -> List<Twins> {
+  var alone = List<Twins>(), by_likeness = Map<Text, Twins>()
+  for at, site in sites {
+    if site.has_panel(panel) {
+      alone.push([at])
+    } else {
+      by_likeness.get_or_insert(site.likeness, []).push(at)
+    }
+  }
+
+  alone + by_likeness.values()
+}
+
 fn best_spread(work: PanelJobs, sites: [Site]) -> Spread {
-  firsts = ranked_offers(work.panel, work.jobs, sites, [])
-  spreads = firsts[..min(first_choices, firsts.size)].map(first => spread_from(first, work, sites))
+  var rivals = twins_among(sites, work.panel)
+  offers = offers_from(edit rivals, work.panel, work.jobs, sites)
+  var firsts = List<(Int, Int)>()
+  for group, twins in rivals {
+    for at in twins[..min(first_choices, twins.size)] { firsts.push((group, at)) }
+  }
+
+  firsts.sort_by(((group, at)) => rank(offers[group], at))
+  firsts.truncate(first_choices)
+
+  // Starting from the twin that's next door would only give the same spread again.
+  spreads = firsts
+    .filter(((group, at)) => not firsts.has((group, at - 1)))
+    .map(((group, at)) => spread_from((at, copy offers[group]), work, sites, rivals))
   spreads.min_by(
     spread => (
       -spread.sum(((_, offer)) => offer.controls.size),
@@ -169,35 +194,41 @@ fn best_spread(work: PanelJobs, sites: [Site]) -> Spread {
 }
 
 // Follows one offer with the best for what it leaves, until no other site can take anything.
-fn spread_from(first: (Int, Offer), work: PanelJobs, sites: [Site]) -> Spread {
+fn spread_from(first: (Int, Offer), work: PanelJobs, sites: [Site], all: [Twins]) -> Spread {
   var spread: Spread = [first]
+  var rivals = all.list(), left = copy work.jobs
   loop {
-    left = left_by(spread, work.jobs)
+    (latest, taken) = spread[spread.size - 1]
+    left.retain(job => not taken.controls.has(job.control.id))
     if left.is_empty() { return spread }
-    next =
-      ranked_offers(work.panel, left, sites, spread.map(((at, _)) => at)).first() else return spread
-    spread.push(next)
+    for edit twins in rivals { twins.retain(at => at != latest) }
+    offers = offers_from(edit rivals, work.panel, left, sites)
+    best = List
+        .filled_by(offers.size, group => group)
+        .min_by(group => rank(offers[group], rivals[group][0]))
+      else return spread
+    spread.push((rivals[best][0], offers[best]))
   }
 }
 
-fn ranked_offers(
+// Returns an offer for each of `rivals`, after dropping those that can't take any of these jobs.
+fn offers_from(
+  edit rivals: List<Twins>,
   panel: PanelId,
   wanted: [Job],
   sites: [Site],
-  skipped: [Int],
-) -> List<(Int, Offer)> {
-  var offers = List<(Int, Offer)>()
-  for at, site in sites {
-    if not skipped.has(at) and site.offer(panel, wanted) is some(offer) { offers.push((at, offer)) }
-  }
+) -> List<Offer> {
+  var offers = List<Offer>()
+  rivals.retain(twins => {
+    offer = sites[twins.first() else return false].offer(panel, wanted) else return false
+    offers.push(offer)
+    true
+  })
 
-  offers.sorted_by(
-    ((_, offer)) => (
-      -offer.controls.size,
-      offer.demand,
-      offer.connectors.size,
-      offer.wires,
-      offer.worth,
-    )
-  )
+  offers
+}
+
+// Lower is better, and a tie goes to the earlier site.
+fn rank(offer: Offer, at: Int) -> (Int, Int, Int, Int, Int, Int) {
+  (-offer.controls.size, offer.demand, offer.connectors.size, offer.wires, offer.worth, at)
 }

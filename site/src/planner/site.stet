@@ -13,12 +13,14 @@ pub type Site {
   pub readonly made: List<Connection>,
   pub readonly spare_milliamps: Int,
   unclaimed: List<Socket>,
+  // Sites that have the same one make the same offer to any panel that isn't on them yet.
+  pub readonly likeness: Text,
 }
 
-// Some of a panel's controls, wired to one board. `connectors` and `wires` are the new ones.
+// Room for some of a panel's controls on one board. `connectors` and `wires` are the new ones.
 pub data Offer {
   controls: Set<ControlId>,
-  connections: List<Connection>,
+  growth: Growth,
   connectors: List<ConnectorId>,
   wires: Int,
   milliamps: Int,
@@ -29,22 +31,42 @@ pub data Offer {
 pub fn Site.new(parts: Parts, board: Board, fixed: [Connection]) -> Site {
   made = fixed.filter(connection => connection.board == board.id)
   claimed = Set.of(pins_used(made).map(pin => pin.connector))
+  spare_milliamps = board.limit - checks.load(parts, made, board.id)
+  unclaimed = board.connectors.filter(it => not claimed.has(it.id)).map(it => Socket(it))
   Site {
     board,
     made,
-    spare_milliamps: board.limit - checks.load(parts, made, board.id),
-    unclaimed: board.connectors.filter(it => not claimed.has(it.id)).map(it => Socket(it)),
+    spare_milliamps,
+    unclaimed,
+    likeness: likeness_of(spare_milliamps, unclaimed),
   }
+}
+
+// A socket's demand is left out, since every site is told of the same shortages.
+fn likeness_of(spare_milliamps: Int, unclaimed: [Socket]) -> Text {
+  "{spare_milliamps} {unclaimed.map(socket => socket.likeness).join(" ")}"
 }
 
 fn pins_used(made: [Connection]) -> List<Pin> {
   made.flat_map(connection => connection.route.pins().map(((pin, _)) => pin))
 }
 
-pub fn Site.accept(edit self, offer: Offer) {
-  @made.extend(offer.connections)
+pub fn Site.has_panel(self, panel: PanelId) -> Bool { @made.any(it => it.lead.panel == panel) }
+
+// Gives pins to the jobs that the offer is for, which are among `wanted`, and returns their
+// connections.
+pub fn Site.accept(edit self, offer: Offer, panel: PanelId, wanted: [Job]) -> List<Connection> {
+  own = @made.filter(connection => connection.lead.panel == panel)
+  pins = @free_pins_beside(own)
+    + @unclaimed.filter(socket => offer.connectors.has(socket.id)).flat_map(socket => socket.pins)
+  taken =
+    wanted.filter(job => offer.controls.has(job.control.id)).sorted_by(job => Int(job.control.id))
+  added = lay_out(@board.id, taken, Grid(own), offer.growth, pins)
+  @made.extend(added)
   @spare_milliamps -= offer.milliamps
   @unclaimed.retain(socket => not offer.connectors.has(socket.id))
+  @likeness = likeness_of(@spare_milliamps, @unclaimed)
+  added
 }
 
 // Makes panels shy of the connectors that have these abilities, where they have another choice.
@@ -65,10 +87,9 @@ pub fn Site.offer(self, panel: PanelId, wanted: [Job]) -> Offer? {
   if taken.is_empty() { return none }
 
   (growth, chosen) = @cheapest_layout(taken, grid, own_pins)
-  pins = own_pins + chosen.flat_map(at => @unclaimed[at].pins)
   Offer {
     controls: Set.of(taken.map(job => job.control.id)),
-    connections: lay_out(@board.id, taken, grid, growth, pins),
+    growth,
     connectors: chosen.map(at => @unclaimed[at].id),
     wires: growth.wires() + taken.sum(job => job.direct_needs().size),
     milliamps: taken.sum(job => job.control.draw()),

@@ -1,15 +1,21 @@
 import ../rules/cockpit { Cockpit }
 import ../rules/samples { board, cockpit_of, control, lamp, pin, pins, toggles }
 
-// What the first board offers the first panel, which the cockpit's own rules have to accept.
-fn offer_in(sample: Cockpit) -> Offer {
+// What the first board offers the first panel, and the connections that come of it, which the
+// cockpit's own rules have to accept.
+fn wiring_in(sample: Cockpit) -> (Offer, List<Connection>) {
   panel = sample.parts.panels[0]
-  site = Site(sample.parts, sample.parts.boards[0], [])
+  var site = Site(sample.parts, sample.parts.boards[0], [])
   offer = site.offer(panel.id, jobs.left_on(panel, [])) else panic("nothing fits")
   var wired = copy sample
-  wired.rewire(offer.connections) catch _ { panic("the offer breaks a rule") }
-  offer
+  wired.rewire(site.accept(offer, panel.id, jobs.left_on(panel, []))) catch _ {
+    panic("the offer breaks a rule")
+  }
+
+  (offer, wired.connections)
 }
+
+fn offer_in(sample: Cockpit) -> Offer { wiring_in(sample).0 }
 
 test "sixteen switches go on one connector of eight pins, as a grid" {
   plain = pins(8, [:input, :scan])
@@ -31,9 +37,9 @@ test "a switch leaves the analog connector for a dial" {
 
 test "a lamp doesn't take the only pin that a dial can use" {
   mounted = [lamp("L", 5), control("D", :dial)].list()
-  offer =
-    offer_in(cockpit_of([mounted], [board("A", [[[:lamp, :analog], [:lamp, :dimmer, :encoder]]])]))
-  expect offer.connections.map(it => it.route) == [:direct(pin(1, 2)), :direct(pin(1, 1))]
+  (_, made) =
+    wiring_in(cockpit_of([mounted], [board("A", [[[:lamp, :analog], [:lamp, :dimmer, :encoder]]])]))
+  expect made.map(it => it.route) == [:direct(pin(1, 2)), :direct(pin(1, 1))]
 }
 
 test "a lamp that would pass the limit is left out, and a smaller one still goes in" {

@@ -12,11 +12,19 @@ pub data Socket {
   balance: Balance,
   worth: Int,
   demand: Int = 0,
+  likeness: Text,  // It's the same for sockets that have the same id and the same kinds of pin.
 }
 
 pub fn Socket.new(connector: Connector) -> Socket {
   pins = pins_of(connector)
-  Socket { id: connector.id, pins, balance: balance_of(pins), worth: pins.sum(worth_of) }
+  kinds = connector.pins.map(abilities => "{balance.set_of(abilities)}").join(",")
+  Socket {
+    id: connector.id,
+    pins,
+    balance: balance_of(pins),
+    worth: pins.sum(worth_of),
+    likeness: "{Int(connector.id)}:{kinds}",
+  }
 }
 
 pub fn pins_of(connector: Connector) -> List<FreePin> {
