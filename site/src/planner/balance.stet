@@ -49,13 +49,15 @@ pub fn Balance.shortfall_with(self, other: Balance) -> Int {
   -least
 }
 
-// Whether there would be no shortfall after needing these too.
-pub fn Balance.has_room(self, scans: Int, inputs: Int) -> Bool {
+// The most inputs that could be needed too, beside these scans, with no shortfall. It's negative if
+// there would be one anyway.
+pub fn Balance.spare_inputs(self, scans: Int) -> Int {
+  var most = Int.max_value()
   for set in 0..set_count {
-    scans_wanted = if (set & bit(:scan)) != 0 { scans } else { 0 }
-    inputs_wanted = if (set & bit(:input)) != 0 { inputs } else { 0 }
-    if @spare[set] < scans_wanted + inputs_wanted { return false }
+    left = @spare[set] - if (set & bit(:scan)) != 0 { scans } else { 0 }
+    if left < 0 { return left }
+    if (set & bit(:input)) != 0 { most = min(most, left) }
   }
 
-  true
+  most
 }

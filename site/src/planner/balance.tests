@@ -18,7 +18,8 @@ test "the shortfall is what the best pairing leaves out" (
   var balance = Balance()
   for pin in pins { balance.add_pin(pin) }
   for need in needs[..3] { balance.add_need(need) }
-  expect balance.has_room(1, 1) == (fewest_left_out(pins, needs[..3].list() + [:scan, :input]) == 0)
+  expect (balance.spare_inputs(1) >= 1)
+    == (fewest_left_out(pins, needs[..3].list() + [:scan, :input]) == 0)
   for need in needs[3..] { balance.add_need(need) }
   expect balance.shortfall() == fewest_left_out(pins, needs)
 }

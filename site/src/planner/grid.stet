@@ -1,6 +1,7 @@
 // A panel's grid of switches on one board, and the ways in which it can grow.
 import ../rules/boards { Pin }
 import ../rules/connections { Connection, Route }
+import ./balance { Balance }
 
 pub type Grid {
   pub readonly rows: List<Pin> = [],
@@ -36,14 +37,13 @@ pub fn Grid.new(connections: [Connection]) -> Grid {
 // tie goes to fewer rows, so a few switches are wired directly and need no diodes.
 pub fn Grid.growths(self, groups: [Group]) -> List<Growth> {
   contacts = groups.sum(group => group.size)
-  wide = groups.filter(group => group.size > 1 or group.row is not none)
-  narrowest = max(@columns.size, groups.map(group => group.size).max() else 0)
+  wide = groups.filter(is_wide)
+  narrowest = @narrowest(groups)
   var found = List<Growth>()
   if @rows.is_empty() { found.push(Growth { scans: 0, inputs: contacts }) }
-  fewest_scans = if @rows.is_empty() { 1 } else { 0 }
-  for scans in fewest_scans..=groups.size {
+  for scans in @fewest_scans()..=groups.size {
     to_beat = found.last().map(last => @columns.size + last.inputs) else Int.max_value()
-    var width = max(narrowest, (@taken.size + contacts).ceil_div(@rows.size + scans))
+    var width = max(narrowest, @width_for(contacts, scans))
 
     // Single contacts fill whatever gaps are left, so only the wide groups can fail to fit.
     while width < to_beat and @seat(wide, scans, width) is none { width += 1 }
@@ -52,6 +52,38 @@ pub fn Grid.growths(self, groups: [Group]) -> List<Growth> {
 
   found.sort_by(growth => growth.wires())
   found
+}
+
+// Whether there are pins for one of its growths. On a large grid, that's far quicker to tell than
+// what they all are.
+pub fn Grid.can_grow(self, groups: [Group], pins: Balance) -> Bool {
+  contacts = groups.sum(group => group.size)
+  if @rows.is_empty() and pins.spare_inputs(0) >= contacts { return true }
+  narrowest = @narrowest(groups)
+  for scans in @fewest_scans()..=groups.size {
+    widest = @columns.size + pins.spare_inputs(scans)
+    if widest < narrowest { return false }
+    for width in reverse max(narrowest, @width_for(contacts, scans))..=widest {
+      if @seat(groups.filter(is_wide), scans, width) is not none { return true }
+    }
+  }
+
+  false
+}
+
+fn is_wide(group: Group) -> Bool { group.size > 1 or group.row is not none }
+
+fn Grid.fewest_scans(self) -> Int {
+  if @rows.is_empty() { 1 } else { 0 }
+}
+
+fn Grid.narrowest(self, groups: [Group]) -> Int {
+  max(@columns.size, groups.map(group => group.size).max() else 0)
+}
+
+// The fewest columns that give enough crossings.
+fn Grid.width_for(self, contacts: Int, scans: Int) -> Int {
+  (@taken.size + contacts).ceil_div(@rows.size + scans)
 }
 
 // Returns each group's row, once there are `scans` more rows and `width` columns in all. The widest

@@ -51,3 +51,21 @@ test "every growth has room for its groups, each on one row" (
     }
   }
 }
+
+type PinCount = Int where 0 <= it <= 6
+
+test "a grid can grow just if there are pins for one of its growths" (
+  sizes: List<GroupSize>,
+  is_begun: Bool,
+  counts: [PinCount; 3],
+) {
+  grid = if is_begun { begun() } else { Grid([]) }
+  groups = sizes.map(size => Group { size })
+  [scanning, reading, either] = counts
+  var pins = Balance()
+  for _ in 0..scanning { pins.add_pin([:scan]) }
+  for _ in 0..reading { pins.add_pin([:input]) }
+  for _ in 0..either { pins.add_pin([:scan, :input]) }
+  expect grid.can_grow(groups, pins) == grid.growths(groups)
+    .any(it => max(0, it.scans - scanning) + max(0, it.inputs - reading) <= either)
+}

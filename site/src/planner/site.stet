@@ -112,18 +112,25 @@ fn Site.jobs_that_fit(self, wanted: [Job], grid: Grid, own_pins: [FreePin]) -> L
   for socket in @unclaimed { balance.add(socket.balance) }
 
   var taken = List<Job>(), groups = List<Group>(), milliamps = 0
+
+  // Until another job is taken, one that asks for the same as these would be refused too.
+  var refused = List<(List<Ability>, Group?)>()
   for job in wanted {
     if job.begun is some(begun) and begun.board != @board.id { continue }
     if milliamps + job.control.draw() > @spare_milliamps { continue }
-    (needs, groups_before) = (job.direct_needs(), groups.size)
-    if job.group() is some(group) { groups.push(group) }
-    for (_, need) in needs { balance.add_need(need) }
-    if grid.growths(groups).any(growth => balance.has_room(growth.scans, growth.inputs)) {
+    asked = (job.direct_needs().map(((_, need)) => need), job.group())
+    if refused.has(asked) { continue }
+    (needs, groups_before) = (asked.0, groups.size)
+    if asked.1 is some(group) { groups.push(group) }
+    for need in needs { balance.add_need(need) }
+    if grid.can_grow(groups, balance) {
       taken.push(job)
       milliamps += job.control.draw()
+      refused.clear()
     } else {
       groups.truncate(groups_before)
-      for (_, need) in needs { balance.remove_need(need) }
+      for need in needs { balance.remove_need(need) }
+      refused.push(asked)
     }
   }
 
