@@ -46,8 +46,15 @@ def expect(actual, wanted, what):
         sys.exit(f"{what}: expected {wanted!r}, but got {actual!r}")
 
 
+def within_a_second(what, steps):
+    began = time.monotonic()
+    steps()
+    taken = time.monotonic() - began
+    expect(taken < 1, True, f"{what} took {taken:.1f} s. Under a second")
+
+
 class Browser:
-    """One tab, in a browser that keeps its storage in the folder `profile`."""
+    """One tab at a time, in a browser that keeps its storage in the folder `profile`."""
 
     def __init__(self, profile, url):
         program = os.environ.get("CHROME_PATH") or os.environ.get("CHROME") or shutil.which("chromium")
@@ -70,9 +77,18 @@ class Browser:
             stdout=subprocess.DEVNULL, stderr=subprocess.DEVNULL)
         os.close(commands)
         os.close(replies)
+        self.open_tab()
+
+    def open_tab(self):
+        """Goes on in a new tab. To go back to this one, pass `switch_to` what `session` is now."""
+        self.session = None
         tab = self.call("Target.createTarget", url="about:blank")["targetId"]
         self.session = self.call("Target.attachToTarget", targetId=tab, flatten=True)["sessionId"]
         self.call("Page.enable")
+
+    def switch_to(self, session):
+        self.session = session
+        self.call("Page.bringToFront")
 
     def __enter__(self):
         return self

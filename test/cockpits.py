@@ -12,11 +12,12 @@ KESTREL = [
 
 
 def unwired(panels, limits):
-    """A panel is a list of (name, kind), and there's a Kestrel 72 for each lamp limit."""
+    """A panel is a list of the arguments of `control`, and there's a Kestrel 72 for each lamp limit."""
     ids = itertools.count(1)
 
-    def control(name, kind):
-        return dict(id=next(ids), name=name, kind=kind, positions=4, milliamps=20, avoids_grid=False)
+    def control(name, kind, positions=4, milliamps=20):
+        return dict(
+            id=next(ids), name=name, kind=kind, positions=positions, milliamps=milliamps, avoids_grid=False)
 
     connectors = [
         dict(id=at, name=f"J{at}", pins=[abilities] * size)

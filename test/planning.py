@@ -5,7 +5,7 @@ import os
 import tempfile
 import time
 
-from chromium import Browser, expect, serve
+from chromium import Browser, expect, serve, within_a_second
 from cockpits import unwired
 
 missing = []
@@ -18,13 +18,6 @@ OVERFULL = unwired(
 IS_OPEN = "document.querySelector('dialog[open]') != null"
 HAS_PLANS = "document.querySelector('dialog .options') != null"
 STORED = "JSON.stringify(Object.entries(localStorage).filter(([key]) => key.includes('cockpit')))"
-
-
-def within_a_second(what, steps):
-    began = time.monotonic()
-    steps()
-    taken = time.monotonic() - began
-    expect(taken < 1, True, f"{what} took {taken:.1f} s. Under a second")
 
 
 def planning_can_be_left_and_gives_the_same_plans(browser):
