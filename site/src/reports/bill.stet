@@ -2,6 +2,7 @@
 import csv
 import fields
 import ../rules/orders { Order }
+import ../rules/promises
 
 // `price` is none on the last line, which has the totals.
 pub data Line { design: Text, count: Int, price: Int?, sum: Int }
@@ -9,9 +10,14 @@ pub data Line { design: Text, count: Int, price: Int?, sum: Int }
 pub Line is fields.Fields
 
 pub fn lines(order: Order) -> List<Line> {
-  // The last line counts the boards that will be added, and adds up the lines above it.
+  // The last line counts the boards that will be added. Its sum is that of the lines above it, and
+  // is what those boards cost one by one.
   claim result.size > 0 and result[result.size - 1].count == order.boards.size
   claim result[result.size - 1].sum == result[..result.size - 1].sum(line => line.sum)
+  claim result[result.size - 1].sum == promises.each_board(order.items).sum(design => design.price)
+  claim every line in result[..result.size - 1] {
+    line.price is some(price) and line.sum == line.count * price
+  }
 
   order.bought().map(item => Line {
     design: item.design.name,

@@ -258,7 +258,7 @@ pub spec fn is_at_most_renamed(was: Str, now: Str, before: [Text], after: [Text]
 
 // The design of each board that an order lists.
 pub spec fn each_board(items: [Item]) -> [Design] {
-  items.flat_map(item => List.filled(item.count, item.design))
+  items.flat_map(item => range_list(0, item.count).map(_ => item.design))
 }
 
 // They're just the boards that were listed, in that order, each as its design describes.
