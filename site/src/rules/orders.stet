@@ -57,12 +57,7 @@ proof fn sums_add_up(items: [Item]) {
   claim promises.each_board(items).sum(design => design.price)
     == items.sum(item => item.count * item.design.price)
 
-  if items.size > 0 {
-    (rest, last) = (items[..items.size - 1], items[items.size - 1])
-    sums_add_up(rest)
-    prove promises.each_board(items)
-      == promises.each_board(rest) + range_list(0, last.count).map(_ => last.design)
-  }
+  if items.size > 0 { sums_add_up(items[..items.size - 1]) }
 }
 
 // The lines of the bill, in the price list's order.
