@@ -8,7 +8,8 @@ import time
 from chromium import Browser, expect, serve, within_a_second
 from cockpits import unwired
 
-URL = serve(os.environ["SITE"])
+missing = []
+URL = serve(os.environ["SITE"], is_missing=lambda path: any(part in path for part in missing))
 KINDS = ["toggle", "button", "three_way", "selector", "encoder", "push_encoder", "dial", "lamp", "dimmed_lamp"]
 IS_OPEN = "document.querySelector('dialog[open]') != null"
 IS_SEARCHING = "document.querySelector('dialog .spinner') != null"
@@ -94,10 +95,29 @@ def any_shape_takes_under_a_minute_and_never_holds_up_the_page(browser):
         expect(browser.texts("dialog dd")[0], "450 → 0", f"With {shape}, the controls without pins")
 
 
+def it_searches_without_a_network_once_it_has_loaded(browser):
+    browser.call("Network.enable")
+    browser.call("Network.setCacheDisabled", cacheDisabled=True)
+    browser.store_as_earlier_page(unwired([named(["toggle"])], []))
+    missing[:] = ["worker"]
+    browser.visit("/boards")
+    browser.click("Find boards to buy")
+    browser.wait_for("document.querySelector('dialog .alert')?.textContent.includes('be loaded')")
+    missing.clear()
+
+    browser.visit("/boards")
+    time.sleep(2)
+    missing[:] = ["/"]
+    browser.click("Find boards to buy")
+    browser.wait_for(HAS_ORDERS)
+    missing.clear()
+
+
 for check in [
     twenty_panels_get_their_order_and_it_follows_another_tab,
     a_long_search_can_be_left,
     any_shape_takes_under_a_minute_and_never_holds_up_the_page,
+    it_searches_without_a_network_once_it_has_loaded,
 ]:
     with tempfile.TemporaryDirectory(ignore_cleanup_errors=True) as folder:
         with Browser(folder, URL) as opened:
