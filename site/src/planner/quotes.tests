@@ -46,6 +46,15 @@ test "a board is bought to make room on mine for a control that no design suits"
   expect bill(found) == "1 Wren 24 = 15" and found.proposal.left_out.is_empty()
 }
 
+test "several are bought, if that's what it takes to make the room" {
+  it = cockpit_of(
+    [lamps(50, 40), [lamp("FLOOD", 950)]],
+    [board("A", [pins(50, [:lamp]), pins(1, [:lamp])], limit: 2000)],
+  )
+  found = Quotes(it).in_place
+  expect bill(found) == "1 Wren 24, 1 Firefly 64 = 45" and found.proposal.left_out.is_empty()
+}
+
 test "with nothing to buy, the order is Plan wiring's plan" {
   set_time_limit(2m)
   (found, plans) = (Quotes(example.trainer()), Proposals(example.trainer()))

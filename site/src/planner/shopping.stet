@@ -20,11 +20,14 @@ fn Mix.rank(self) -> (Int, Int, Int, Bool, (Int, Int, Int, Int)) {
   (@figures.unwired, @total, @basket.size, @moves, @figures.cost())
 }
 
-// Boards to take off an order, and one to put on.
-data Trade { removed: List<Int> = [], added: Int? = none }
+// Boards to take off an order, and a design to put on, `count` times or until it's at its cap.
+data Trade { removed: List<Int> = [], added: Int? = none, count: Int = 1 }
 
-// A thorough trial plans just as Plan wiring would. A quick one can miss a fit that that would
-// find.
+// How many boards to try at once, to make room on the others for a control that was left out.
+// Those that aren't needed come off again.
+const plenty = 16
+
+// A thorough trial plans just as Plan wiring would, and a quick one gives up sooner.
 type Effort = quick | thorough
 
 data Trial { basket: Basket, effort: Effort, may_move: Bool }
@@ -95,7 +98,12 @@ fn Shop.traded(self, basket: Basket, trade: Trade) -> Basket? {
   var left = copy basket
   for design in trade.removed { _ = left.remove(try left.find(design)) }
   design = trade.added else return left
-  if @allows_another(left, design) { (left + [design]).sorted() } else { none }
+  if not @allows_another(left, design) { return none }
+  for _ in 0..trade.count {
+    if @allows_another(left, design) { left.push(design) }
+  }
+
+  left.sorted()
 }
 
 // Each way to take one board off, or to swap it for a cheaper one.
@@ -109,13 +117,13 @@ fn Shop.savings(self, mix: Mix) -> List<Trade> {
     )
 }
 
-// Ways to put one board in place of several that cost as much, or to add one to make room.
+// Ways to put one board in place of several that cost as much, or to add some to make room.
 fn Shop.upgrades(self, mix: Mix) -> List<Trade> {
   bought = Set.of(mix.basket).keys()
   var trades = List<Trade>()
   for added in @positions() {
     price = @designs[added].price
-    if mix.figures.unwired > 0 { trades.push(Trade { added }) }
+    if mix.figures.unwired > 0 { trades.push(Trade { added, count: plenty }) }
     for one in bought.filter(at => at != added) {
       enough = max(2, price.ceil_div(@designs[one].price))
       if enough <= mix.basket.size {
