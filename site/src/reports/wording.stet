@@ -1,5 +1,5 @@
 // Puts connections and refusals into words.
-import ../rules/boards { Ability, Board }
+import ../rules/boards { Ability, Board, ConnectorId }
 import ../rules/checks { Clash, Objection }
 import ../rules/cockpit { Refusal }
 import ../rules/connections { Connection, Route }
@@ -7,7 +7,7 @@ import ../rules/controls { Lead }
 import ../rules/parts { Parts }
 import ./wires { Wire }
 
-// How many connections are named when their solder marks are about to go.
+// How many connections or controls a message names.
 const most_named = 4
 
 // Such as "FLAPS pos 2".
@@ -48,14 +48,18 @@ pub fn abilities(pins: [List<Ability>]) -> Text {
 
 // Says which connections a step of Undo or Redo would unlock. `parts` are as they are before it.
 pub fn lost_marks(parts: Parts, lost: [Connection]) -> Text {
-  named = lost[..min(most_named, lost.size)].map(made => {
+  named = lost.map(made => {
     panel = parts.panel(made.lead.panel) else panic("a connection's panel exists")
     "{lead_title(parts, made.lead)} ({panel.name}) at {place(parts, made)}"
   })
 
-  rest = if lost.size > named.size { " and {lost.size - named.size} more" } else { "" }
   counted = lost.size.with_noun("connection", "connections")
-  "{counted} would stop being marked as soldered: {named.join(", ")}{rest}."
+  "{counted} would stop being marked as soldered: {first_few(named)}."
+}
+
+fn first_few(all: [Text]) -> Text {
+  rest = if all.size > most_named { " and {all.size - most_named} more" } else { "" }
+  "{all[..min(most_named, all.size)].join(", ")}{rest}"
 }
 
 // `parts` are as they were before the change that was refused.
@@ -74,6 +78,12 @@ pub fn explain(parts: Parts, refusal: Refusal) -> Text {
       locked(parts, connection, "so the name “{name}” can't pass from one part to another")
     :cannot_connect(connection, objection) =>
       "{lead_title(parts, connection.lead)} can't go there. {reason(parts, objection)}"
+    :moves_soldered(connection) => locked(parts, connection, "so it can't move to another panel")
+    :splits_connector(connection, connector, staying) =>
+      shared(parts, connection, connector, staying)
+    :no_other_panel => "That panel was removed in another tab. Choose another."
+    :outdated_tick(name) =>
+      "“{name}” was changed, moved or removed in another tab. Untick it, or cancel and start again."
     :outdated(name) =>
       "“{name}” was changed in another tab. Cancel, and edit it again, to keep that change."
     :overtaken => "The cockpit was changed in another tab, so nothing was changed here."
@@ -84,6 +94,14 @@ pub fn explain(parts: Parts, refusal: Refusal) -> Text {
 fn locked(parts: Parts, connection: Connection, consequence: Str) -> Text {
   title = lead_title(parts, connection.lead)
   "{title} is soldered to {place(parts, connection)}, {consequence}. Mark it as not soldered first."
+}
+
+fn shared(parts: Parts, moved: Connection, id: ConnectorId, staying: [Connection]) -> Text {
+  board = parts.board(moved.board) else panic("a connection's board exists")
+  connector = board.connector(id) else panic("a connection's connector exists")
+  name = parts.control(moved.lead)?.name else panic("a connection's control exists")
+  others = Set.of(staying.filter_map(made => parts.control(made.lead)?.name)).keys()
+  "{name} shares {board.name} {connector.name} with {first_few(others)}, and two panels can't share a connector. Tick all that's on it, or first use Choose pins to take {name} off it."
 }
 
 fn reason(parts: Parts, objection: Objection) -> Text {

@@ -1,10 +1,11 @@
 // A cockpit and its wiring. Other files can change one only through the methods here, so the claims
 // on the type hold whatever the planner proposes and whatever the page's handlers do.
 import json { Json }
-import ./boards { Ability, Board, Pin }
+import ./boards { Ability, Board, ConnectorId, Pin }
 import ./checks { Objection }
 import ./connections { Connection }
 import ./controls { ControlId, Lead }
+import ./moves { Move }
 import ./orders { Order }
 import ./parts { Ambiguity, Parts }
 import ./prices { PriceList }
@@ -38,7 +39,11 @@ pub type Refusal =
   | cannot_connect(Connection, Objection)
   | disturbs_soldered(Connection, Objection)
   | swaps_soldered(Connection, Swap)
+  | moves_soldered(Connection)
+  | splits_connector(Connection, ConnectorId, staying: List<Connection>)
+  | no_other_panel
   | outdated(name: Text)
+  | outdated_tick(name: Text)
   | overtaken  // The cockpit is no longer the one that the builder saw.
   | no_room    // Saving would write over a text that can't be read.
 
@@ -47,6 +52,7 @@ pub type Edit =
   | revise(Parts)
   | rewire(List<Connection>)
   | rewire_control(ControlId, wanted: List<Connection>, displaces: Bool)
+  | move_controls(Move)
   | solder(List<Lead>)
   | change_prices(prices.Change)
   | buy(Order)
@@ -68,6 +74,7 @@ pub fn Cockpit.apply(edit self, change: Edit) {
     :revise(revised) => @revise(revised)
     :rewire(wanted) => @rewire(wanted)
     :rewire_control(control, wanted, displaces) => @rewire_control(control, wanted, displaces)
+    :move_controls(wanted) => @move_controls(wanted)
     :solder(leads) => @solder(leads)
     :change_prices(wanted) => @change_prices(wanted)
     :buy(order) => @buy(order)
@@ -213,6 +220,16 @@ pub fn Cockpit.rewire_control(
   if not displaces { return @rewire(others + wanted) }
   @rewire(wanted)
   @connect_what_fits(others)
+}
+
+// Moves all of the ticked controls, with their pins, or none of them.
+pub fn Cockpit.move_controls(edit self, wanted: Move) {
+  wanted.check_is_current(self)
+  wanted.check_wiring(@connections)
+  var next = copy self
+  next.revise(wanted.parts_after(@parts))
+  next.rewire(@planned().map(made => wanted.connection_after(made)))
+  self = next
 }
 
 // Adds an order's boards and makes its plan, or does neither.

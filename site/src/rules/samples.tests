@@ -3,6 +3,7 @@ import ./boards { Ability, Board, BoardId, Connector, ConnectorId, CurrentLimit,
 import ./cockpit { Cockpit }
 import ./connections { Connection, Route }
 import ./controls { Control, ControlId, Kind, LampCurrent, Lead }
+import ./moves { Move }
 import ./names { Name }
 import ./parts { Parts }
 
@@ -82,5 +83,16 @@ pub fn wire(
     lead: lead_of(sample, name, index: index),
     board: sample.parts.boards[on_board].id,
     route,
+  }
+}
+
+// Moves the named controls, which are all on one panel, to the panel that's named `to`.
+pub fn move_of(sample: Cockpit, names: [Str], to: Str) -> Move {
+  leads = names.map(name => lead_of(sample, name))
+  Move {
+    from: leads[0].panel,
+    to: sample.parts.panels.first_where(it => it.name == to)?.id else panic("{to} isn't a panel"),
+    ticked: leads.filter_map(lead => sample.parts.control(lead)),
+    wired: sample.connections,
   }
 }
