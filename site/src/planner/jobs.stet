@@ -5,18 +5,20 @@ import ../rules/controls { Control, Lead, Panel }
 import ./grid { Group }
 
 // A control's unwired leads, which are all placed together or not at all. If some of its leads are
-// wired already, `begun` is one of those, which the rest have to go along with.
-pub data Job { control: Control, leads: List<Lead>, begun: Connection? }
+// wired already, `begun` is one of those, which the rest have to go along with. `place` is
+// where the control is listed on its panel.
+pub data Job { control: Control, place: Int, leads: List<Lead>, begun: Connection? }
 
 pub fn left_on(panel: Panel, made: [Connection]) -> List<Job> {
   wired = Map.of(made.filter(it => it.lead.panel == panel.id), it => (it.lead, it))
   var found = List<Job>()
-  for control in panel.controls {
+  for place, control in panel.controls {
     leads = panel.leads(control)
     missing = leads.filter(lead => not wired.has(lead))
     if missing.is_empty() { continue }
     found.push(Job {
       control,
+      place,
       leads: missing,
       begun: leads.filter_map(lead => wired.get(lead)).first(),
     })

@@ -59,8 +59,7 @@ pub fn Site.accept(edit self, offer: Offer, panel: PanelId, wanted: [Job]) -> Li
   own = @made.filter(connection => connection.lead.panel == panel)
   pins = @free_pins_beside(own)
     + @unclaimed.filter(socket => offer.connectors.has(socket.id)).flat_map(socket => socket.pins)
-  taken =
-    wanted.filter(job => offer.controls.has(job.control.id)).sorted_by(job => Int(job.control.id))
+  taken = wanted.filter(job => offer.controls.has(job.control.id)).sorted_by(job => job.place)
   added = lay_out(@board.id, taken, Grid(own), offer.growth, pins)
   @made.extend(added)
   @spare_milliamps -= offer.milliamps
@@ -83,7 +82,7 @@ pub fn Site.note_shortage(edit self, lacking: [Ability]) {
 pub fn Site.offer(self, panel: PanelId, wanted: [Job]) -> Offer? {
   own = @made.filter(connection => connection.lead.panel == panel)
   (grid, own_pins) = (Grid(own), @free_pins_beside(own))
-  taken = @jobs_that_fit(wanted, grid, own_pins).sorted_by(job => Int(job.control.id))
+  taken = @jobs_that_fit(wanted, grid, own_pins).sorted_by(job => job.place)
   if taken.is_empty() { return none }
 
   (growth, chosen) = @cheapest_layout(taken, grid, own_pins)

@@ -1,5 +1,5 @@
 import ../rules/cockpit { Cockpit }
-import ../rules/samples { board, cockpit_of, control, lamp, pin, pins, toggles }
+import ../rules/samples { board, cockpit_of, control, lamp, move_of, pin, pins, toggles }
 
 // What the first board offers the first panel, and the connections that come of it, which the
 // cockpit's own rules have to accept.
@@ -46,4 +46,14 @@ test "a lamp that would pass the limit is left out, and a smaller one still goes
   mounted = [lamp("L1", 70), lamp("L2", 31), lamp("L3", 30)].list()
   offer = offer_in(cockpit_of([mounted], [board("A", [pins(4, [:lamp])])]))
   expect (offer.controls.size, offer.milliamps) == (2, 100)
+}
+
+test "pins are given out in the panel's order, so a control that was moved in comes last" {
+  var sample =
+    cockpit_of([toggles(1), [control("HORN", :button)]], [board("A", [pins(2, [:input])])])
+  sample.move_controls(move_of(sample, ["S1"], "P2"))
+  sample.move_controls(move_of(sample, ["HORN", "S1"], "P1"))
+  (_, made) = wiring_in(sample)
+  expect made.map(it => (sample.parts.control(it.lead)?.name else "", it.route.own_pin()))
+    == [("HORN", pin(1, 1)), ("S1", pin(1, 2))]
 }

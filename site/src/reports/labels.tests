@@ -4,7 +4,7 @@ import ../rules/connections { Connection }
 import ../rules/controls { Control, Kind }
 import ../rules/names
 import ../rules/random_cockpits { hand_wired }
-import ../rules/samples { board, cockpit_of, control, pin, pins, toggles, wire }
+import ../rules/samples { board, cockpit_of, control, move_of, pin, pins, toggles, wire }
 
 // A slow model, which asks of each terminal in turn which connections go to it.
 fn plain_labels(it: Cockpit) -> List<Label> {
@@ -86,6 +86,17 @@ test "a label lists both of two stops whose names are alike" {
   ])
   expect of_cockpit(it).map(label => label.visits)
     == ["TRIM common", "TRIM up (push button)", "TRIM up, TRIM up (push button)"]
+}
+
+test "a control that was moved in is listed last on a wire, as it is on its panel" {
+  var it =
+    cockpit_of([[control("HORN", :button)], toggles(1)], [board("A", [pins(3, [:input, :scan])])])
+  it.move_controls(move_of(it, ["HORN"], "P2"))
+  it.rewire([
+    wire(it, "HORN", :grid(pin(1, 1), pin(1, 2))),
+    wire(it, "S1", :grid(pin(1, 1), pin(1, 3))),
+  ])
+  expect of_cockpit(it)[0].visits == "S1, HORN"
 }
 
 test "a lamp's label doesn't read like that of the switch beside it" {

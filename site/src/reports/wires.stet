@@ -2,7 +2,7 @@
 import ../rules/boards { Board, BoardId, Connector, Pin }
 import ../rules/cockpit { Cockpit }
 import ../rules/connections { Connection, Role }
-import ../rules/controls { Lead, PanelId }
+import ../rules/controls { ControlId, Lead, PanelId }
 import ../rules/parts { Parts }
 import ../rules/promises
 import ./paperwork
@@ -18,7 +18,8 @@ pub fn Wires.new(cockpit: Cockpit) -> Wires {
   claim result.are_of(cockpit.connections)
 
   var wired = Wires { by_pin: Map() }
-  in_order = cockpit.connections.sorted_by(it => (Int(it.lead.control), it.lead.index))
+  places = places_of(cockpit.parts)
+  in_order = cockpit.connections.sorted_by(it => (places.get(it.lead.control) else panic("a connection's control exists"), it.lead.index))
   for at, made in in_order {
     invariant wired.are_of(in_order[..at])
 
@@ -45,6 +46,18 @@ pub fn Wires.new(cockpit: Cockpit) -> Wires {
   }
 
   wired
+}
+
+// Where each control is listed on its panel.
+fn places_of(parts: Parts) -> Map<ControlId, Int> {
+  claim every panel in parts.panels { every control in panel.controls { result.has(control.id) } }
+
+  var places = Map<ControlId, Int>()
+  for panel in parts.panels {
+    for place, control in panel.controls { places[control.id] = place }
+  }
+
+  places
 }
 
 pub spec fn Wires.are_of(self, all: [Connection]) -> Bool {
