@@ -9,6 +9,7 @@ import ./reports/wording
 import ./rules/cockpit { Cockpit, Edit, Refusal }
 import ./rules/connections { Connection }
 import ./rules/controls { Control, ControlId, Lead, Panel, PanelId }
+import ./rules/moves { Move }
 import ./rules/orders { Order }
 import ./rules/parts { Parts }
 import ./rules/prices
@@ -89,6 +90,8 @@ pub fn revise(make_change: pure fn(edit Parts) fails Refusal) -> Text? {
 pub fn rewire_control(control: ControlId, wanted: [Connection], displaces: Bool) -> Text? {
   change_and_warn(_ => :rewire_control(control, wanted, displaces), meant: control)
 }
+
+pub fn move_controls(wanted: Move) -> Text? { change(_ => :move_controls(wanted)) }
 
 pub fn remove(name: Text, take_out: pure fn(edit Parts)) {
   match revise(take_out) {

@@ -19,7 +19,9 @@ pub fn Wires.new(cockpit: Cockpit) -> Wires {
 
   var wired = Wires { by_pin: Map() }
   places = places_of(cockpit.parts)
-  in_order = cockpit.connections.sorted_by(it => (places.get(it.lead.control) else panic("a connection's control exists"), it.lead.index))
+  in_order = cockpit.connections.sorted_by(
+    it => (places.get(it.lead.control) else panic("a connection's control exists"), it.lead.index)
+  )
   for at, made in in_order {
     invariant wired.are_of(in_order[..at])
 
@@ -50,7 +52,9 @@ pub fn Wires.new(cockpit: Cockpit) -> Wires {
 
 // Where each control is listed on its panel.
 fn places_of(parts: Parts) -> Map<ControlId, Int> {
-  claim every panel in parts.panels { every control in panel.controls { result.has(control.id) } }
+  claim every panel in parts.panels {
+    every control in panel.controls { result.has(control.id) }
+  }
 
   var places = Map<ControlId, Int>()
   for panel in parts.panels {

@@ -1,5 +1,5 @@
 // Puts connections and refusals into words.
-import ../rules/boards { Ability, Board, ConnectorId }
+import ../rules/boards { Ability, Board, BoardId, ConnectorId }
 import ../rules/checks { Clash, Objection }
 import ../rules/cockpit { Refusal }
 import ../rules/connections { Connection, Route }
@@ -24,6 +24,13 @@ pub fn route_name(board: Board, route: Route) -> Text {
 pub fn place(parts: Parts, connection: Connection) -> Text {
   board = parts.board(connection.board) else panic("a connection's board exists")
   "{board.name} {route_name(board, connection.route)}"
+}
+
+// Such as "Left J1".
+pub fn plug(parts: Parts, board: BoardId, connector: ConnectorId) -> Text {
+  found = parts.board(board) else panic("a connection's board exists")
+  name = found.connector(connector)?.name else panic("a connection's connector exists")
+  "{found.name} {name}"
 }
 
 // Such as "Grid row", or the name of the one lead that the wire goes to.
@@ -97,11 +104,9 @@ fn locked(parts: Parts, connection: Connection, consequence: Str) -> Text {
 }
 
 fn shared(parts: Parts, moved: Connection, id: ConnectorId, staying: [Connection]) -> Text {
-  board = parts.board(moved.board) else panic("a connection's board exists")
-  connector = board.connector(id) else panic("a connection's connector exists")
   name = parts.control(moved.lead)?.name else panic("a connection's control exists")
   others = Set.of(staying.filter_map(made => parts.control(made.lead)?.name)).keys()
-  "{name} shares {board.name} {connector.name} with {first_few(others)}, and two panels can't share a connector. Tick all that's on it, or first use Choose pins to take {name} off it."
+  "{name} shares {plug(parts, moved.board, id)} with {first_few(others)}, and two panels can't share a connector. Tick all that's on it, or first use Choose pins to take {name} off it."
 }
 
 fn reason(parts: Parts, objection: Objection) -> Text {

@@ -11,6 +11,7 @@ pub view FormDialog(
   on.submit,
   on.close,
   is_wide: Bool = false,
+  can_accept: Bool = true,
 ) {
   <dialog.AlertDialog
     aria-label={title}
@@ -24,7 +25,7 @@ pub view FormDialog(
       <footer>
         if problem is some(message) { <p class="alert danger" role="alert">{message}</p> }
         <button type="button" on.click={on.close()}>"Cancel"</button>
-        <button class="primary">{accept}</button>
+        <button class="primary" disabled={not can_accept}>{accept}</button>
       </footer>
     </form>
   </dialog.AlertDialog>

@@ -37,7 +37,7 @@ pub view AddPanel() {
 
 type Form = adding_controls | renaming
 
-pub view PanelActions(panel: Panel, totals: Figures) {
+pub view PanelActions(panel: Panel, totals: Figures, on.move_controls) {
   var form: Form? = none
   var problem: Text? = none
 
@@ -56,6 +56,12 @@ pub view PanelActions(panel: Panel, totals: Figures) {
   <menus.Menu aria-label="More for this panel" class="ghost icon">
     view label() { <Icon name={icons.ellipsis}/> }
     <menus.MenuItem on.click={(@form, @problem) = (:renaming, none)}>"Rename panel"</menus.MenuItem>
+    <menus.MenuItem
+      disabled={panel.controls.is_empty() or workshop.parts.panels.size == 1}
+      on.click={on.move_controls()}
+    >
+      "Move controls"
+    </menus.MenuItem>
     <menus.MenuItem disabled={totals.soldered == 0} on.click={unlock_panel(panel)}>
       "Mark all not soldered"
     </menus.MenuItem>

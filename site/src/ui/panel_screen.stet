@@ -6,10 +6,13 @@ import ../workshop
 import ./frame { Frame }
 import ./glyph { Picture }
 import ./inspector { Inspector }
+import ./move_form { MoveControls }
 import ./panel_actions { AddPanel, PanelActions }
 import ./panel_wiring { PanelWiring }
 
 pub view PanelScreen(panel: Int? = none) at "/panels" in Frame {
+  // Its dialog is drawn here, so that it stays open even if another tab removes the panel.
+  var moving_from: Panel? = none
   live shown =
     workshop.parts.panels.first_where(it => Int(it.id) == panel) else workshop.parts.panels.first()
 
@@ -22,11 +25,14 @@ pub view PanelScreen(panel: Int? = none) at "/panels" in Frame {
       <AddPanel/>
     </nav>
     if @shown is some(found) {
-      <Workbench key={found.id} panel={found}/>
+      <Workbench key={found.id} panel={found} on.move_controls={@moving_from = found}/>
     } else {
       <div class="empty">
         <h1>"No panels yet"</h1><p>"Add one for each plate that comes out of the cockpit."</p>
       </div>
+    }
+    if @moving_from is some(from) {
+      <MoveControls key={from.id} from={from} on.close={@moving_from = none}/>
     }
   </main>
 }
@@ -49,14 +55,14 @@ view PanelLink(panel: Panel, is_current: Bool) {
   </a>
 }
 
-view Workbench(panel: Panel) {
+view Workbench(panel: Panel, on.move_controls) {
   var picked: ControlId? = none
   live it = Figures([panel], workshop.cockpit.connections)
 
   <div class="workbench" style.--hue={workshop.hue(panel.id)}>
     <header class="screen-heading">
       <hgroup><h1>{panel.name}</h1><p>{summary(@it)}</p></hgroup>
-      <PanelActions panel={panel} totals={@it}/>
+      <PanelActions panel={panel} totals={@it} on.move_controls={on.move_controls()}/>
     </header>
     <div class="faceplate" role="group" aria-label="Faceplate">
       for control in panel.controls {

@@ -1,0 +1,2 @@
+.movable { max-height: max(12rem, 100dvh - 28rem) }
+.movable :global(td.wrap) { overflow-wrap: anywhere }
