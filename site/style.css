@@ -45,7 +45,7 @@ h1, h2, h3 { overflow-wrap: anywhere }
 }
 
 @media print {
-  .shell > header, .screen-heading button, .toasts { display: none }
+  .shell > header, .screen-heading :is(button, .button), .toasts { display: none }
   .screen { display: block; padding: 0 }
   .screen-heading { margin-bottom: 1rem }
 }

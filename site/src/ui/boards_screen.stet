@@ -28,6 +28,7 @@ pub view BoardsScreen() at "/boards" in Frame {
           "Square pins are soldered. Each connector also has ground and 5 V, apart from its pins."
         </p>
       </hgroup>
+      <a class="button ghost" href="#price-list">"Price list"</a>
       <button on.click={order_dialog.open()}>
         <Icon name={icons.shopping_cart}/>"Find boards to buy"
       </button>

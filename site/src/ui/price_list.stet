@@ -47,7 +47,7 @@ pub view PriceListSection() {
     }
   }
 
-  <section class="stack price-list" aria-label="Price list">
+  <section id="price-list" class="stack price-list" aria-label="Price list">
     <header class="screen-heading">
       <hgroup>
         <h2>"Price list"</h2>

@@ -1,7 +1,8 @@
-import test_tabs { BrowserTab, css, role }
+import test_tabs { BrowserTab, css, role, wait }
 import ../rules/cockpit { Cockpit }
 import ../rules/samples { board, cockpit_of, pins }
 import ./pages { open_with, save_from_other_tab, saved_in, set_terms, small_cockpit }
+import ../catalog/models { Model }
 
 with test_tabs
 
@@ -95,4 +96,28 @@ test "a long list has pages, so that every design can be reached" {
   expect rows(tab) == ["D26, 10, 100 mA, 26, None"]
   tab.click("Remove design D26")
   expect rows(tab).size == 25
+}
+
+test "the link brings the list into view from above 24 boards, each time that it's followed" {
+  set_time_limit(2m)
+  many = List.filled_by(24, at => Model.kestrel.board("B{at}"))
+  tab = open_with(cockpit_of([], many), address: "/boards")
+  (width, height) = each((1280, 800), (360, 740))
+  tab.resize(width, height)
+  for _ in 0..2 {
+    expect tab.bounding_box(css(".price-list h2")).y > F64(height)
+    tab.click(role(:link, "Price list"))
+    wait(1s)
+    (bar, heading) =
+      (tab.bounding_box(css(".shell > header")), tab.bounding_box(css(".price-list h2")))
+    first = tab.bounding_box("Edit design Kestrel 72")
+    expect heading.y >= max(0.0, bar.y + bar.height)
+
+    // A phone has its links along the bottom.
+    expect first.y + first.height <= F64(height - 80)
+    tab.focus("Add board")
+  }
+
+  tab.set_printing(true)
+  expect not tab.is_visible(role(:link, "Price list"))
 }
