@@ -5,6 +5,7 @@ import ./boards { Ability, Board, ConnectorId, Pin }
 import ./checks { Objection }
 import ./connections { Connection }
 import ./controls { ControlId, Lead }
+import ./move_proofs
 import ./moves { Move }
 import ./orders { Order }
 import ./parts { Ambiguity, Parts }
@@ -144,6 +145,7 @@ pub fn Cockpit.revise(edit self, revised: Parts) {
       and every made in fixed { promises.means_the_same(old @parts, revised, made) })
   claim if fails { identical(self, old self) } else { @parts == revised }
   claim every connection in @connections { (old @connections).has(connection) }
+  claim @connections.filter(it => it.is_soldered) == fixed
   claim drops_only_misfits(old @connections, self)
 
   var next = Cockpit(revised)
@@ -224,11 +226,51 @@ pub fn Cockpit.rewire_control(
 
 // Moves all of the ticked controls, with their pins, or none of them.
 pub fn Cockpit.move_controls(edit self, wanted: Move) {
+  claim succeeds
+    == (promises.is_as_seen(old self, wanted)
+      and promises.comes_away(old @connections, wanted)
+      and promises.names_are_free(old @parts, wanted))
+  claim if fails { identical(self, old self) }
+  claim @parts.boards == (old @parts).boards and @parts.name == (old @parts).name
+  claim if succeeds { promises.are_moved(old @parts, @parts, wanted) }
+
+  // Every connection keeps its pins and its mark, and there are no others.
+  claim if succeeds {
+    is_permutation(@connections, (old @connections).map(made => promises.carried(made, wanted)))
+  }
+
+  // No control is lost, and the type's claims say that none is listed twice.
+  claim every panel in (old @parts).panels {
+    every control in panel.controls {
+      any now in @parts.panels { now.controls.has(control) }
+    }
+  }
+
+  // One that wasn't ticked keeps its panel and its connections.
+  claim every at, panel in (old @parts).panels {
+    every control in panel.controls {
+      promises.is_ticked(wanted, control.id) or @parts.panels[at].controls.has(control)
+    }
+  }
+
+  claim every made: Connection {
+    promises.is_ticked(wanted, made.lead.control)
+      or @connections.has(made) == (old @connections).has(made)
+  }
+
   wanted.check_is_current(self)
   wanted.check_wiring(@connections)
   var next = copy self
-  next.revise(wanted.parts_after(@parts))
-  next.rewire(@planned().map(made => wanted.connection_after(made)))
+  revised = wanted.parts_after(@parts)
+  proof move_proofs.keeps_ids_apart(@parts, revised, wanted)
+  proof move_proofs.keeps_names_apart(@parts, revised, wanted)
+  proof move_proofs.stays_sound(self, revised, wanted)
+  next.revise(revised)
+  prove next.connections.filter(it => it.is_soldered) == @connections.filter(it => it.is_soldered)
+  planned = @planned().map(made => wanted.connection_after(made))
+  prove planned
+    == @connections.filter(it => not it.is_soldered).map(it => promises.carried(it, wanted))
+  next.rewire(planned)
   self = next
 }
 

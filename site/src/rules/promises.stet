@@ -4,7 +4,8 @@ import unicode
 import ./boards { Ability, Board, BoardId, Pin }
 import ./cockpit { Cockpit }
 import ./connections { Connection, Route }
-import ./controls { Control, Lead, Panel }
+import ./controls { Control, ControlId, Lead, Panel }
+import ./moves { Move }
 import ./orders { Item }
 import ./parts { Parts }
 import ./prices { Design }
@@ -254,6 +255,86 @@ pub spec fn is_at_most_renamed(was: Str, now: Str, before: [Text], after: [Text]
   read_alike(was, now)
     or ((every name in before { not read_alike(name, now) })
       and (every name in after { not read_alike(name, was) }))
+}
+
+pub spec fn is_ticked(wanted: Move, id: ControlId) -> Bool {
+  any control in wanted.ticked { control.id == id }
+}
+
+// The ticked controls have left their panel for the end of the other, in the order that they had.
+pub spec fn are_moved(before: Parts, after: Parts, wanted: Move) -> Bool {
+  source = before.panel(wanted.from)?.controls else []
+  after.panels.size == before.panels.size and every at, was in before.panels {
+    now = after.panels[at]
+    now.id == was.id
+      and now.name == was.name
+      and if was.id == wanted.from {
+        now.controls == was.controls.filter(it => not is_ticked(wanted, it.id))
+      } else if was.id == wanted.to {
+        now.controls == was.controls + source.filter(it => is_ticked(wanted, it.id))
+          and every control in wanted.ticked { now.controls.has(control) }
+      } else {
+        now.controls == was.controls
+      }
+  }
+}
+
+// What a connection is once the move is made.
+pub spec fn carried(made: Connection, wanted: Move) -> Connection {
+  panel = if is_ticked(wanted, made.lead.control) { wanted.to } else { made.lead.panel }
+  Connection { ..made, lead: Lead { ..made.lead, panel } }
+}
+
+// The ticked controls are on the one panel, just as they were seen, and the other panel exists.
+pub spec fn has_ticked(parts: Parts, wanted: Move) -> Bool {
+  wanted.to != wanted.from
+    and (any panel in parts.panels { panel.id == wanted.to })
+    and every control in wanted.ticked {
+      any panel in parts.panels { panel.id == wanted.from and panel.controls.has(control) }
+    }
+}
+
+// They also have the connections that they were seen with.
+pub spec fn is_as_seen(cockpit: Cockpit, wanted: Move) -> Bool {
+  has_ticked(cockpit.parts, wanted) and every made: Connection {
+    not is_ticked(wanted, made.lead.control)
+      or wanted.wired.has(made) == cockpit.connections.has(made)
+  }
+}
+
+// Nothing that moves is soldered, or shares a connector with something that stays.
+pub spec fn comes_away(all: [Connection], wanted: Move) -> Bool {
+  every made in all {
+    not is_ticked(wanted, made.lead.control)
+      or (not made.is_soldered and every other in all {
+        is_ticked(wanted, other.lead.control) or plug_in_apart(made, other)
+      })
+  }
+}
+
+pub spec fn plug_in_apart(a: Connection, b: Connection) -> Bool {
+  match a.route {
+    :direct(pin) => not uses_connector(b, a.board, pin)
+    :grid(row, column) =>
+      not uses_connector(b, a.board, row) and not uses_connector(b, a.board, column)
+  }
+}
+
+pub spec fn uses_connector(made: Connection, board: BoardId, pin: Pin) -> Bool {
+  made.board == board and plugs_in_beside(made.route, pin)
+}
+
+// No ticked control's name could be taken for one on the other panel.
+pub spec fn names_are_free(parts: Parts, wanted: Move) -> Bool {
+  every panel in parts.panels {
+    panel.id != wanted.to or share_no_name(panel.controls, wanted.ticked)
+  }
+}
+
+pub spec fn share_no_name(first: [Control], second: [Control]) -> Bool {
+  every a in first {
+    every b in second { not read_alike(b.name, a.name) }
+  }
 }
 
 // The design of each board that an order lists.
