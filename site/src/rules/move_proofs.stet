@@ -160,9 +160,6 @@ pub proof fn stays_sound(cockpit: Cockpit, after: Parts, wanted: Move) {
   claim every made in fixed { promises.means_the_same(cockpit.parts, after, made) }
   claim is_permutation(fixed + rest, cockpit.connections.map(it => promises.carried(it, wanted)))
 
-  permutation_partition(cockpit.connections, it => it.is_soldered, it => not it.is_soldered)
-  permutation_map(fixed + planned, cockpit.connections, it => promises.carried(it, wanted))
-  prove fixed.map(it => promises.carried(it, wanted)) == fixed
   prove (fixed + planned).map(it => promises.carried(it, wanted)) == fixed + rest
   is_sound_in_any_order(cockpit, after, wanted, fixed + planned)
   promises.start_is_sound(after, fixed, rest)
