@@ -1,5 +1,46 @@
 # Reviews
 
+## 2027-01-09, a second look, of bc97344
+
+No new bug was found. The code hasn't changed since the review below, so its two bugs stand. All
+that's here was seen in the built page, in Chromium, and each case starts from the example.
+
+**Bug 2 below has a twin in the price list.** Add a Wren 24 named Spare. In a second tab, open Add
+one of my boards, choose Spare, and give a name and a price. In the first, press Undo, and add a
+Firefly 64 named Overhead. In the second, press Add. It should be refused, since Spare is gone. The
+choice had turned by itself to Overhead, and the design was saved with its 900 mA, not Spare's 120.
+
+### For the owner to decide
+
+- **A search drops the table's ticks, and doesn't say so.** On Connections, search for GO AROUND and
+  tick it, search for AP DISC and tick it, and press Mark soldered. Only AP DISC is marked. The footer
+  does read "1 of 1 selected", but a builder who misses that has a soldered wire that isn't locked.
+- **A filtered CSV looks like the whole table.** Search for NOSE, and press Download CSV. The file has
+  that one connection, under the usual name. The screen's heading says "(filtered)", but the file doesn't.
+- **Editing one lamp can unplan others, and they aren't named.** Change AP ON from 10 to 90 mA. It
+  keeps its pin, and HDG ON, NAV ON, APR ON and ALT ON lose theirs. The page says only "4 planned
+  connections no longer fit."
+- **A connector that's named by a number makes pins look like decimals.** Rename J1 of Lamps to 1. The
+  CSV has WARNING at `1.1` and R BLEED at `1.10`, which a spreadsheet is likely to show alike. There
+  was no spreadsheet here to try it in.
+
+### Tried, with nothing found
+
+- Killing the browser: after changes in two tabs, again while it reopens, after the clock goes back
+  a day, and after a cut-short saved text is set aside. Also reloading or quitting right after a
+  change, Undo in a tab that was frozen, and Save file with the storage full.
+- 60 runs of 90 random steps in one tab: choosing pins, editing controls and boards, soldering,
+  planning, buying, Undo and Redo. A separate checker compared what was saved with what each form
+  showed and with the spec's rules, and checked that Undo asks just when it would lose a mark.
+- Numbers typed key by key, such as `12,5`, `1.500`, `1e3` and `150 mA`, and a pin count typed over
+  another. Names with half an emoji or a NUL, ranges near 2^63, and a file with a BOM and CRLF.
+- Printing the table after scrolling it and from a phone's width, marking all of its lines at once,
+  sorting the Move dialog after ticking, and every screen once the network has gone.
+- Orders for nine large cockpits, such as 100 small panels, 200 selectors of 24 positions and 300
+  lamps of 150 mA. The slowest took 4 s.
+- 180 planned cockpits with one panel soldered and the rest cleared. None was wrongly told that
+  moving its soldered connections would save a board.
+
 ## 2027-01-09, of 62dd84e
 
 Two bugs were found, and both need a second tab. All that's below was seen in the built page, in
