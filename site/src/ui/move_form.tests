@@ -1,13 +1,11 @@
 import test_tabs { BrowserTab, css, in_row, open_tab, role, wait }
 import ../catalog/example
 import ../rules/samples { cockpit_of, control, lead_of, move_of, toggles }
-import ./pages { open_with, save_from_other_tab, saved_in, small_cockpit, totals }
+import ./pages { add_panel, open_with, save_from_other_tab, saved_in, show_panel, small_cockpit, totals }
 
 with test_tabs
 
 const tick_all = "Select all rows shown"
-
-fn show(tab: BrowserTab, panel: Str) { tab.click(css(".panel-list .title", text: panel)) }
 
 fn open_form(tab: BrowserTab) {
   tab.click("More for this panel")
@@ -16,21 +14,15 @@ fn open_form(tab: BrowserTab) {
 
 // Fills in the form, and leaves it open.
 fn prepare(tab: BrowserTab, from: Str, ticked: [Str], to: Str) {
-  show(tab, from)
+  show_panel(tab, from)
   open_form(tab)
   for name in ticked { tab.click("Select {name}") }
   tab.type("To panel", to)
 }
 
 fn mounted_on(tab: BrowserTab, panel: Str) -> List<Text> {
-  show(tab, panel)
+  show_panel(tab, panel)
   tab.texts(css(".engraving"))
-}
-
-fn add_panel(tab: BrowserTab, name: Str) {
-  tab.click("Add panel")
-  tab.type("Name", name)
-  tab.click("Add")
 }
 
 test "lamps without pins go to the end of the new panel, whichever was ticked first" {
@@ -58,7 +50,7 @@ test "buttons keep their pins, are shown on their new panel everywhere, and go b
   prepare(tab, "Warnings", ["LAMP TEST", "RESET"], "Throttles")
   tab.click("Move")
   moved = saved_in(tab)
-  show(tab, "Throttles")
+  show_panel(tab, "Throttles")
   expect tab.is_visible("12 controls · 12 wires on 2 connectors · 0 of 12 connections soldered")
   expect tab.is_visible("To take this panel out, unplug Bench J3 and Right J5.")
 
@@ -131,7 +123,7 @@ test "a whole panel is ticked at once, keeps its grid, and leaves a blank panel 
 test "a name that's taken stops the whole move, until that control is unticked" {
   set_time_limit(2m)
   tab = open_tab("/panels")
-  show(tab, "Throttles")
+  show_panel(tab, "Throttles")
   tab.click("Add controls")
   tab.type("Names", "tx")
   tab.click("Add 1 control")
@@ -155,7 +147,7 @@ test "a panel that another tab has removed stays chosen, and the move is refused
   add_panel(first, "Spare")
   prepare(first, "Radios", ["IDENT"], "Spare")
   second = open_tab("/panels")
-  show(second, "Spare")
+  show_panel(second, "Spare")
   second.click("More for this panel")
   second.click("Remove panel")
   before = saved_in(second)
@@ -179,7 +171,7 @@ test "it takes a second panel to open the form, and a tick to move" {
   add_panel(tab, "P2")
   before = saved_in(tab)
 
-  show(tab, "P1")
+  show_panel(tab, "P1")
   open_form(tab)
   expect tab.is_disabled("Move")
   tab.click("Select S1")

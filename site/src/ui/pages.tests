@@ -30,6 +30,15 @@ pub fn choose_file(tab: BrowserTab, text: Str) {
   wait(100ms)
 }
 
+// These two are for the Panels screen.
+pub fn show_panel(tab: BrowserTab, panel: Str) { tab.click(css(".panel-list .title", text: panel)) }
+
+pub fn add_panel(tab: BrowserTab, name: Str) {
+  tab.click("Add panel")
+  tab.type("Name", name)
+  tab.click("Add")
+}
+
 pub fn open_plans(tab: BrowserTab) {
   tab.click("Plan wiring")
   wait(100ms)
