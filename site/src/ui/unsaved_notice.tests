@@ -1,7 +1,10 @@
 import json
+import random
 import test_tabs { BrowserTab, css, open_tab, role, wait }
 import ../rules/cockpit { Cockpit }
-import ./pages { add_panel, saved_in, show_panel, totals }
+import ./pages {
+  add_panel, open_with, save_from_other_tab, saved_in, show_panel, small_cockpit, totals,
+}
 
 with test_tabs
 
@@ -68,4 +71,71 @@ test "once another tab has saved, the warning stays, and that tab's work is kept
   first.reload()
   expect saved_in(first).soldered().size == 55 and first.count(css(".panel-list .title")) == 9
   expect warnings(first).is_empty()
+}
+
+type Step =
+  | change
+  | refused_change
+  | undo
+  | fill
+  | make_room
+  | other_tab
+  | unheard
+  | damage
+  | reload
+
+fn panels_in(tab: BrowserTab) -> List<Text> { tab.texts(css(".panel-list .title")) }
+
+// What a reload would show.
+fn panels_kept() -> List<Text> {
+  fresh = open_tab("/panels")
+  listed = panels_in(fresh)
+  fresh.close()
+  listed
+}
+
+test "whatever happens, what a tab shows is saved, or it says that it isn't and offers it" {
+  set_time_limit(4m)
+  var rng = random.new(each(0..16)), is_full = false
+  tab = open_with(small_cockpit(), address: "/panels")
+  for turn in 0..14 {
+    step = if turn == 0 and rng.below(2) == 0 { :fill } else { Step.all[rng.below(Step.all.size)] }
+    is_readable = json.try_decode<Cockpit>(tab.stored(:unsent, "cockpit") else "") is not none
+    (before, was_overtaken) = (panels_in(tab), warnings(tab) == [for_good])
+    match step {
+      :change => add_panel(tab, "Mine {turn}")
+      :refused_change => add_panel(tab, before[0])
+      :undo => tab.press("control+z")
+      :fill | :make_room => {
+        is_full = step == :fill
+        tab.set_storage_full(is_full)
+      }
+      :other_tab | :unheard => {
+        var theirs = small_cockpit(), revised = copy theirs.parts
+        revised.add_panel("Theirs {turn}")
+        theirs.revise(revised)
+        save_from_other_tab(tab, theirs, is_heard: step == :other_tab)
+        add_panel(tab, "Mine {turn}")
+        expect panels_kept().has("Theirs {turn}")
+      }
+      :damage => if is_readable { tab.store(:unsent, "cockpit", "oops {turn}") }
+      :reload => tab.reload()
+    }
+
+    if tab.is_visible(role(:button, "Add")) { tab.click("Cancel") }
+    if panels_in(tab) != panels_kept() {
+      expect warnings(tab).size == 1 and rescued(tab).parts.panel_names() == panels_in(tab)
+    }
+
+    // With room, a change is saved with all that came before it, unless it's too late for that.
+    if step is :change | :other_tab | :unheard and not is_full and warnings(tab) != [for_good] {
+      expect warnings(tab).is_empty() and panels_kept().has("Mine {turn}")
+    }
+
+    if step == :change { expect before.all(name => panels_in(tab).has(name)) }
+    if step == :reload { expect warnings(tab).is_empty() }
+    if step is :change | :refused_change | :undo | :fill | :make_room {
+      expect (warnings(tab) == [for_good]) == was_overtaken
+    }
+  }
 }
