@@ -15,6 +15,10 @@
   --amber: #ffb02e;
 }
 
+/* The warning about unsaved work sticks under the bar, so other things have to keep clear of it. */
+.shell { --warning-height: 0rem }
+.shell:has(.unsaved) { --warning-height: 4rem }
+
 h1, h2, h3 { overflow-wrap: anywhere }
 
 /* The dark backdrop that hardware is drawn on. */

@@ -11,8 +11,13 @@ import ./workshop
 const key = "cockpit"
 const aside = "cockpit.unread"
 
-live store =
-  storage.slot(key, example.trainer(), area: :unsent, on.outside_change: workshop.forget_history())
+live store = storage.slot(
+  key,
+  example.trainer(),
+  area: :unsent,
+  shows_notice: false,
+  on.outside_change: workshop.forget_history(),
+)
 
 // Where the page's first version saved the cockpit. It counts only while `store` has no text at
 // all, and nothing ever empties that, so this copy can't come back after a change.
@@ -28,9 +33,19 @@ pub live cockpit = if not @is_moved and @earlier.found is some(found) {
 // Whether the example is standing in, because no cockpit that can be read has been saved.
 pub live is_example = @store.found is none and (@is_moved or @earlier.found is none)
 
+// Whether a reload would lose what's shown, because a save failed or its text has been damaged.
+pub live is_unsaved = @store.has_failed or (@has_bad_text and not @is_example)
+live has_bad_text = if @is_moved { @store.is_unreadable } else { @earlier.is_unreadable }
+
+// While saves fail, this is the text that was saved when they began to, and the one that's there
+// now. If they differ, the slot won't save again, since that would erase another tab's work.
+data Failure { first: Text?, latest: Text? }
+var failure: Failure? = none
+pub live is_overtaken = @failure is some(it) and it.latest is not none and it.latest != it.first
+
 // The saved texts that can't be read, which are kept until they're discarded.
 pub var unread: List<Text> = []
-live other_tabs = storage.watch(key, on.outside_change: list_unread())
+live other_tabs = storage.watch(key, on.outside_change: hear_other_tab())
 
 // After a crash, `cockpit` may be an earlier one until this is false.
 pub var is_loading = true
@@ -47,11 +62,31 @@ pub fn save(make_change: pure fn(edit Cockpit) fails Refusal) -> Cockpit {
   @store.read_again()
   if @store.is_unreadable and not set_aside() { fail Refusal.no_room }
   move_earlier()
-  @store.change(saved => {
+  before = @store.change(saved => {
     was = copy saved
     make_change(edit saved)
     was
   })
+
+  // The slot takes storage that was cleared, as to make room, for another tab's work.
+  if @store.has_failed and Storage.get(:unsent, key) is none { @store.set(@store.value) }
+  note_failure()
+  before
+}
+
+fn note_failure() {
+  if not @store.has_failed {
+    @failure = none
+    return
+  }
+
+  latest = Storage.get(:unsent, key)
+  @failure = Failure { first: if @failure is some(it) { it.first } else { latest }, latest }
+}
+
+fn hear_other_tab() {
+  list_unread()
+  note_failure()
 }
 
 // It's moved at the first change, so that until then it follows a tab that runs the first version.
@@ -63,8 +98,9 @@ fn move_earlier() {
   if Storage.set(:unsent, key, text) or move_without_room(text) {
     _ = Storage.set(:local, key, none)
   } else {
-    // The slot then holds it in memory, and says that it isn't saved.
+    // The slot then holds it in memory, and the page says that it isn't saved.
     @store.set(found)
+    note_failure()
   }
 }
 

@@ -60,7 +60,7 @@ pub view CockpitMenu() {
   }
 }
 
-fn save_file() {
+pub fn save_file() {
   Files.download(File([json.pretty(json.encode(workshop.cockpit))], "{workshop.parts.name}.json"))
 }
 

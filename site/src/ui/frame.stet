@@ -10,6 +10,7 @@ import ../workshop { Direction }
 import ./order_dialog { OrderDialog }
 import ./plan_dialog { PlanDialog }
 import ./unread_notice { UnreadNotices }
+import ./unsaved_notice { UnsavedNotice }
 
 const commands = [
   shortcuts.Command { id: Direction.undo, label: "Undo", keys: "mod+z" },
@@ -64,6 +65,7 @@ pub view Frame(children: view()) {
     if saving.is_loading {
       <p class="row opening" role="status"><span class="spinner"></span>"Opening the cockpit…"</p>
     } else {
+      <UnsavedNotice/>
       <UnreadNotices/>
       children()
       <PlanDialog/>

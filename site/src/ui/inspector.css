@@ -1,8 +1,8 @@
 .inspector {
   grid-area: inspector;
   position: sticky;
-  top: 4.5rem;
-  max-height: calc(100dvh - 6rem);
+  top: calc(4.5rem + var(--warning-height));
+  max-height: calc(100dvh - 6rem - var(--warning-height));
   overflow-y: auto;
   padding: 1rem;
   --gap: 0.75rem;

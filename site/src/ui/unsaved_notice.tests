@@ -1,6 +1,7 @@
 import json
 import random
 import test_tabs { BrowserTab, css, open_tab, role, wait }
+import ../catalog/example
 import ../rules/cockpit { Cockpit }
 import ./pages {
   add_panel, open_with, save_from_other_tab, saved_in, show_panel, small_cockpit, totals,
@@ -73,6 +74,20 @@ test "once another tab has saved, the warning stays, and that tab's work is kept
   expect warnings(first).is_empty()
 }
 
+test "the warning stays in sight far down a screen, and clear of the control that's picked" {
+  set_time_limit(2m)
+  tab = open_tab("/panels")
+  tab.resize(each(1280, 900, 360), 740)
+  tab.set_storage_full(true)
+  solder_panel(tab, "Breakers")
+  tab.click("CB 01: Soldered")
+  tab.scroll_by(css("html"), 0, 400)
+  wait(1s)
+  (bar, warning) = (tab.bounding_box(css(".shell > header")), tab.bounding_box(css(".unsaved")))
+  expect tab.bounding_box(css("h1")).y < 0.0 and (warning.y - bar.y - bar.height).abs() <= 1.0
+  expect not warning.overlaps(tab.bounding_box(css(".inspector")))
+}
+
 type Step =
   | change
   | refused_change
@@ -86,17 +101,16 @@ type Step =
 
 fn panels_in(tab: BrowserTab) -> List<Text> { tab.texts(css(".panel-list .title")) }
 
-// What a reload would show.
-fn panels_kept() -> List<Text> {
-  fresh = open_tab("/panels")
-  listed = panels_in(fresh)
-  fresh.close()
-  listed
+// What a reload would show. It's none if that's the example.
+fn panels_kept(tab: BrowserTab) -> List<Text>? {
+  text = try (tab.stored(:unsent, "cockpit") else tab.stored(:local, "cockpit"))
+  json.try_decode<Cockpit>(text)?.parts.panel_names()
 }
 
 test "whatever happens, what a tab shows is saved, or it says that it isn't and offers it" {
   set_time_limit(4m)
   var rng = random.new(each(0..16)), is_full = false
+  in_example = example.trainer().parts.panel_names()
   tab = open_with(small_cockpit(), address: "/panels")
   for turn in 0..14 {
     step = if turn == 0 and rng.below(2) == 0 { :fill } else { Step.all[rng.below(Step.all.size)] }
@@ -116,20 +130,20 @@ test "whatever happens, what a tab shows is saved, or it says that it isn't and 
         theirs.revise(revised)
         save_from_other_tab(tab, theirs, is_heard: step == :other_tab)
         add_panel(tab, "Mine {turn}")
-        expect panels_kept().has("Theirs {turn}")
+        expect panels_kept(tab)?.has("Theirs {turn}") == true
       }
       :damage => if is_readable { tab.store(:unsent, "cockpit", "oops {turn}") }
       :reload => tab.reload()
     }
 
     if tab.is_visible(role(:button, "Add")) { tab.click("Cancel") }
-    if panels_in(tab) != panels_kept() {
+    if panels_in(tab) != (panels_kept(tab) else in_example) {
       expect warnings(tab).size == 1 and rescued(tab).parts.panel_names() == panels_in(tab)
     }
 
     // With room, a change is saved with all that came before it, unless it's too late for that.
     if step is :change | :other_tab | :unheard and not is_full and warnings(tab) != [for_good] {
-      expect warnings(tab).is_empty() and panels_kept().has("Mine {turn}")
+      expect warnings(tab).is_empty() and panels_kept(tab)?.has("Mine {turn}") == true
     }
 
     if step == :change { expect before.all(name => panels_in(tab).has(name)) }
@@ -138,4 +152,22 @@ test "whatever happens, what a tab shows is saved, or it says that it isn't and 
       expect (warnings(tab) == [for_good]) == was_overtaken
     }
   }
+}
+
+test "saving goes on once the other tab's work is no longer there to be written over" {
+  tab = open_with(small_cockpit(), address: "/panels")
+  add_panel(tab, "Overhead")
+  was = tab.stored(:unsent, "cockpit")
+  tab.set_storage_full(true)
+  add_panel(tab, "Pedestal")
+  tab.set_storage_full(false)
+  save_from_other_tab(tab, small_cockpit())
+  expect warnings(tab) == [for_good]
+
+  // That tab undoes its change, or the builder makes room by clearing the site's data.
+  tab.store(:unsent, "cockpit", each(was, none))
+  expect warnings(tab) == [for_now]
+  add_panel(tab, "Yoke")
+  expect warnings(tab).is_empty()
+  expect panels_kept(tab) == ["P1", "P2", "Overhead", "Pedestal", "Yoke"]
 }

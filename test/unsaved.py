@@ -1,0 +1,50 @@
+#!/usr/bin/env -S python3 -B
+"""Fills a real Chromium's storage, where one tab's change can fit while another's doesn't."""
+import os
+import tempfile
+
+from chromium import Browser, expect, serve
+
+URL = serve(os.environ["SITE"])
+FILL = """for (let size = 1 << 23, text = ''; size >= 1; size >>= 1) {
+    try { localStorage.filler = text + 'x'.repeat(size); text = localStorage.filler } catch {}
+}"""
+
+
+def add_panel(browser, name):
+    browser.click("Add panel")
+    browser.wait_for("document.activeElement.matches('dialog input')")
+    browser.call("Input.insertText", text=name)
+    browser.click("Add")
+    browser.wait_for(f"document.querySelector('h1').textContent == '{name}'")
+
+
+def warns(browser, words):
+    browser.wait_for(f"document.querySelector('.unsaved')?.textContent.includes('{words}')")
+
+
+with tempfile.TemporaryDirectory(ignore_cleanup_errors=True) as profile, Browser(profile, URL) as browser:
+    browser.visit("/panels")
+    first = browser.session
+    add_panel(browser, "Yoke")
+    browser.run(FILL)
+    add_panel(browser, "Overhead")
+    warns(browser, "Save a file to keep them")
+
+    # A solder mark makes the saved text shorter.
+    browser.open_tab()
+    browser.visit("/panels")
+    browser.run("[...document.querySelectorAll('.title')].find(it => it.textContent == 'Warnings').click()")
+    browser.wait_for("document.querySelector('h1').textContent == 'Warnings'")
+    browser.click("Mark all soldered")
+    expect(browser.texts(".unsaved"), [], "The second tab's warnings")
+
+    browser.switch_to(first)
+    warns(browser, "Save a file and reload")
+    browser.run("localStorage.removeItem('filler')")
+    add_panel(browser, "Pedestal")
+    warns(browser, "Save a file and reload")
+
+    browser.visit("/")
+    expect(browser.texts(".totals .figure")[1], "55 of 181", "The soldered connections")
+    expect(browser.texts(".unsaved"), [], "The warnings after a reload")
