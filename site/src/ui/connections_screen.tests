@@ -1,9 +1,18 @@
-import test_tabs { css, in_row, role, wait }
+import test_tabs { BrowserTab, css, in_row, open_tab, role, wait }
 import ../catalog/example
 import ../rules/samples { board, cockpit_of, lead_of, pin, pins, toggles, wire }
 import ./pages { open_plans, open_with, save_from_other_tab, saved_in, small_cockpit }
 
 with test_tabs
+
+const heading_box = "Select all rows shown"
+
+fn search(tab: BrowserTab, words: Str) {
+  tab.type("Search", words)
+  wait(1s)
+}
+
+fn tally(tab: BrowserTab) -> List<Text> { tab.texts(css(".tally")) }
 
 test "every lead has a line, with both of its ends" {
   var it = small_cockpit()
@@ -30,6 +39,40 @@ test "the lines that are ticked are marked as soldered, and then let go" {
   tab.click(in_row("S3", role(:checkbox)))
   tab.click("Mark not soldered")
   expect saved_in(tab).soldered().map(made => made.lead) == [lead_of(it, "FUEL")]
+}
+
+test "ticks last through searches, and are marked together in one step" {
+  set_time_limit(2m)
+  tab = open_tab("/connections")
+  for name in ["GO AROUND", "AP DISC"] {
+    search(tab, name)
+    tab.click("Select {name}")
+  }
+
+  shown = tally(tab)
+  tab.click("Mark soldered")
+  expect saved_in(tab).soldered().size == 35
+  expect shown == ["2 ticked, 1 hidden"] and tally(tab).is_empty()
+  expect not tab.is_checked("Select AP DISC")
+  tab.click("Undo")
+  tab.click("Take the marks off")
+  expect saved_in(tab) == example.trainer()
+}
+
+test "the heading's box takes only the lines that match, and clearing takes every tick" {
+  set_time_limit(2m)
+  tab = open_tab("/connections")
+  tab.click("Select NOSE")
+  search(tab, "SWAP")
+  tab.click(heading_box)
+  expect tally(tab) == ["5 ticked, 1 hidden"]
+  tab.click(heading_box)
+  expect tally(tab) == ["1 ticked, 1 hidden"]
+  search(tab, "")
+  expect tab.is_checked("Select NOSE") and tally(tab) == ["1 ticked, 0 hidden"]
+  tab.click("Clear all ticks")
+  expect not tab.is_checked("Select NOSE") and tally(tab).is_empty()
+  expect tab.texts(in_row("NOSE", css(".badge"))) == ["Soldered"] and tab.is_disabled("Undo")
 }
 
 test "the download has the lines that were searched for" {
