@@ -1,3 +1,4 @@
+import random
 import test_tabs { BrowserTab, css, in_row, open_tab, role, wait }
 import ../catalog/example
 import ../rules/samples { board, cockpit_of, lead_of, pin, pins, toggles, wire }
@@ -73,6 +74,85 @@ test "the heading's box takes only the lines that match, and clearing takes ever
   tab.click("Clear all ticks")
   expect not tab.is_checked("Select NOSE") and tally(tab).is_empty()
   expect tab.texts(in_row("NOSE", css(".badge"))) == ["Soldered"] and tab.is_disabled("Undo")
+}
+
+type Step = tick | heading | search | filter | sort | clear | leave | other_tab | mark
+
+// In another tab, FIRE gets another pin or none, or S1's mark changes.
+fn change_a_line(tab: BrowserTab, how: Int, is_heard: Bool) {
+  var theirs = saved_in(tab)
+  (lamp, switch) = (lead_of(theirs, "FIRE"), lead_of(theirs, "S1"))
+  if how < 3 {
+    theirs.unsolder([lamp])
+    moved = [wire(theirs, "FIRE", :direct(pin(1, 6 + how)))].list()
+    theirs.rewire_control(lamp.control, if how == 2 { [] } else { moved }, false)
+  } else if theirs.connection(switch)?.is_soldered == true {
+    theirs.unsolder([switch])
+  } else {
+    theirs.solder([switch])
+  }
+
+  save_from_other_tab(tab, theirs, is_heard: is_heard)
+}
+
+test "whatever is done between a tick and a Mark button, it acts on that line or says why not" {
+  set_time_limit(4m)
+  var rng = random.new(each(0..8)), ticked = List<Line>()
+  tab = open_with(small_cockpit(), address: "/connections")
+  for turn in 0..24 {
+    all = connection_table.lines(saved_in(tab))
+    shown = all.filter(line => tab.is_visible("Select {line.control}"))
+    for line in shown {
+      expect tab.is_checked("Select {line.control}") == ticked.any(it => it.lead == line.lead)
+    }
+
+    hidden = ticked.count(it => not shown.any(line => line.lead == it.lead))
+    match if turn % 3 == 0 { :tick } else { Step.all[rng.below(Step.all.size)] } {
+      :tick => if shown.get(rng.below(max(1, shown.size))) is some(line) {
+        was_ticked = ticked.any(it => it.lead == line.lead)
+        tab.click("Select {line.control}")
+        if was_ticked { ticked.retain(it => it.lead != line.lead) } else { ticked.push(line) }
+      }
+      :heading => if not shown.is_empty() {
+        were_ticked = ticked.size - hidden == shown.size
+        tab.click(heading_box)
+        ticked.retain(it => not shown.any(line => line.lead == it.lead))
+        if not were_ticked { ticked.extend(shown) }
+      }
+      :search => search(tab, ["", "", "P1", "TRIM", "FUEL", "Toggle", "nothing"][rng.below(7)])
+      :filter => {
+        search(tab, "")
+        tab.click("Filter by Status")
+        tab.click(css("[popover]:popover-open label", showing: "Planned"))
+        tab.press("escape")
+      }
+      :sort => tab.click(role(:button, "Pin"))
+      :clear => if not ticked.is_empty() and rng.below(2) == 0 {
+        tab.click("Clear all ticks")
+        ticked.clear()
+      }
+      :leave => if rng.below(2) == 0 {
+        for screen in ["Labels", "Connections"] { tab.click(role(:link, screen)) }
+        ticked.clear()
+      }
+      :other_tab => change_a_line(tab, rng.below(4), true)
+      :mark => if not ticked.is_empty() {
+        (said, is_soldered) = (tally(tab), rng.below(3) > 0)
+        if rng.below(2) == 0 { change_a_line(tab, rng.below(4), false) }
+        var expected = saved_in(tab)
+        same = connection_table.lines(expected).filter(line => ticked.has(line))
+        leads = same.map(line => line.lead)
+        if is_soldered { expected.solder(leads) } else { expected.unsolder(leads) }
+
+        wait(20s)  // Earlier warnings go.
+        tab.click(if is_soldered { "Mark soldered" } else { "Mark not soldered" })
+        expect saved_in(tab) == expected and said == ["{ticked.size} ticked, {hidden} hidden"]
+        expect tab.screen().contains("left alone") == (same.size < ticked.size)
+        expect tab.screen().contains("no pins") == (is_soldered and same.any(it => it.pin == ""))
+        ticked.clear()
+      }
+    }
+  }
 }
 
 test "the download has the lines that were searched for" {
