@@ -57,6 +57,12 @@ task load {
   @is_loading = false
 }
 
+// Takes in what another tab has saved, in case this one hasn't heard of it yet.
+pub fn catch_up() {
+  @store.read_again()
+  @earlier.read_again()
+}
+
 // Changes the newest saved cockpit, and returns what it was. app.stet limits who may call this.
 pub fn save(make_change: pure fn(edit Cockpit) fails Refusal) -> Cockpit {
   @store.read_again()
@@ -131,8 +137,7 @@ data Unread { area: StorageArea, key: Text, text: Text }
 
 // The latest comes first. The first version's texts stay where it left them.
 fn find_unread() -> List<Unread> {
-  @store.read_again()
-  @earlier.read_again()
+  catch_up()
   var places = List<(StorageArea, Text)>()
   if @store.is_unreadable { places.push((:unsent, key)) }
   for name in Storage.keys(:unsent).filter(it => it.starts_with(aside)) {

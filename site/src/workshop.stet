@@ -108,11 +108,14 @@ pub fn buy(seen: Cockpit, order: Order) -> Text? { change(_ => :buy(order), seen
 
 pub fn change_prices(wanted: prices.Change) -> Text? { change(_ => :change_prices(wanted)) }
 
-pub fn solder(leads: [Lead]) {
-  if change(_ => :solder(leads)) is some(problem) { toasts.show(problem, kind: :warning) }
+// If it's refused, this says why and returns false, and so does `unsolder`.
+pub fn solder(leads: [Lead]) -> ignorable Bool {
+  problem = change(_ => :solder(leads)) else return true
+  toasts.show(problem, kind: :warning)
+  false
 }
 
-pub fn unsolder(leads: [Lead]) {
+pub fn unsolder(leads: [Lead]) -> ignorable Bool {
   before = save(saved => {
     claim saved.parts == (old saved).parts
     claim every made in (old saved).connections {
@@ -121,10 +124,12 @@ pub fn unsolder(leads: [Lead]) {
 
     saved.unsolder(leads)
   }) catch refusal {
-    return report(refusal)
+    report(refusal)
+    return false
   }
 
   remember(before)
+  true
 }
 
 // `seen` is the cockpit that the builder agreed to give up.

@@ -76,6 +76,44 @@ test "the heading's box takes only the lines that match, and clearing takes ever
   expect tab.texts(in_row("NOSE", css(".badge"))) == ["Soldered"] and tab.is_disabled("Undo")
 }
 
+test "Shift ticks a run of lines, and the heading's box is there on a phone too" {
+  tab = open_with(small_cockpit(), address: "/connections")
+  tab.resize(each(1280, 360), 1600)
+  tab.click("Select S1")
+  tab.key_down("shift")
+  tab.click("Select S3")
+  tab.key_up("shift")
+  expect tally(tab) == ["3 ticked, 0 hidden"] and not tab.is_checked(heading_box)
+  tab.click(heading_box)
+  expect tally(tab) == ["7 ticked, 0 hidden"] and not tab.overflows_horizontally(css("html"))
+}
+
+test "a Mark button says which ticks it couldn't act on, even before another tab's change is heard" {
+  tab = open_with(small_cockpit(), address: "/connections")
+  for name in ["S1", "S2", "FIRE", "TRIM up"] { tab.click("Select {name}") }
+  var theirs = small_cockpit(), revised = copy theirs.parts
+  revised.remove_control(lead_of(theirs, "S2").control)
+  theirs.revise(revised)
+  moved = wire(theirs, "FIRE", :direct(pin(1, 7)))
+  theirs.rewire_control(moved.lead.control, [moved], false)
+  save_from_other_tab(tab, theirs, is_heard: false)
+
+  tab.click("Mark soldered")
+  expect saved_in(tab).soldered().map(made => made.lead) == [lead_of(theirs, "S1")]
+  expect tab.is_visible("2 lines have changed since they were ticked, so they were left alone.")
+  expect tab.is_visible("1 line has no pins, so it wasn't marked.")
+}
+
+test "ticks are kept if their marks are refused" {
+  tab = open_with(small_cockpit(), address: "/connections")
+  save_from_other_tab(tab, small_cockpit())
+  tab.click("Select S1")
+  tab.store(:unsent, "cockpit", "oops")
+  tab.set_storage_full(true)
+  tab.click(each("Mark soldered", "Mark not soldered"))
+  expect tab.has_text(css(".toasts"), "the browser has no room") and tab.is_checked("Select S1")
+}
+
 type Step = tick | heading | search | filter | sort | clear | leave | other_tab | mark
 
 // In another tab, FIRE gets another pin or none, or S1's mark changes.
@@ -122,7 +160,7 @@ test "whatever is done between a tick and a Mark button, it acts on that line or
       :search => search(tab, ["", "", "P1", "TRIM", "FUEL", "Toggle", "nothing"][rng.below(7)])
       :filter => {
         search(tab, "")
-        tab.click("Filter by Status")
+        tab.click(css("button[aria-label^='Filter by Status']"))
         tab.click(css("[popover]:popover-open label", showing: "Planned"))
         tab.press("escape")
       }

@@ -1,7 +1,9 @@
 import test_tabs { BrowserTab, css, in_row, open_tab, role, wait }
 import ../catalog/example
 import ../rules/samples { cockpit_of, control, lead_of, move_of, toggles }
-import ./pages { add_panel, open_with, save_from_other_tab, saved_in, show_panel, small_cockpit, totals }
+import ./pages {
+  add_panel, open_with, save_from_other_tab, saved_in, show_panel, small_cockpit, totals,
+}
 
 with test_tabs
 
