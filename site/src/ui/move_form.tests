@@ -165,6 +165,26 @@ test "a panel that another tab has removed stays chosen, and the move is refused
   expect mounted_on(second, "Autopilot").last() == "IDENT"
 }
 
+test "a panel that's added in the place of the chosen one doesn't get its controls" {
+  set_time_limit(2m)
+  first = open_tab("/panels")
+  add_panel(first, "Spare")
+  second = open_tab("/panels")
+  prepare(second, "Radios", ["IDENT"], "Spare")
+  first.click("Undo")
+  add_panel(first, "Overhead")
+  before = saved_in(first)
+
+  second.click("Move")
+  expect saved_in(second).parts.panels[9].controls.is_empty() and saved_in(second) == before
+  expect second.texts(css("dialog option:checked")) == ["Spare (removed or changed)"]
+  expect second.texts(css("dialog .alert"))
+    == ["The panel “Spare” was removed or renamed in another tab. Choose again, or cancel."]
+  second.type("To panel", "Overhead")
+  second.click("Move")
+  expect mounted_on(first, "Overhead") == ["IDENT"]
+}
+
 test "it takes a second panel to open the form, and a tick to move" {
   tab = open_with(cockpit_of([toggles(1)], []), address: "/panels")
   tab.click("More for this panel")

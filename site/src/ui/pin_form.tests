@@ -1,6 +1,6 @@
-import test_tabs { css, role }
-import ../rules/samples { board, cockpit_of, control, pin, pins, wire }
-import ./pages { open_with, save_from_other_tab, saved_in, small_cockpit }
+import test_tabs { BrowserTab, css, open_tab, role }
+import ../rules/samples { board, cockpit_of, control, lead_of, pin, pins, wire }
+import ./pages { open_with, save_from_other_tab, saved_in, show_panel, small_cockpit }
 
 with test_tabs
 
@@ -81,4 +81,58 @@ test "a form that was left open doesn't take away a pin that another tab has cho
   expect saved_in(tab) == theirs
   expect tab.texts(role(:alert))
     == ["“TRIM” was changed in another tab. Cancel, and edit it again, to keep that change."]
+}
+
+// Opens the form for one of the example's Radios, and chooses a pin.
+fn choose_on_radios(name: Str, on_board: Str, at: Str) -> BrowserTab {
+  tab = open_tab("/panels")
+  show_panel(tab, "Radios")
+  tab.click("{name}: Needs pins")
+  tab.click("Choose pins")
+  tab.type("Board", on_board)
+  tab.type("Pin for {name}", "{at} · free")
+  tab
+}
+
+test "a pin is refused once its connector has traded names, until another is chosen" {
+  set_time_limit(2m)
+  first = choose_on_radios("IDENT", "Right", "J4.1")
+  second = open_tab("/boards")
+  second.click("Edit Right")
+  second.type("Name of connector 4", "J5")
+  second.type("Name of connector 5", "J4")
+  second.click("Save")
+  before = saved_in(second)
+
+  first.click("Save")
+  expect saved_in(first).connection(lead_of(before, "IDENT")) is none and saved_in(first) == before
+  expect first.texts(css("dialog .alert"))
+    == ["The connector “J4” was removed or renamed in another tab. Choose again, or cancel."]
+  expect first.texts(css("dialog option:checked"))
+    == ["Right", "None, wired direct", "J4.1 (removed or changed)"]
+  first.type("Pin for IDENT", "J1.1 · free")
+  first.click("Save")
+  expect first.texts(css(".leads .pin-name")) == ["Right J1.1"]
+}
+
+test "a pin is refused once another connector has taken the place of its own" {
+  set_time_limit(2m)
+  first = choose_on_radios("TX", "Lamps", "J5.1")
+  second = open_tab("/boards")
+  for step in ["Edit Lamps", "Remove connector 5", "Save", "Edit Lamps", "Add connector"] {
+    second.click(step)
+  }
+
+  second.type("Name of connector 5", "AUX")
+  for step in ["What the pins of connector 5 can do", "Lamp on all of AUX", "Save"] {
+    second.click(step)
+  }
+
+  first.click("Save")
+  expect first.texts(css(".leads .pin-name")).is_empty()
+  expect first.texts(css("dialog .alert"))
+    == ["The connector “J5” was removed or renamed in another tab. Choose again, or cancel."]
+  first.type("Pin for TX", "AUX.1 · free")
+  first.click("Save")
+  expect first.texts(css(".leads .pin-name")) == ["Lamps AUX.1"]
 }

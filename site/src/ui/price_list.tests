@@ -1,4 +1,4 @@
-import test_tabs { BrowserTab, css, role, wait }
+import test_tabs { BrowserTab, css, open_tab, role, wait }
 import ../rules/cockpit { Cockpit }
 import ../rules/samples { board, cockpit_of, pins }
 import ./pages { open_with, save_from_other_tab, saved_in, set_terms, small_cockpit }
@@ -62,6 +62,35 @@ test "one of my boards goes to the end of the list, with a name of its own and a
     if name != " Pots " { tab.click("Cancel") }
     expect rows(tab) == starting + ["Pots, 2, 100 mA, 5, None"]
   }
+}
+
+fn add_board(tab: BrowserTab, model: Str, name: Str) {
+  tab.click("Add board")
+  tab.click(role(:button, model))
+  tab.type("Name", name)
+  tab.click("Add")
+}
+
+test "a board that's added in the place of the chosen one isn't copied for it" {
+  set_time_limit(2m)
+  first = open_tab("/boards")
+  add_board(first, "Wren 24", "Spare")
+  second = open_tab("/boards")
+  second.click("Add one of my boards")
+  second.type("Board", "Spare")
+  second.type("Name", "Mine")
+  second.type("Price", "5")
+  first.click("Undo")
+  add_board(first, "Firefly 64", "Overhead")
+
+  second.click("Add")
+  expect rows(first) == starting
+  expect second.texts(css("dialog option:checked")) == ["Spare (removed or changed)"]
+  expect second.texts(css("dialog .alert"))
+    == ["The board “Spare” was removed or renamed in another tab. Choose again, or cancel."]
+  second.type("Board", "Overhead")
+  second.click("Add")
+  expect rows(first) == starting + ["Mine, 64, 900 mA, 5, None"]
 }
 
 test "an emptied list stays empty, and there's nothing to add without a board" {
