@@ -6,6 +6,7 @@ import ./reports/figures { Figures }
 import ./reports/progress { Progress }
 import ./reports/wires { Wires }
 import ./reports/wording
+import ./rules/choices { Chosen }
 import ./rules/cockpit { Cockpit, Edit, Refusal }
 import ./rules/connections { Connection }
 import ./rules/controls { Control, ControlId, Lead, Panel, PanelId }
@@ -46,13 +47,20 @@ fn remember(before: Cockpit) {
 
 // Makes an edit, and returns why it was refused, if it was. `choose` is given the newest parts, and
 // never the cockpit itself, so no handler can get round the Cockpit's methods. An edit that suits
-// only the cockpit that was `seen` is refused if another has been saved since.
-fn change(choose: pure fn(Parts) -> Edit fails Refusal, seen: read Cockpit? = none) -> Text? {
+// only the cockpit that was `seen` is refused if another has been saved since, and so is one whose
+// `chosen` parts are gone or have other names.
+fn change(
+  choose: pure fn(Parts) -> Edit fails Refusal,
+  seen: read Cockpit? = none,
+  chosen: [Chosen] = [],
+) -> Text? {
   before = save(saved => {
     claim promises.keeps_soldered(old saved, saved)
     claim seen is none or seen == old saved or saved == old saved
+    claim saved == old saved or every it in chosen { promises.is_as_chosen((old saved).parts, it) }
 
     if seen is some(expected) and saved != expected { fail Refusal.overtaken }
+    if choices.first_lost(saved.parts, chosen) is some(lost) { fail Refusal.not_as_chosen(lost) }
     saved.apply(choose(saved.parts))
   }) catch refusal {
     return wording.explain(@parts, refusal)
@@ -65,10 +73,11 @@ fn change(choose: pure fn(Parts) -> Edit fails Refusal, seen: read Cockpit? = no
 // The same, but it warns if the change costs a control the pins that it had, unless that's `meant`.
 fn change_and_warn(
   choose: pure fn(Parts) -> Edit fails Refusal,
+  chosen: [Chosen],
   meant: ControlId? = none,
 ) -> Text? {
   wired_before = @by_lead.keys().filter(lead => lead.control != meant)
-  problem = change(choose)
+  problem = change(choose, chosen: chosen)
   lost = wired_before.count(lead => not @by_lead.has(lead) and @parts.has_lead(lead))
   if lost > 0 {
     counted =
@@ -79,19 +88,26 @@ fn change_and_warn(
   problem
 }
 
-pub fn revise(make_change: pure fn(edit Parts) fails Refusal) -> Text? {
+pub fn revise(make_change: pure fn(edit Parts) fails Refusal, chosen: [Chosen] = []) -> Text? {
   change_and_warn(newest => {
     var revised = copy newest
     make_change(edit revised)
     :revise(revised)
-  })
+  }, chosen)
 }
 
-pub fn rewire_control(control: ControlId, wanted: [Connection], displaces: Bool) -> Text? {
-  change_and_warn(_ => :rewire_control(control, wanted, displaces), meant: control)
+pub fn rewire_control(
+  control: ControlId,
+  wanted: [Connection],
+  displaces: Bool,
+  chosen: [Chosen],
+) -> Text? {
+  change_and_warn(_ => :rewire_control(control, wanted, displaces), chosen, meant: control)
 }
 
-pub fn move_controls(wanted: Move) -> Text? { change(_ => :move_controls(wanted)) }
+pub fn move_controls(wanted: Move, to: Chosen) -> Text? {
+  change(_ => :move_controls(wanted), chosen: [to])
+}
 
 pub fn remove(name: Text, take_out: pure fn(edit Parts)) {
   match revise(take_out) {
@@ -106,7 +122,9 @@ pub fn rewire(seen: Cockpit, planned: [Connection]) -> Text? {
 
 pub fn buy(seen: Cockpit, order: Order) -> Text? { change(_ => :buy(order), seen: seen) }
 
-pub fn change_prices(wanted: prices.Change) -> Text? { change(_ => :change_prices(wanted)) }
+pub fn change_prices(wanted: prices.Change, chosen: [Chosen] = []) -> Text? {
+  change(_ => :change_prices(wanted), chosen: chosen)
+}
 
 // If it's refused, this says why and returns false, and so does `unsolder`.
 pub fn solder(leads: [Lead]) -> ignorable Bool {

@@ -1,6 +1,7 @@
 // Puts connections and refusals into words.
 import ../rules/boards { Ability, Board, BoardId, ConnectorId }
 import ../rules/checks { Clash, Objection }
+import ../rules/choices { Part }
 import ../rules/cockpit { Refusal }
 import ../rules/connections { Connection, Route }
 import ../rules/controls { Lead }
@@ -88,7 +89,8 @@ pub fn explain(parts: Parts, refusal: Refusal) -> Text {
     :moves_soldered(connection) => locked(parts, connection, "so it can't move to another panel")
     :splits_connector(connection, connector, staying) =>
       shared(parts, connection, connector, staying)
-    :no_other_panel => "That panel was removed in another tab. Choose another."
+    :no_other_panel => "Choose another panel to move them to."
+    :not_as_chosen(lost) => "The {noun(lost.part)} “{lost.name}” was removed or renamed in another tab. Choose again, or cancel."
     :outdated_tick(name) =>
       "“{name}” was changed, moved or removed in another tab. Untick it, or cancel and start again."
     :outdated(name) =>
@@ -96,6 +98,12 @@ pub fn explain(parts: Parts, refusal: Refusal) -> Text {
     :overtaken => "The cockpit was changed in another tab, so nothing was changed here."
     :no_room => "Nothing was changed, since the browser has no room to keep the text that can't be read. Download that and discard it first."
   }
+}
+
+table noun(part: Part) -> Str {
+  :panel(_)        => "panel"
+  :board(_)        => "board"
+  :connector(_, _) => "connector"
 }
 
 fn locked(parts: Parts, connection: Connection, consequence: Str) -> Text {

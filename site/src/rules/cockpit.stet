@@ -3,6 +3,7 @@
 import json { Json }
 import ./boards { Ability, Board, ConnectorId, Pin }
 import ./checks { Objection }
+import ./choices { Chosen }
 import ./connections { Connection }
 import ./controls { ControlId, Lead }
 import ./move_proofs
@@ -43,6 +44,7 @@ pub type Refusal =
   | moves_soldered(Connection)
   | splits_connector(Connection, ConnectorId, staying: List<Connection>)
   | no_other_panel
+  | not_as_chosen(Chosen)
   | outdated(name: Text)
   | outdated_tick(name: Text)
   | overtaken  // The cockpit is no longer the one that the builder saw.

@@ -2,6 +2,7 @@
 // what may be wired is in checks.stet, and is kept apart so that one slip can't change both.
 import unicode
 import ./boards { Ability, Board, BoardId, Pin }
+import ./choices { Chosen }
 import ./cockpit { Cockpit }
 import ./connections { Connection, Route }
 import ./controls { Control, ControlId, Lead, Panel }
@@ -255,6 +256,17 @@ pub spec fn is_at_most_renamed(was: Str, now: Str, before: [Text], after: [Text]
   read_alike(was, now)
     or ((every name in before { not read_alike(name, now) })
       and (every name in after { not read_alike(name, was) }))
+}
+
+// The part is still there, under the name that it was chosen by.
+pub spec fn is_as_chosen(parts: Parts, chosen: Chosen) -> Bool {
+  match chosen.part {
+    :panel(id) => any panel in parts.panels { panel.id == id and panel.name == chosen.name }
+    :board(id) => any board in parts.boards { board.id == id and board.name == chosen.name }
+    :connector(owner, id) => any board in parts.boards {
+      board.id == owner and any it in board.connectors { it.id == id and it.name == chosen.name }
+    }
+  }
 }
 
 pub spec fn is_ticked(wanted: Move, id: ControlId) -> Bool {

@@ -103,7 +103,8 @@ test "a form acts on the part that was chosen, or names it and changes nothing" 
     return
   }
 
-  expect tab.has_text(css("dialog .alert"), "“{use.part}” was removed or renamed in another tab")
+  fate = if use == :pins_control { "changed" } else { "removed or renamed" }
+  expect tab.has_text(css("dialog .alert"), "“{use.part}” was {fate} in another tab")
   now = tab.texts(css("dialog option:checked"))
   expect now.size == shown.size
   for at, text in shown { expect now[at].starts_with(text.cut_text(" · ").0) }

@@ -1,5 +1,6 @@
 // Adding controls to a panel, and changing one.
 import ../catalog/name_list { Mistake }
+import ../rules/choices
 import ../rules/controls { Control, ControlId, Kind, LampCurrent, Panel, Positions }
 import ../rules/names
 import ../workshop
@@ -36,6 +37,7 @@ fn Traits.complaint(self) -> Text {
 const first_control = Control { id: ControlId(0), name: "New", kind: :toggle }
 
 pub view AddControls(panel: Panel, on.close) {
+  var chosen = choices.of_panel(panel)  // `panel` follows what other tabs save.
   var traits = Traits(first_control)
   var typed = ""
   var problem: Text? = none
@@ -54,13 +56,14 @@ pub view AddControls(panel: Panel, on.close) {
 
     id = panel.id
     @problem = workshop.revise(
-      parts => for name in listed { parts.add_control(id, Control { ..model, name }) }
+      parts => for name in listed { parts.add_control(id, Control { ..model, name }) },
+      chosen: [@chosen],
     )
     if @problem is none { on.close() }
   }
 
   <FormDialog
-    title="Add controls to {panel.name}"
+    title="Add controls to {@chosen.name}"
     accept={if @count == 0 { "Add" } else { "Add {@count.with_noun("control", "controls")}" }}
     problem={@problem}
     is_wide={true}

@@ -22,9 +22,8 @@ pub view Inspector(panel: Panel, control: Control?, on.close) {
 
 view Details(panel: Panel, control: Control, on.close) {
   var is_editing = false
-  var is_choosing_pins = false
-  live can_move =
-    not workshop.parts.boards.is_empty() and workshop.progress_of(panel, control) != :soldered
+  var choosing_pins: Control? = none
+  live can_move = workshop.progress_of(panel, control) != :soldered
   live unwired = obstacles.find(
     workshop.parts,
     [Panel { ..panel, controls: [control] }],
@@ -56,7 +55,11 @@ view Details(panel: Panel, control: Control, on.close) {
   }
   <div class="row actions">
     <button class="small" on.click={@is_editing = true}>"Edit"</button>
-    <button class="small" disabled={not @can_move} on.click={@is_choosing_pins = true}>
+    <button
+      class="small"
+      disabled={not @can_move or workshop.parts.boards.is_empty()}
+      on.click={@choosing_pins = control}
+    >
       "Choose pins"
     </button>
     <button
@@ -69,13 +72,8 @@ view Details(panel: Panel, control: Control, on.close) {
       "Remove"
     </button>
   </div>
-  if @is_choosing_pins and @can_move {
-    <PinForm
-      key={control.lead_count()}
-      panel={panel}
-      control={control}
-      on.close={@is_choosing_pins = false}
-    />
+  if @choosing_pins is some(seen) and @can_move {
+    <PinForm key={seen.id} panel={panel} control={seen} on.close={@choosing_pins = none}/>
   }
   if @is_editing {
     <EditControl control={control} on.close={@is_editing = false}/>

@@ -3,10 +3,12 @@ import fields
 import extra/data_table
 import widgets/toasts
 import ../reports/wording
+import ../rules/choices
 import ../rules/controls { Control, Panel }
 import ../rules/moves { Move }
 import ../workshop
 import ./form_dialog { FormDialog }
+import ./part_select { PartSelect }
 
 data Row { name: Text, connectors: Text }
 Row is fields.Fields
@@ -29,22 +31,24 @@ fn row_of(panel: Panel, control: Control) -> Row {
   }
 }
 
+fn others_than(from: Panel) -> List<Panel> { workshop.parts.panels.filter(it => it.id != from.id) }
+
 // It lists the controls as they were when it opened, so that another tab can't take a tick away.
+// There has to be another panel then.
 pub view MoveControls(from: Panel, on.close) {
   var rows = from.controls.map(control => row_of(from, control))
   var wired = workshop.cockpit.connections
-  var to: Panel? = workshop.parts.panels.first_where(panel => panel.id != from.id)
+  var to = others_than(from)[0]
   var problem: Text? = none
+  live others = others_than(from)
   live table = data_table.table(@rows, row => row.name, columns, is_paged: false, selectable: true)
   live ticked = from.controls.filter(control => @table.selected.has(control.name))
 
   fn submit() {
-    id = @to?.id else return
-    @problem =
-      workshop.move_controls(Move { from: from.id, to: id, ticked: @ticked, wired: @wired })
+    wanted = Move { from: from.id, to: @to.id, ticked: @ticked, wired: @wired }
+    @problem = workshop.move_controls(wanted, choices.of_panel(@to))
     if @problem is not none { return }
-    name = workshop.parts.panel(id)?.name else panic("the controls are on it")
-    toasts.show("Moved {@ticked.size.with_noun("control", "controls")} to {name}.")
+    toasts.show("Moved {@ticked.size.with_noun("control", "controls")} to {@to.name}.")
     on.close()
   }
 
@@ -58,19 +62,13 @@ pub view MoveControls(from: Panel, on.close) {
   >
     <label>
       "To panel"
-      <select
+      <PartSelect
         autofocus
         aria-label="To panel"
-        value={@to.map(panel => Int(panel.id))}
-        on.change={@to = workshop.parts.panels.first_where(panel => Int(panel.id) == value)}
-      >
-        for panel in workshop.parts.panels if panel.id != from.id {
-          <option value={Int(panel.id)}>{panel.name}</option>
-        }
-        if @to is some(chosen) and workshop.parts.panel(chosen.id) is none {
-          <option value={Int(chosen.id)} disabled>"{chosen.name} (removed)"</option>
-        }
-      </select>
+        options={@others.map(choices.of_panel)}
+        chosen={choices.of_panel(@to)}
+        on.pick={@to = @others[value]}
+      />
     </label>
     <data_table.Table table={@table} label="Controls to move" cards={false} class="movable"/>
     <p class="muted">

@@ -157,7 +157,7 @@ test "a panel that another tab has removed stays chosen, and the move is refused
   expect first.texts(css("dialog option:checked")) == ["Spare (removed)"]
   first.click("Move")
   expect first.texts(css("dialog .alert"))
-    == ["That panel was removed in another tab. Choose another."]
+    == ["The panel “Spare” was removed or renamed in another tab. Choose again, or cancel."]
   expect saved_in(first) == before and first.texts(css(".engraving")).has("IDENT")
 
   first.type("To panel", "Autopilot")

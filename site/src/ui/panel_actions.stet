@@ -3,6 +3,7 @@ import icons { Icon }
 import router
 import widgets/menus
 import ../reports/figures { Figures }
+import ../rules/choices { Chosen }
 import ../rules/controls { Panel }
 import ../rules/names { Name }
 import ../workshop
@@ -35,15 +36,15 @@ pub view AddPanel() {
   }
 }
 
-type Form = adding_controls | renaming
+type Form = adding_controls | renaming(Chosen)
 
 pub view PanelActions(panel: Panel, totals: Figures, on.move_controls) {
   var form: Form? = none
   var problem: Text? = none
 
-  fn rename(name: Name) {
+  fn rename(chosen: Chosen, name: Name) {
     id = panel.id
-    @problem = workshop.revise(parts => parts.rename_panel(id, name))
+    @problem = workshop.revise(parts => parts.rename_panel(id, name), chosen: [chosen])
     if @problem is none { @form = none }
   }
 
@@ -55,7 +56,9 @@ pub view PanelActions(panel: Panel, totals: Figures, on.move_controls) {
   }
   <menus.Menu aria-label="More for this panel" class="ghost icon">
     view label() { <Icon name={icons.ellipsis}/> }
-    <menus.MenuItem on.click={(@form, @problem) = (:renaming, none)}>"Rename panel"</menus.MenuItem>
+    <menus.MenuItem on.click={(@form, @problem) = (:renaming(choices.of_panel(panel)), none)}>
+      "Rename panel"
+    </menus.MenuItem>
     <menus.MenuItem
       disabled={panel.controls.is_empty() or workshop.parts.panels.size == 1}
       on.click={on.move_controls()}
@@ -76,12 +79,12 @@ pub view PanelActions(panel: Panel, totals: Figures, on.move_controls) {
   </menus.Menu>
   match @form {
     some(:adding_controls) => <AddControls panel={panel} on.close={@form = none}/>
-    some(:renaming) => <NameDialog
-      title="Rename {panel.name}"
+    some(:renaming(chosen)) => <NameDialog
+      title="Rename {chosen.name}"
       accept="Save"
-      initial={panel.name}
+      initial={chosen.name}
       problem={@problem}
-      on.submit={rename(value)}
+      on.submit={rename(chosen, value)}
       on.close={@form = none}
     />
     none => {}

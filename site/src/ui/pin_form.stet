@@ -1,13 +1,25 @@
 // Choosing a control's pins by hand, as when it was wired before it was planned.
 import ../reports/wording
 import ../rules/boards { Ability, Board, Pin }
+import ../rules/choices { Chosen }
 import ../rules/connections { Connection, Route }
 import ../rules/controls { Control, Lead, Panel }
+import ../saving
 import ../workshop
 import ./form_dialog { FormDialog }
+import ./part_select { PartSelect }
+
+// A pin, with the name that its connector had when it was chosen.
+data Spot { pin: Pin, connector: Text }
+
+fn Spot.new(board: Board, pin: Pin) -> Spot {
+  Spot { pin, connector: board.connector(pin.connector)?.name else panic("it's the board's pin") }
+}
+
+fn Spot.name(self) -> Text { "{@connector}.{@pin.index + 1}" }
 
 // `pins` has each lead's own pin, which is its column if it's a plain contact and there's a `row`.
-data Choice { board: Board, row: Pin?, pins: List<Pin?> }
+data Choice { board: Board, row: Spot?, pins: List<Spot?> }
 
 // What the control has on this board now.
 fn Choice.new(board: Board, leads: [Lead]) -> Choice {
@@ -18,20 +30,27 @@ fn Choice.new(board: Board, leads: [Lead]) -> Choice {
 
   Choice {
     board,
-    row: routes.filter_map(route => route?.row()).first(),
-    pins: routes.map(route => route?.own_pin()),
+    row: routes.filter_map(route => route?.row()).first().map(pin => Spot(board, pin)),
+    pins: routes.map(route => route.map(it => Spot(board, it.own_pin()))),
   }
 }
 
 fn Choice.connection(self, control: Control, lead: Lead) -> Connection? {
-  pin = try @pins[lead.index]
+  pin = try @pins[lead.index]?.pin
   route: Route = if @row is some(row) and control.is_plain(lead.index) {
-    :grid(row, pin)
+    :grid(row.pin, pin)
   } else {
     :direct(pin)
   }
 
   Connection { lead, board: @board.id, route }
+}
+
+// The board and the connectors that are chosen for these leads.
+fn Choice.parts(self, leads: [Lead]) -> List<Chosen> {
+  spots = ([@row].list() + leads.map(lead => @pins[lead.index])).filter_map(it => it)
+  [choices.of_board(@board)].list()
+    + spots.map(it => Chosen { part: :connector(@board.id, it.pin.connector), name: it.connector })
 }
 
 fn connections_of(leads: [Lead]) -> List<Connection> {
@@ -40,29 +59,48 @@ fn connections_of(leads: [Lead]) -> List<Connection> {
 
 fn is_soldered(lead: Lead) -> Bool { workshop.by_lead.get(lead)?.is_soldered else false }
 
-// There has to be at least one board.
+// `control` is as it was when the form opened, and there has to be at least one board then.
 pub view PinForm(panel: Panel, control: Control, on.close) {
   var choice = Choice(first_board(panel.leads(control)), panel.leads(control))
   var opened = connections_of(panel.leads(control))
+  var opened_on = @choice.parts(panel.leads(control))
   var displaces = false
   var problem: Text? = none
   live leads = panel.leads(control)
 
-  fn choose_board(id: Int) {
-    @choice =
-      Choice(workshop.parts.boards.first_where(board => Int(board.id) == id) else return, @leads)
+  // The chosen board as it is now. It's none if that's gone or has another name.
+  live board =
+    workshop.parts.boards.first_where(it => choices.of_board(it) == choices.of_board(@choice.board))
+
+  // What's soldered locks a field only while it's right, so that a renamed part can be chosen
+  // again.
+  live soldered: Choice? = if @board is some(now)
+      and connections_of(@leads).any(made => made.is_soldered and made.board == now.id) {
+    Choice(now, @leads)
+  } else {
+    none
+  }
+
+  // Whether another tab has changed the control or its pins. It doesn't count if pins only went
+  // with their board or connector, since the builder then has to choose again anyway.
+  fn is_outdated() -> Bool {
+    now = connections_of(@leads)
+    is_cut_off = choices.first_lost(workshop.parts, @opened_on) is not none
+      and now.all(made => @opened.has(made))
+    workshop.parts.control(@leads[0]) != control or (now != @opened and not is_cut_off)
   }
 
   fn save() {
-    if connections_of(@leads) != @opened {
+    saving.catch_up()
+    free = @leads.filter(lead => not is_soldered(lead))
+    chosen = @choice.parts(free)
+    if is_outdated() and choices.first_lost(workshop.parts, chosen) is none {
       @problem = wording.explain(workshop.parts, :outdated(control.name))
       return
     }
 
-    wanted = @leads
-      .filter(lead => not is_soldered(lead))
-      .filter_map(lead => @choice.connection(control, lead))
-    @problem = workshop.rewire_control(control.id, wanted, @displaces)
+    wanted = free.filter_map(lead => @choice.connection(control, lead))
+    @problem = workshop.rewire_control(control.id, wanted, @displaces, chosen)
     if @problem is none { on.close() }
   }
 
@@ -75,34 +113,38 @@ pub view PinForm(panel: Panel, control: Control, on.close) {
   >
     <label>
       "Board"
-      <select
-        disabled={@leads.any(is_soldered)}
-        value={Int(@choice.board.id)}
-        on.change={choose_board(value)}
-      >
-        for board in workshop.parts.boards { <option value={Int(board.id)}>{board.name}</option> }
-      </select>
+      <PartSelect
+        disabled={@soldered is not none}
+        options={workshop.parts.boards.map(choices.of_board)}
+        chosen={choices.of_board(@choice.board)}
+        on.pick={@choice = Choice(workshop.parts.boards[value], @leads)}
+      />
     </label>
     if @leads.any(lead => control.is_plain(lead.index)) {
       <PinSelect
         label="Grid row"
         blank="None, wired direct"
-        board={@choice.board}
+        board={@board}
         need={:scan}
-        pin={@choice.row}
-        is_locked={@leads.any(lead => control.is_plain(lead.index) and is_soldered(lead))}
+        spot={@choice.row}
+        is_locked={
+          @leads.any(lead => control.is_plain(lead.index) and is_soldered(lead))
+            and @soldered is some(fixed)
+            and fixed.row == @choice.row
+        }
         on.pick={@choice.row = value}
       />
     }
-    for at, pin in @choice.pins key at {
+    for at, spot in @choice.pins key at {
       is_column = @choice.row is not none and control.is_plain(at)
+      is_locked = is_soldered(panel.lead(control, at))
       <PinSelect
         label="{if is_column { "Column" } else { "Pin" }} for {control.title(at)}"
         blank="No pin"
-        board={@choice.board}
+        board={@board}
         need={control.need(at)}
-        pin={pin}
-        is_locked={is_soldered(panel.lead(control, at))}
+        spot={if is_locked and @soldered is some(fixed) { fixed.pins[at] } else { spot }}
+        is_locked={is_locked}
         on.pick={@choice.pins[at] = value}
       />
     }
@@ -120,25 +162,35 @@ fn first_board(leads: [Lead]) -> Board {
   workshop.parts.boards.first_where(board => board.id == near?.board) else workshop.parts.boards[0]
 }
 
-// Lists the pins that can meet a need, each with what it's used for now.
+// Lists the pins that can meet a need now, each with what it's used for. It goes on showing a
+// `spot` that's no longer among them.
 view PinSelect(
   label: Str,
   blank: Str,
-  board: Board,
+  board: Board?,
   need: Ability,
-  pin: Pin?,
+  spot: Spot?,
   is_locked: Bool,
-  on.pick: Pin?,
+  on.pick: Spot?,
 ) {
-  live able = board.pins().filter(it => board.can(it, need))
-  live chosen: Int? = @able.find_where(it => it == pin).map(at => Int(at))
+  live able: List<Spot> = match board {
+    some(now) => now.pins().filter(it => now.can(it, need)).map(it => Spot(now, it))
+    none => []
+  }
+
+  live position: Int? = spot.map(it => @able.find(it).map(at => Int(at)) else -1)
 
   <label>
     {label}
-    <select disabled={is_locked} value={@chosen} on.change={on.pick(value.map(at => @able[at]))}>
+    <select disabled={is_locked} value={@position} on.change={on.pick(value.map(at => @able[at]))}>
       <option value="">{blank}</option>
-      for at, it in @able key it {
-        <option value={at}>"{board.pin_name(it)} · {use_of(board, it)}"</option>
+      if board is some(now) {
+        for at, it in @able key at {
+          <option value={at}>"{it.name()} · {use_of(now, it.pin)}"</option>
+        }
+      }
+      if @position == -1 and spot is some(lost) {
+        <option value="-1" disabled>"{lost.name()} (removed or changed)"</option>
       }
     </select>
   </label>

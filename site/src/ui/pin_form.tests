@@ -1,4 +1,5 @@
 import test_tabs { BrowserTab, css, open_tab, role }
+import ../rules/parts { Parts }
 import ../rules/samples { board, cockpit_of, control, lead_of, pin, pins, wire }
 import ./pages { open_with, save_from_other_tab, saved_in, show_panel, small_cockpit }
 
@@ -135,4 +136,53 @@ test "a pin is refused once another connector has taken the place of its own" {
   first.type("Pin for TX", "AUX.1 · free")
   first.click("Save")
   expect first.texts(css(".leads .pin-name")) == ["Lamps AUX.1"]
+}
+
+test "a board or a row that solder locks can be chosen again once it's renamed" {
+  var it = small_cockpit()
+  it.rewire(it.planned() + [wire(it, "TRIM", :grid(pin(1, 2), pin(1, 5)))])
+  it.solder([lead_of(it, "TRIM")])
+  tab = open_with(it, address: "/panels")
+  tab.click("TRIM: Needs pins")
+  tab.click("Choose pins")
+  tab.type("Column for TRIM down", "J1.7 · free")
+
+  var revised = copy it.parts
+  is_board = each(true, false)
+  if is_board { revised.boards[0].name = "Z" } else { revised.boards[0].connectors[0].name = "X" }
+  it.revise(revised)
+  save_from_other_tab(tab, it)
+  tab.click("Save")
+  expect saved_in(tab) == it
+
+  if is_board { tab.type("Board", "Z") } else { tab.type("Grid row", "X.2 · Grid row (P1)") }
+  expect tab.is_disabled("Board") and tab.is_disabled("Grid row")
+  tab.type("Column for TRIM down", if is_board { "J1.7 · free" } else { "X.7 · free" })
+  tab.click("Save")
+  expect tab.texts(css(".leads .pin-name"))[1]
+    == if is_board { "Z J1.2 × J1.7" } else { "A X.2 × X.7" }
+}
+
+test "the form stays open, and names the board, when the last one is removed" {
+  tab = open_with(small_cockpit(), address: "/panels")
+  tab.click("S1: Planned")
+  tab.click("Choose pins")
+  var theirs = small_cockpit()
+  theirs.revise(Parts { ..theirs.parts, boards: [] })
+  save_from_other_tab(tab, theirs)
+  expect tab.texts(css("dialog option:checked"))[0] == "A (removed)"
+  tab.click("Save")
+  expect saved_in(tab) == theirs
+    and tab.texts(css("dialog .alert"))
+      == ["The board “A” was removed or renamed in another tab. Choose again, or cancel."]
+
+  // The control has lost its pins with that board, which doesn't stop it from getting others.
+  var revised = copy theirs.parts
+  revised.add_board(board("B", [pins(2, [:input])]))
+  theirs.revise(revised)
+  save_from_other_tab(tab, theirs)
+  tab.type("Board", "B")
+  tab.type("Pin for S1", "J1.2 · free")
+  tab.click("Save")
+  expect tab.texts(css(".leads .pin-name")) == ["B J1.2"]
 }

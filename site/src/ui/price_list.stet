@@ -3,11 +3,12 @@ import fields
 import icons { Icon }
 import extra/data_table
 import widgets/toasts
-import ../rules/boards { BoardId }
+import ../rules/choices
 import ../rules/names { Name }
 import ../rules/prices { Cap, Design, Price }
 import ../workshop
 import ./form_dialog { FormDialog }
+import ./part_select { PartSelect }
 
 data Row { name: Name, pins: Int, limit: Int, price: Int, cap: Text }
 Row is fields.Fields
@@ -91,8 +92,9 @@ pub view PriceListSection() {
   }
 }
 
+// There has to be a board when it opens.
 view AddForm(on.close) {
-  var chosen: Int? = workshop.parts.boards.first().map(board => Int(board.id))
+  var board = workshop.parts.boards[0]
   var name = ""
   var price: Price? = none
   var problem: Text? = none
@@ -100,10 +102,11 @@ view AddForm(on.close) {
   fn save() -> Text? {
     workshop.change_prices(
       :add(
-        BoardId(@chosen else return "Choose a board."),
+        @board.id,
         names.read(@name) else return form_dialog.name_rule,
         @price else return price_missing,
-      )
+      ),
+      chosen: [choices.of_board(@board)],
     )
   }
 
@@ -119,11 +122,13 @@ view AddForm(on.close) {
   >
     <label>
       "Board"
-      <select autofocus aria-label="Board" value={edit @chosen}>
-        for board in workshop.parts.boards {
-          <option value="{Int(board.id)}">{board.name}</option>
-        }
-      </select>
+      <PartSelect
+        autofocus
+        aria-label="Board"
+        options={workshop.parts.boards.map(choices.of_board)}
+        chosen={choices.of_board(@board)}
+        on.pick={@board = workshop.parts.boards[value]}
+      />
       <small>"Its connectors, pins and lamp limit are copied as they are now."</small>
     </label>
     <label>"Name" <input value={edit @name}/></label>
