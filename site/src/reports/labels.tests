@@ -1,3 +1,4 @@
+import random
 import ../planner/search
 import ../rules/boards { Ability }
 import ../rules/connections { Connection }
@@ -73,6 +74,50 @@ test "each wire has just one label, in the order of the pins, which lists all th
 ) {
   it = hand_wired(seed)
   expect of_cockpit(it) == plain_labels(it)
+}
+
+// The second board's name runs into the first's connectors, in any case or spacing.
+fn with_awkward_names(seed: u32) -> Cockpit {
+  var it = hand_wired(seed), revised = copy it.parts, rng = random.new(seed)
+  revised.boards[0].name = "Main"
+  revised.boards[1].name =
+    ["Main Top", "MAIN TOP", "Main  Top", "Main\u{200b} Top", "“Main”"][rng.below(5)]
+  for edit each in revised.boards {
+    for at, edit plug in each.connectors {
+      plug.name = "{if (rng.below(3) > 0) == (each.name == "Main") { "Top " } else { "" }}K{at}"
+    }
+  }
+
+  it.revise(revised) catch _ { panic("the new names are fresh") }
+  it
+}
+
+fn look(text: Str) -> Text {
+  text.replace("\u{200b}", "").replace("  ", " ").lower_ascii()
+}
+
+// Returns how many labels have their board in quotes, once that's found to be right.
+fn count_quoted(seed: u32) -> Int {
+  it = with_awkward_names(seed)
+  (printed, plain) = (of_cockpit(it), plain_labels(it))
+  for at, label in printed {
+    if printed.count(other => look(other.code) == look(label.code)) > 1 {
+      panic("two labels read {label.code}")
+    }
+
+    has_twin = plain.count(other => look(other.code) == look(plain[at].code)) > 1
+    if (label != plain[at]) != has_twin { panic("{plain[at].code} reads {label.code}") }
+  }
+
+  printed.count(label => not plain.has(label))
+}
+
+test "no two labels read alike, and a board's name is in quotes only where they would" (seed: u32) {
+  _ = count_quoted(seed)
+}
+
+test "the awkward names often need quotes" {
+  expect List.filled_by(40, seed => count_quoted(u32(seed))).count(it => it > 0) >= 8
 }
 
 test "a label lists both of two stops whose names are alike" {
