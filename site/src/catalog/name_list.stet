@@ -10,7 +10,7 @@ pub type Mistake = no_names | too_many | too_long(Text) | backward_range(Text)
 // Each line is a name, except that one such as "CB 1..3" stands for CB 1, CB 2 and CB 3.
 pub fn read(typed: Str) -> List<Name> {
   var found = List<Name>()
-  for line in typed.lines() {
+  for line in names.without_unseen(typed).lines() {
     if line.is_blank() { continue }
     for each in expand(unicode.trim(line)) {
       found.push(names.read(each) else fail Mistake.too_long(each))

@@ -8,9 +8,20 @@ pub const longest_name = 32
 pub type Name = Text
   where not it.is_blank() and it.char_count() <= longest_name, "A name has from 1 to 32 characters."
 
-// Returns the name with one plain space between its words, which is how it will look on a label.
-// It's none if that's blank or too long.
-pub fn read(typed: Str) -> Name? { Name.of(unicode.words(unicode.trim(typed)).join(" ")) }
+// Drops zero-width spaces and soft hyphens, which come along with pasted text.
+pub fn without_unseen(text: Str) -> Text { text.replace("\u{200b}", "").replace("\u{ad}", "") }
+
+// How the text looks on a label, with one plain space between its words.
+pub fn as_printed(text: Str) -> Text { unicode.words(unicode.trim(without_unseen(text))).join(" ") }
+
+// It's none if the name would be blank or too long.
+pub fn read(typed: Str) -> Name? { Name.of(as_printed(typed)) }
+
+// The same, for a field that started out as `was`. If that's untouched it stays as it is, since a
+// file may have two names that would become one.
+pub fn read_edited(typed: Str, was: Name?) -> Name? {
+  if was == typed { was } else { read(typed) }
+}
 
 // Returns the first name that could be mistaken for an earlier one.
 pub fn first_repeated(names: [Text]) -> Text? {

@@ -51,13 +51,13 @@ pub view BoardForm(start: Board, is_new: Bool, on.close) {
   fn save() -> Text? {
     var board = Board {
       id: start.id,
-      name: names.read(@name) else return form_dialog.name_rule,
+      name: names.read_edited(@name, @opened.name) else return form_dialog.name_rule,
       limit: @limit else return "Say how much current its lamps may draw.",
       connectors: [],
     }
 
     for draft in @connectors {
-      label = names.read(draft.name)
+      label = names.read_edited(draft.name, @opened.connector(draft.id)?.name)
         else return "Give each connector a name of 1 to {names.longest_name} characters."
       board.connectors.push(Connector { id: draft.id, name: label, pins: draft.pins })
     }

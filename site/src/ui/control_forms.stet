@@ -101,7 +101,7 @@ pub view EditControl(control: Control, on.close) {
   var problem: Text? = none
 
   fn save() -> Text? {
-    name = names.read(@typed) else return form_dialog.name_rule
+    name = names.read_edited(@typed, @opened.name) else return form_dialog.name_rule
     changed = @traits.applied_to(Control { ..control, name }) else return @traits.complaint()
     seen = @opened
     workshop.revise(parts => parts.replace_control(seen, changed))
