@@ -11,8 +11,8 @@ test "a panel's totals agree with its lines and its labels" (seed: u32) {
 
     // A signal's code is like "A J1.4", and those of ground and 5 V have no dot.
     codes = labels.of_cockpit(it)
-      .filter(label => label.panel == panel.id and label.code.has('.'))
-      .map(label => label.code)
+      .filter(label => label.panel == panel.id and label.code().has('.'))
+      .map(label => label.code())
     expect Figures([panel], it.connections) == Figures {
       controls: Set.of(lines.map(line => line.lead.control)).size,
       unwired: Set.of(waiting).size,

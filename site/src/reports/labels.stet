@@ -1,14 +1,30 @@
 // A label for each wire that leaves a board.
+import unicode
 import ../rules/boards { Board, Connector, Pin }
 import ../rules/cockpit { Cockpit }
 import ../rules/controls { PanelId }
+import ../rules/names
 import ../rules/parts { Parts }
 import ./paperwork
 import ./wires { Wire, Wires }
 import ./wording
 
-// `code` is the board's end, such as "Left J1.4". A row or a column also lists what it `visits`.
-pub data Label { code: Text, panel: PanelId, purpose: Text, visits: Text = "", is_soldered: Bool }
+// `terminal` is where it leaves its board, such as "J1.4". A row or a column lists what it
+// `visits`.
+pub data Label {
+  board: Text,
+  terminal: Text,
+  is_quoted: Bool = false,
+  panel: PanelId,
+  purpose: Text,
+  visits: Text = "",
+  is_soldered: Bool,
+}
+
+// Such as "Left J1.4". Quotes show where the board's name ends, if that's in doubt.
+pub fn Label.code(self) -> Text {
+  if @is_quoted { "“{@board}” {@terminal}" } else { "{@board} {@terminal}" }
+}
 
 // A wire leaves a connector from one of its pins, its ground or its 5 V.
 pub type Strand = signal | ground | supply
@@ -40,7 +56,26 @@ pub fn of_cockpit(cockpit: Cockpit) -> List<Label> {
     found.extend(of_board(cockpit, wired, board))
   }
 
-  found
+  told_apart(found)
+}
+
+// Puts the board's name in quotes on each label that would read like another. It goes round again,
+// since a label that's quoted could read like one whose board has quotes in its name.
+fn told_apart(plain: [Label]) -> List<Label> {
+  var all = plain.list()
+  loop {
+    looks = all.map(label => unicode.name_key(names.as_printed(label.code())))
+    var counts = Map<Text, Int>()
+    for look in looks { counts.get_or_insert(look, 0) += 1 }
+
+    next = List.filled_by(all.size, at => Label {
+      ..all[at],
+      is_quoted: all[at].is_quoted or counts.get(looks[at]) != 1,
+    })
+
+    if next == all { return all }
+    all = next
+  }
 }
 
 fn of_board(cockpit: Cockpit, wired: Wires, board: Board) -> List<Label> {
@@ -155,7 +190,8 @@ fn signal(cockpit: Cockpit, board: Board, pin: Pin, wire: Wire) -> Label {
   claim paperwork.is_needed(cockpit, result)
 
   Label {
-    code: "{board.name} {board.pin_name(pin)}",
+    board: board.name,
+    terminal: board.pin_name(pin),
     panel: wire.panel,
     purpose: wording.purpose(cockpit.parts, wire),
     visits: if wire.role == :direct { "" } else { visits(cockpit.parts, wire) },
@@ -212,11 +248,8 @@ fn common(
   }
 
   label = Label {
-    code: if strand == :ground {
-      "{board.name} {connector.name} GND"
-    } else {
-      "{board.name} {connector.name} 5V"
-    },
+    board: board.name,
+    terminal: if strand == :ground { "{connector.name} GND" } else { "{connector.name} 5V" },
     panel: first.panel,
     purpose: if strand == :ground { "Ground" } else { "Supply for dials" },
     is_soldered: served.all(((_, wire)) => wire.is_finished()),

@@ -16,7 +16,8 @@ fn plain_labels(it: Cockpit) -> List<Label> {
     for plug in each.connectors {
       var grounded = List<Connection>()
       for index in 0..plug.pins.size {
-        (code, here) = ("{each.name} {plug.name}.{index + 1}", Pin { connector: plug.id, index })
+        code = (each.name, "{plug.name}.{index + 1}")
+        here = Pin { connector: plug.id, index }
         for made in own.filter(made => made.route == :direct(here)) {
           found.extend(label_if_any([made], code, wording.lead_title(it.parts, made.lead)))
           grounded.push(made)
@@ -36,8 +37,8 @@ fn plain_labels(it: Cockpit) -> List<Label> {
       }
 
       dials = grounded.filter(made => it.parts.control(made.lead)?.kind == :dial)
-      found.extend(label_if_any(grounded, "{each.name} {plug.name} GND", "Ground"))
-      found.extend(label_if_any(dials, "{each.name} {plug.name} 5V", "Supply for dials"))
+      found.extend(label_if_any(grounded, (each.name, "{plug.name} GND"), "Ground"))
+      found.extend(label_if_any(dials, (each.name, "{plug.name} 5V"), "Supply for dials"))
     }
   }
 
@@ -46,13 +47,22 @@ fn plain_labels(it: Cockpit) -> List<Label> {
 
 fn label_if_any(
   users: [Connection],
-  code: Str,
+  code: (Text, Text),
   purpose: Str,
   stops: List<Text> = [],
 ) -> List<Label> {
   if users.is_empty() { return [] }
   is_soldered = users.all(made => made.is_soldered)
-  [Label { code, panel: users[0].lead.panel, purpose, visits: stops.join(", "), is_soldered }]
+  [
+    Label {
+      board: code.0,
+      terminal: code.1,
+      panel: users[0].lead.panel,
+      purpose,
+      visits: stops.join(", "),
+      is_soldered,
+    },
+  ]
 }
 
 fn stops_on_row(parts: Parts, row: [Connection]) -> List<Text> {
@@ -101,12 +111,12 @@ fn count_quoted(seed: u32) -> Int {
   it = with_awkward_names(seed)
   (printed, plain) = (of_cockpit(it), plain_labels(it))
   for at, label in printed {
-    if printed.count(other => look(other.code) == look(label.code)) > 1 {
-      panic("two labels read {label.code}")
+    if printed.count(other => look(other.code()) == look(label.code())) > 1 {
+      panic("two labels read {label.code()}")
     }
 
-    has_twin = plain.count(other => look(other.code) == look(plain[at].code)) > 1
-    if (label != plain[at]) != has_twin { panic("{plain[at].code} reads {label.code}") }
+    has_twin = plain.count(other => look(other.code()) == look(plain[at].code())) > 1
+    if (label != plain[at]) != has_twin { panic("{plain[at].code()} reads {label.code()}") }
   }
 
   printed.count(label => not plain.has(label))
@@ -114,6 +124,24 @@ fn count_quoted(seed: u32) -> Int {
 
 test "no two labels read alike, and a board's name is in quotes only where they would" (seed: u32) {
   _ = count_quoted(seed)
+}
+
+test "a label that a quoted one would read like is quoted too" {
+  plugs = [pins(1, [:input])].list()
+  var all = ["Main", "Main Top", "“Main”", "Other"].map(name => board(name, plugs))
+  for at in [0, 2, 3] { all[at].connectors[0].name = "Top J1" }
+  var it = cockpit_of([toggles(4)], all)
+  it.rewire(List.filled_by(4, at => wire(it, "S{at + 1}", :direct(pin(1, 1)), on_board: at)))
+  expect of_cockpit(it).map(label => label.code()) == [
+    "“Main” Top J1.1",
+    "“Main” Top J1 GND",
+    "“Main Top” J1.1",
+    "“Main Top” J1 GND",
+    "““Main”” Top J1.1",
+    "““Main”” Top J1 GND",
+    "Other Top J1.1",
+    "Other Top J1 GND",
+  ]
 }
 
 test "the awkward names often need quotes" {

@@ -67,7 +67,7 @@ view PanelLabels(sheet: Sheet) {
     <div class="labels">
       for at, label in sheet.labels key at {
         <div class="label">
-          <strong>{label.code}</strong>
+          <strong>{label.code()}</strong>
           <span>{label.purpose}</span>
           if not label.visits.is_empty() { <small>{label.visits}</small> }
           <small class="panel">{sheet.panel.name}</small>

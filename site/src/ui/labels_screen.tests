@@ -64,7 +64,7 @@ test "a cockpit's labels are all drawn, each on its own panel's sheet" {
   all = labels.of_cockpit(it)
   expected = it.parts.panels.flat_map(
     panel => all.filter(label => label.panel == panel.id).map(label => {
-      [label.code, label.purpose, label.visits, panel.name].filter(part => part != "").join(" ")
+      [label.code(), label.purpose, label.visits, panel.name].filter(part => part != "").join(" ")
     })
   )
 
