@@ -76,6 +76,7 @@ pub fn explain(parts: Parts, refusal: Refusal) -> Text {
     :ambiguous(:repeated_name(name)) =>
       "The name “{name}” is taken, and two labels would read alike."
     :ambiguous(:repeated_id) => "Two parts have the same id."
+    :design_name_taken(name) => "The price list already has the name “{name}”."
     :disturbs_soldered(_, :over_limit(_)) =>
       "The lamps that are soldered to this board would draw more than its limit."
     :disturbs_soldered(connection, _) | :swaps_soldered(connection, :missing) =>

@@ -38,6 +38,7 @@ pub Cockpit is Json
 
 pub type Refusal =
   | ambiguous(Ambiguity)
+  | design_name_taken(Text)
   | cannot_connect(Connection, Objection)
   | disturbs_soldered(Connection, Objection)
   | swaps_soldered(Connection, Swap)

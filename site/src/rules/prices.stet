@@ -53,7 +53,7 @@ pub fn PriceList.new(designs: [Design]) -> PriceList {
   claim if succeeds { result.designs == designs }
 
   if names.first_repeated(designs.map(design => design.name)) is some(name) {
-    fail Refusal.ambiguous(:repeated_name(name))
+    fail Refusal.design_name_taken(name)
   }
 
   PriceList { designs }

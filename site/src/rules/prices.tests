@@ -34,7 +34,7 @@ test "a design is a copy of the board as it was, and outlasts it" {
 test "two designs can't have names that read alike, but a design and a board can" {
   var it = with_pots()
   bench = it.parts.boards[0].id
-  expect it.change_prices(:add(bench, "pots", 5)) fails Refusal.ambiguous(:repeated_name("pots"))
+  expect it.change_prices(:add(bench, "pots", 5)) fails Refusal.design_name_taken("pots")
   it.change_prices(:add(bench, "Bench", 5))
   expect it.price_list().designs.size == 5
 }

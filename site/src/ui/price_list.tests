@@ -55,8 +55,7 @@ test "one of my boards goes to the end of the list, with a name of its own and a
     tab.type("Price", price)
     tab.click("Add")
     if name == "pots" {
-      expect tab.texts(role(:alert))
-        == ["The name “pots” is taken, and two labels would read alike."]
+      expect tab.texts(role(:alert)) == ["The price list already has the name “pots”."]
     }
 
     if name != " Pots " { tab.click("Cancel") }
