@@ -185,6 +185,26 @@ test "each order does what it says, and no single board could be saved or should
   expect_nothing_to_save(before, found.repacked else found.in_place, true)
 }
 
+test "however few ids are left, the order is the same, and it can be used just if they're enough" (
+  seed: u32,
+) {
+  set_time_limit(5m)
+  (usual, left) = (short_of_boards(seed), Int(seed % 4))
+  var it = copy usual
+  it.revise(Parts { ..it.parts, next_id: Int.max_value() - left })
+  (found, expected) = (Quotes(it).in_place, Quotes(usual).in_place)
+  expect bill(found) == bill(expected) and found.proposal.figures == expected.proposal.figures
+  expect found.proposal.left_out == expected.proposal.left_out
+
+  before = copy it
+  it.buy(found.order) catch _ {
+    expect found.order.boards.size > left and it == before
+    return
+  }
+
+  expect found.order.boards.size <= left
+}
+
 test "the random cockpits often need boards, gain by moving, and leave controls out for each reason" {
   set_time_limit(2m)
   found = List.filled_by(20, seed => Quotes(short_of_boards(u32(seed))))

@@ -119,6 +119,8 @@ fn Parts.take_id(edit self) -> Int {
 }
 
 pub fn Parts.add_panel(edit self, name: Name) -> ignorable PanelId {
+  claim never panics
+
   id = PanelId(@take_id())
   @panels.push(Panel { id, name })
   id
@@ -126,6 +128,8 @@ pub fn Parts.add_panel(edit self, name: Name) -> ignorable PanelId {
 
 // Adds a control like `model`, whatever id that has.
 pub fn Parts.add_control(edit self, to: PanelId, model: Control) {
+  claim never panics
+
   id = ControlId(@take_id())
   for edit panel in @panels {
     if panel.id == to { panel.controls.push(Control { ..model, id }) }
@@ -134,6 +138,8 @@ pub fn Parts.add_control(edit self, to: PanelId, model: Control) {
 
 // Adds a board like `model`, whatever id that has.
 pub fn Parts.add_board(edit self, model: Board) -> ignorable BoardId {
+  claim never panics
+
   id = BoardId(@take_id())
   @boards.push(Board { ..model, id })
   id

@@ -2,8 +2,10 @@
 import json
 import test_tabs { open_tab, role, wait }
 import ../catalog/example
+import ../rules/boards { ConnectorId }
+import ../rules/cockpit { Cockpit }
 import ../rules/parts { Parts }
-import ../rules/samples { cockpit_of, lamps }
+import ../rules/samples { board, cockpit_of, lamps, pins }
 import ./pages { choose_file, open_with, saved_in, show_panel, totals }
 
 with test_tabs
@@ -44,4 +46,40 @@ test "with no id left, an order is shown, and using it is refused with a reason"
   wait(100ms)
   tab.click("Add the boards and use this plan: Leave the rest in place")
   expect tab.is_visible(reason) and saved_in(tab) == it
+}
+
+test "whatever a file's ids are, each thing is added if there are ids for it, or else refused" {
+  set_time_limit(2m)
+  (first_id, left) = each(
+    (Int.min_value(), 9),
+    (Int.max_value() - 2, 0),
+    (Int.max_value() - 4, 2),
+    (Int.max_value() - 6, 4),
+    (Int.max_value() - 7, 5),
+  )
+  var listed = Parts { next_id: first_id }, mine = board("A", [pins(1, [:input])]), spare = left
+  mine.connectors[0].id = ConnectorId(if left == 9 { Int.min_value() } else { Int.max_value() })
+  listed.add_panel("P1")
+  listed.add_board(mine)
+  tab = open_with(Cockpit(listed), address: "/boards")
+
+  additions: List<(List<Text>, Text, Text, Text, Int)> = [
+    (["Edit A", "Add connector"], "Name of connector 2", "AUX", "Save", 0),
+    (["Add board"], "Name", "B", "Add", 1),
+    (["Panels", "Add controls"], "Names", "S1..3", "Add 3 controls", 3),
+    (["Add panel"], "Name", "P2", "Add", 1),
+  ]
+  for (steps, field, name, accept, needed) in additions {
+    before = saved_in(tab)
+    for step in steps { tab.click(step) }
+    tab.type(field, name)
+    tab.click(accept)
+    expect (saved_in(tab) != before) == (needed <= spare)
+    if needed <= spare {
+      spare -= needed
+    } else {
+      expect tab.texts(role(:alert)) == [reason]
+      tab.click("Cancel")
+    }
+  }
 }
