@@ -1,7 +1,7 @@
 // The cockpit that a first visit opens: a trainer that's partly soldered, with a new radio panel
 // waiting to be planned.
 import ../planner/search
-import ../rules/cockpit { Cockpit }
+import ../rules/cockpit { Cockpit, Refusal }
 import ../rules/controls { Control, ControlId, Kind, LampCurrent, Positions }
 import ../rules/parts { Parts }
 import ./models { Model }
@@ -35,7 +35,7 @@ fn build() -> Cockpit {
   cockpit
 }
 
-fn grow(edit cockpit: Cockpit, change: fn(edit Parts) fails name_list.Mistake) {
+fn grow(edit cockpit: Cockpit, change: fn(edit Parts) fails name_list.Mistake | Refusal) {
   var parts = copy cockpit.parts
   change(edit parts)
   cockpit.revise(parts)

@@ -139,7 +139,7 @@ fn Shop.upgrades(self, mix: Mix) -> List<Trade> {
   trades
 }
 
-fn Shop.board_id(self, position: Int) -> BoardId { BoardId(@cockpit.parts.next_id + position) }
+fn Shop.board_id(self, position: Int) -> BoardId { @cockpit.parts.id_for_bought(position) }
 
 // The planner never reads a board's name.
 fn Shop.board(self, design: Int, position: Int) -> Board {

@@ -99,15 +99,18 @@ pub spec fn is_label_for(
   plug = board.connector(pin.connector) else return false
   control = parts.control(made.lead) else return false
   role = role_at(made, made.board, pin) else return false
-  label.board == board.name and label.panel == made.lead.panel and (made.is_soldered or not label.is_soldered) and match strand {
-    :signal => label.terminal == "{plug.name}.{pin.index + 1}" and match role {
-      :direct => label.purpose == control.title(made.lead.index)
-      :row => label.purpose == "Grid row"
-      :column => label.purpose == "Grid column"
+  label.board == board.name
+    and label.panel == made.lead.panel
+    and (made.is_soldered or not label.is_soldered)
+    and match strand {
+      :signal => label.terminal == "{plug.name}.{pin.index + 1}" and match role {
+        :direct => label.purpose == control.title(made.lead.index)
+        :row => label.purpose == "Grid row"
+        :column => label.purpose == "Grid column"
+      }
+      :ground => label.terminal == "{plug.name} GND" and label.purpose == "Ground"
+      :supply => label.terminal == "{plug.name} 5V" and label.purpose == "Supply for dials"
     }
-    :ground => label.terminal == "{plug.name} GND" and label.purpose == "Ground"
-    :supply => label.terminal == "{plug.name} 5V" and label.purpose == "Supply for dials"
-  }
 }
 
 // If the connection needs that wire, one of these labels is for it.

@@ -96,6 +96,8 @@ pub fn explain(parts: Parts, refusal: Refusal) -> Text {
       "“{name}” was changed, moved or removed in another tab. Untick it, or cancel and start again."
     :outdated(name) =>
       "“{name}” was changed in another tab. Cancel, and edit it again, to keep that change."
+    :out_of_ids =>
+      "Nothing was added, since this cockpit has run out of the numbers that tell its parts apart."
     :overtaken => "The cockpit was changed in another tab, so nothing was changed here."
     :no_room => "Nothing was changed, since the browser has no room to keep the text that can't be read. Download that and discard it first."
   }

@@ -48,6 +48,7 @@ pub type Refusal =
   | not_as_chosen(Chosen)
   | outdated(name: Text)
   | outdated_tick(name: Text)
+  | out_of_ids
   | overtaken  // The cockpit is no longer the one that the builder saw.
   | no_room    // Saving would write over a text that can't be read.
 
@@ -294,13 +295,9 @@ pub fn Cockpit.buy(edit self, order: Order) {
   }
 
   if order.items.map(item => item.design) != @price_list().designs { fail Refusal.overtaken }
+  next_id = @parts.next_id.checked_add(order.boards.size) else fail Refusal.out_of_ids
   var next = copy self
-  next.revise(Parts {
-    ..@parts,
-    boards: @parts.boards + order.boards,
-    next_id: @parts.next_id + order.boards.size,
-  })
-
+  next.revise(Parts { ..@parts, boards: @parts.boards + order.boards, next_id })
   next.rewire(order.planned)
   self = next
 }

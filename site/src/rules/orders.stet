@@ -1,5 +1,5 @@
 // Boards to buy, with the wiring that they're for.
-import ./boards { Board, BoardId }
+import ./boards { Board }
 import ./connections { Connection }
 import ./names
 import ./parts { Parts }
@@ -41,7 +41,7 @@ fn new_boards(parts: Parts, items: [Item]) -> List<Board> {
 
   designs = items.flat_map(item => List.filled(item.count, item.design))
   given = names.numbered(designs.map(design => design.name), parts.board_names())
-  List.filled_by(designs.size, at => designs[at].board(BoardId(parts.next_id + at), given[at]))
+  List.filled_by(designs.size, at => designs[at].board(parts.id_for_bought(at), given[at]))
 }
 
 pub fn Item.sum(self) -> Int { @count * @design.price }

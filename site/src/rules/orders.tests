@@ -1,4 +1,5 @@
 import ../catalog/models { Model }
+import ./boards { BoardId }
 import ./cockpit { Cockpit, Refusal }
 import ./samples { cockpit_of, lamp, lead_of, pin, toggles, wire }
 

@@ -6,6 +6,7 @@ import ./controls { Control, ControlId, Lead, Panel, PanelId }
 import ./lemmas
 import ./names { Name }
 import ./promises
+import ./spare_ids
 
 pub data Parts {
   name: Name = "My cockpit",
@@ -114,11 +115,18 @@ fn are_distinct(ids: [Int]) -> Bool {
 }
 
 fn Parts.take_id(edit self) -> Int {
-  @next_id += 1
+  @next_id = @next_id.checked_add(1) else fail Refusal.out_of_ids
   @next_id - 1
 }
 
+// The id for the board at this position in an order. Once ids run out it's a stand-in, so that the
+// order can still be worked out and shown, though it can't be used.
+pub fn Parts.id_for_bought(self, position: Int) -> BoardId {
+  BoardId(@next_id.checked_add(position) else spare_ids.nth(@boards.map(it => Int(it.id)), position))
+}
+
 pub fn Parts.add_panel(edit self, name: Name) -> ignorable PanelId {
+  claim succeeds == (old @next_id < Int.max_value())
   claim never panics
 
   id = PanelId(@take_id())
@@ -128,6 +136,7 @@ pub fn Parts.add_panel(edit self, name: Name) -> ignorable PanelId {
 
 // Adds a control like `model`, whatever id that has.
 pub fn Parts.add_control(edit self, to: PanelId, model: Control) {
+  claim succeeds == (old @next_id < Int.max_value())
   claim never panics
 
   id = ControlId(@take_id())
@@ -138,6 +147,7 @@ pub fn Parts.add_control(edit self, to: PanelId, model: Control) {
 
 // Adds a board like `model`, whatever id that has.
 pub fn Parts.add_board(edit self, model: Board) -> ignorable BoardId {
+  claim succeeds == (old @next_id < Int.max_value())
   claim never panics
 
   id = BoardId(@take_id())

@@ -4,6 +4,7 @@ import ../catalog/models { Model }
 import ../reports/wording
 import ../rules/boards { Ability, Board, Connector, ConnectorId, CurrentLimit }
 import ../rules/names
+import ../rules/spare_ids
 import ../workshop
 import ./form_dialog { FormDialog }
 
@@ -40,9 +41,9 @@ pub view BoardForm(start: Board, is_new: Bool, on.close) {
 
   // An id that was removed in this form isn't used again, or its wires would pass to the new one.
   fn add_connector() {
-    ids = start.connectors.map(it => Int(it.id)) + @connectors.map(it => Int(it.id))
+    taken = start.connectors.map(it => Int(it.id)) + @connectors.map(it => Int(it.id))
     @connectors.push(Draft {
-      id: ConnectorId((ids.max() else 0) + 1),
+      id: ConnectorId((taken.max() else 0).checked_add(1) else spare_ids.nth(taken, 0)),
       name: names.unused("J", @connectors.map(it => it.name)),
       pins: List.filled(8, [Ability.input, :scan].list()),
     })
