@@ -23,6 +23,8 @@ pub data Label {
 
 // Such as "Left J1.4". Quotes show where the board's name ends, if that's in doubt.
 pub fn Label.code(self) -> Text {
+  claim result == "{@board} {@terminal}" or (@is_quoted and result == "“{@board}” {@terminal}")
+
   if @is_quoted { "“{@board}” {@terminal}" } else { "{@board} {@terminal}" }
 }
 
@@ -41,6 +43,7 @@ pub fn of_cockpit(cockpit: Cockpit) -> List<Label> {
   }
 
   claim every label in result { paperwork.is_needed(cockpit, label) }
+  claim paperwork.quotes_look_alikes(result)
   claim never panics
 
   wired = Wires(cockpit)
@@ -56,26 +59,50 @@ pub fn of_cockpit(cockpit: Cockpit) -> List<Label> {
     found.extend(of_board(cockpit, wired, board))
   }
 
-  told_apart(found)
+  printed = told_apart(found)
+  proof paperwork.quotes_change_nothing(cockpit, found, printed)
+
+  printed
 }
 
 // Puts the board's name in quotes on each label that would read like another. It goes round again,
 // since a label that's quoted could read like one whose board has quotes in its name.
 fn told_apart(plain: [Label]) -> List<Label> {
+  claim paperwork.only_quotes_differ(plain, result)
+  claim paperwork.quotes_look_alikes(result)
+
   var all = plain.list()
   loop {
-    looks = all.map(label => unicode.name_key(names.as_printed(label.code())))
-    var counts = Map<Text, Int>()
-    for look in looks { counts.get_or_insert(look, 0) += 1 }
+    invariant paperwork.only_quotes_differ(plain, all)
 
+    looks = all.map(label => unicode.name_key(names.as_printed(label.code())))
+    shared = repeated(looks)
     next = List.filled_by(all.size, at => Label {
       ..all[at],
-      is_quoted: all[at].is_quoted or counts.get(looks[at]) != 1,
+      is_quoted: all[at].is_quoted or shared.has(looks[at]),
     })
 
     if next == all { return all }
     all = next
   }
+}
+
+fn repeated(texts: [Text]) -> Set<Text> {
+  claim every later, text in texts {
+    every earlier in 0..later { texts[earlier] != text or result.has(text) }
+  }
+
+  var seen = Set<Text>(), again = Set<Text>()
+  for at, text in texts {
+    invariant every done in 0..at {
+      seen.has(texts[done])
+        and every earlier in 0..done { texts[earlier] != texts[done] or again.has(texts[done]) }
+    }
+
+    if not seen.add(text) { again.add(text) }
+  }
+
+  again
 }
 
 fn of_board(cockpit: Cockpit, wired: Wires, board: Board) -> List<Label> {

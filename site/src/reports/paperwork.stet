@@ -1,9 +1,11 @@
 // What the table and the labels have to say, since builders solder from them. Only claims use these
 // functions, which are kept apart from the code so that one slip can't change both.
+import unicode
 import ../rules/boards { BoardId, Pin }
 import ../rules/cockpit { Cockpit }
 import ../rules/connections { Connection, Role }
 import ../rules/controls { Control }
+import ../rules/names
 import ../rules/parts { Parts }
 import ./connection_table { Line }
 import ./labels { Label, Strand }
@@ -137,6 +139,37 @@ pub spec fn is_needed(cockpit: Cockpit, label: Label) -> Bool {
       }
     }
   }
+}
+
+// A label that doesn't have its board's name in quotes reads like no other.
+pub spec fn quotes_look_alikes(all: [Label]) -> Bool {
+  every at, label in all {
+    every other_at, other in all {
+      label.is_quoted
+        or at == other_at
+        or unicode.name_key(names.as_printed(label.code()))
+          != unicode.name_key(names.as_printed(other.code()))
+    }
+  }
+}
+
+pub spec fn only_quotes_differ(before: [Label], after: [Label]) -> Bool {
+  after.size == before.size
+    and every at, label in after { label == Label { ..before[at], is_quoted: label.is_quoted } }
+}
+
+pub proof fn quotes_change_nothing(cockpit: Cockpit, before: [Label], after: [Label]) {
+  require only_quotes_differ(before, after)
+  claim every made: Connection {
+    every pin: Pin {
+      every strand: Strand {
+        is_labeled(cockpit.parts, made, pin, strand, before)
+          == is_labeled(cockpit.parts, made, pin, strand, after)
+      }
+    }
+  }
+
+  claim every at, label in after { is_needed(cockpit, label) == is_needed(cockpit, before[at]) }
 }
 
 pub proof fn shows_need(

@@ -122,7 +122,9 @@ fn Parts.take_id(edit self) -> Int {
 // The id for the board at this position in an order. Once ids run out it's a stand-in, so that the
 // order can still be worked out and shown, though it can't be used.
 pub fn Parts.id_for_bought(self, position: Int) -> BoardId {
-  BoardId(@next_id.checked_add(position) else spare_ids.nth(@boards.map(it => Int(it.id)), position))
+  BoardId(
+    @next_id.checked_add(position) else spare_ids.nth(@boards.map(it => Int(it.id)), position)
+  )
 }
 
 pub fn Parts.add_panel(edit self, name: Name) -> ignorable PanelId {
