@@ -124,6 +124,14 @@ test "every screen has something to say about an empty cockpit" {
   }
 }
 
+test "an address that has no screen says so, and leads back to the first" {
+  set_time_limit(2m)
+  tab = open_tab("/nowhere")
+  expect tab.texts(css("h1")) == ["There's nothing at this address."]
+  tab.click("Back to the cockpit")
+  expect tab.address() == "/" and tab.texts(css("h1")) == ["Twin turboprop trainer"]
+}
+
 test "every screen fits a phone" {
   set_time_limit(2m)
   tab = open_tab("/")

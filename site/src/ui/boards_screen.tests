@@ -1,4 +1,5 @@
 import test_tabs { css, open_tab, role }
+import ../catalog/example
 import ../rules/samples { lead_of }
 import ./pages { open_with, saved_in, small_cockpit }
 
@@ -31,6 +32,21 @@ test "a board is described pin by pin" {
   expect (added.name, added.limit) == ("Board 1", 100)
   expect added.connectors.map(it => it.pins) == [[[:input], [:input, :dimmer], [:input]]]
   expect tab.is_visible("Input, Dimmer (1 pin)") and tab.is_visible("Not in use")
+}
+
+test "each board that's added like another comes last, with its connectors and no wires" {
+  set_time_limit(2m)
+  tab = open_tab("/boards")
+  for _ in 0..2 {
+    for step in ["More for Left", "Add another like it", "Add"] { tab.click(step) }
+  }
+
+  expect tab.texts(css(".board h2")) == ["Bench", "Left", "Right", "Lamps", "Board 1", "Board 2"]
+  expect tab.texts(css(".board hgroup p"))[4..] == ["Not in use", "Not in use"]
+  expect tab.texts(css(".reading"))[4..] == ["0 of 160 mA", "0 of 160 mA"]
+  (before, after) = (example.trainer(), saved_in(tab))
+  expect after.parts.boards[4..].all(it => it.connectors == before.parts.boards[1].connectors)
+  expect after.connections == before.connections
 }
 
 test "a lower limit takes a planned lamp off the board" {

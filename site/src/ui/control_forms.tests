@@ -1,6 +1,6 @@
-import test_tabs { css, role }
+import test_tabs { css, open_tab, role, wait }
 import ../rules/samples { lead_of, pin, wire }
-import ./pages { open_with, saved_in, small_cockpit }
+import ./pages { open_with, plan, saved_in, show_panel, small_cockpit }
 
 with test_tabs
 
@@ -47,6 +47,22 @@ test "a planned control that changes kind loses its pins, and the page says so" 
   tab.click("Save")
   expect tab.is_visible("S1: Needs pins")
   expect tab.is_visible("1 planned connection no longer fits. Plan the wiring again.")
+}
+
+test "a switch that's kept out of the grid is planned on a pin of its own, and the others stay" {
+  set_time_limit(2m)
+  tab = open_tab("/panels")
+  show_panel(tab, "Breakers")
+  for step in ["CB 01: Planned", "Edit", "Keep out of the switch grid", "Save"] { tab.click(step) }
+  expect tab.is_visible("1 planned connection no longer fits. Plan the wiring again.")
+  plan(tab)
+  tab.click(role(:link, "Connections"))
+  tab.type("Search", "CB 0")
+  wait(1s)
+  expect tab.texts(css("tbody tr:has(.badge)"))[..2] == [
+    "CB 01 Breakers Push button Left J1.15 J1 GND Planned",
+    "CB 02 Breakers Push button Left J1.8 Row J1.1 Planned",
+  ]
 }
 
 test "a soldered lamp can be renamed and rated again, but not past the limit" {

@@ -43,6 +43,25 @@ test "a file's names stay as they are, even through a change to something else" 
   expect (selector.positions, selector.name) == (5, "IDENT\u{200b}")
 }
 
+test "a file's doubled space lasts through a control's form, but not through Rename panel" {
+  set_time_limit(2m)
+  tab = open_tab("/")
+  tab.click("Save file")
+  text = tab.downloads()[0].text()
+  choose_file(tab, text.replace(`"Radios"`, `"Radio  stack"`).replace(`"TX"`, `"TX  ON"`))
+  for step in ["Replace", "Panels"] { tab.click(step) }
+  show_panel(tab, "Radio stack")
+  for step in [css(".mounted:nth-child(11)"), "Edit"] { tab.click(step) }
+  tab.type("Current in mA", "15")
+  tab.click("Save")
+  radios = saved_in(tab).parts.panels[8]
+  expect radios.name == "Radio  stack"
+  expect (radios.controls[10].name, radios.controls[10].milliamps) == ("TX  ON", 15)
+
+  for step in ["More for this panel", "Rename panel", "Save"] { tab.click(step) }
+  expect saved_in(tab).parts.panels[8].name == "Radio stack"
+}
+
 test "a board's name is in quotes on the labels that would read alike, and on no others" {
   set_time_limit(2m)
   tab = open_tab("/boards")

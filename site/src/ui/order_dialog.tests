@@ -8,17 +8,13 @@ import ../rules/samples {
   board, cockpit_of, control, lamp, lamps, lead_of, pin, pins, toggles, wire,
 }
 import ./pages {
-  choose_file, open_plans, open_with, save_from_other_tab, saved_in, set_terms, totals,
+  choose_file, find_boards, open_plans, open_with, save_from_other_tab, saved_in, set_terms,
+  show_panel, totals,
 }
 
 with test_tabs
 
 const buy_in_place = "Add the boards and use this plan: Leave the rest in place"
-
-fn find_boards(tab: BrowserTab) {
-  tab.click("Find boards to buy")
-  wait(100ms)
-}
 
 // The lines of each order, with a bar between their cells.
 fn bills(tab: BrowserTab) -> List<Text> {
@@ -57,6 +53,33 @@ test "a plan that leaves a control out leads to the order, which downloads as CS
   expect tab.downloads()[0].name == "My cockpit order.csv"
   expect tab.downloads()[0].body.utf8_lossy()
     == "\u{feff}Design,Count,Price,Sum\r\nWren 24,1,15,15\r\nFirefly 64,1,30,30\r\nTotal,2,,45\r\n"
+}
+
+test "a plan names four of the lamps that it leaves out, and a design named Total is bought for them" {
+  set_time_limit(2m)
+  tab = open_tab("/boards")
+  tab.click("Add one of my boards")
+  for (field, text) in [("Board", "Lamps"), ("Name", "Total"), ("Price", "7")] {
+    tab.type(field, text)
+  }
+
+  for step in ["Add", role(:link, "Panels")] { tab.click(step) }
+  show_panel(tab, "Radios")
+  for step in ["Add controls", "Lamp"] { tab.click(step) }
+  tab.type("Current in mA", "900")
+  tab.type("Names", "FLOOD 1..6")
+  tab.click("Add 6 controls")
+
+  open_plans(tab)
+  expect tab.texts(css(".left-out strong"))
+    == ["FLOOD 1 (Radios), FLOOD 2 (Radios), FLOOD 3 (Radios), FLOOD 4 (Radios) and 2 more"]
+  find_boards(tab)
+  expect bills(tab) == ["Total|6|7|42", "Total|6||42"]
+  tab.click("Download CSV: Leave the rest in place")
+  expect tab.downloads()[0].text().lines()[1..] == ["Total,6,7,42", "Total,6,,42"]
+  tab.click(buy_in_place)
+  expect tab.is_visible("Added 6 boards, and planned the wiring.")
+  expect saved_in(tab).parts.board_names()[4..] == List.filled_by(6, at => "Total #{at + 1}")
 }
 
 // BAT is on the only connector that the knob could use.

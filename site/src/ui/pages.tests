@@ -49,6 +49,12 @@ pub fn plan(tab: BrowserTab) {
   tab.click("Use this plan: Leave the rest in place")
 }
 
+// On the Boards screen, or from a plan that leaves a control out.
+pub fn find_boards(tab: BrowserTab) {
+  tab.click("Find boards to buy")
+  wait(100ms)
+}
+
 // On the Boards screen.
 pub fn set_terms(tab: BrowserTab, design: Str, price: Str, cap: Str = "") {
   tab.click("Edit design {design}")

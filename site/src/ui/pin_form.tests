@@ -95,6 +95,36 @@ fn choose_on_radios(name: Str, on_board: Str, at: Str) -> BrowserTab {
   tab
 }
 
+test "a lamp is refused another panel's connector, and a board that it would take past its limit" {
+  set_time_limit(2m)
+  tab = open_tab("/panels")
+  show_panel(tab, "Radios")
+  tab.click("TX: Needs pins")
+  choose_lamps_for_tx(tab, 281, "J1.24")
+  expect tab.texts(css("dialog .alert"))
+    == ["TX can't go there. That connector belongs to Warnings."]
+  tab.type("Pin for TX", "J2.1 · free")
+  tab.click("Save")
+  expect tab.texts(css("dialog .alert"))
+    == ["TX can't go there. The board's lamps would draw 901 mA, which is over its limit."]
+  tab.click("Cancel")
+
+  choose_lamps_for_tx(tab, 280, "J2.1")
+  expect tab.texts(css(".leads .pin-name")) == ["Lamps J2.1"]
+  tab.click(role(:link, "Boards"))
+  expect tab.texts(css("[aria-label=Lamps] .reading")) == ["900 of 900 mA"]
+}
+
+// Gives TX this current, and then asks for this pin of the board Lamps.
+fn choose_lamps_for_tx(tab: BrowserTab, milliamps: Int, at: Str) {
+  tab.click("Edit")
+  tab.type("Current in mA", "{milliamps}")
+  for step in ["Save", "Choose pins"] { tab.click(step) }
+  tab.type("Board", "Lamps")
+  tab.type("Pin for TX", "{at} · free")
+  tab.click("Save")
+}
+
 test "a pin is refused once its connector has traded names, until another is chosen" {
   set_time_limit(2m)
   first = choose_on_radios("IDENT", "Right", "J4.1")

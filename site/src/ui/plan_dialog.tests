@@ -1,7 +1,9 @@
-import test_tabs { css, open_tab, wait }
+import test_tabs { css, open_tab, role, wait }
 import ../rules/cockpit { Cockpit }
 import ../rules/samples { board, cockpit_of, control, lamp, lead_of, pin, pins, toggles, wire }
-import ./pages { open_plans, open_with, plan, save_from_other_tab, saved_in, totals }
+import ./pages {
+  find_boards, open_plans, open_with, plan, save_from_other_tab, saved_in, show_panel, totals,
+}
 import ../planner/obstacles { Obstacle }
 
 with test_tabs
@@ -37,6 +39,34 @@ test "planning fills in the totals and the cables, and can be undone and redone"
   tab.press("control+shift+z")
   tab.reload()
   expect totals(tab)[0] == "11 of 11"
+}
+
+test "once the example is planned, there's nothing to add or to buy" {
+  set_time_limit(2m)
+  tab = open_tab("/panels")
+  open_plans(tab)
+  expect tab.texts(css("dialog hgroup p")) == ["Adds 23 connections and moves none."]
+  tab.click("Use this plan: Leave the rest in place")
+  expect tab.is_visible("The wiring is planned.")
+  show_panel(tab, "Radios")
+  tab.click("TX: Planned")
+  expect tab.texts(css(".leads .pin-name")) == ["Right J4.1"]
+  tab.click(role(:link, "Labels"))
+  expect tab.is_visible("Twin turboprop trainer: 292 labels")
+
+  held = "Moving soldered connections would save 1 board. They stay where they are."
+  open_plans(tab)
+  expect tab.texts(css("dialog p"))[1..]
+    == ["There's nothing to add.", "No better plan was found by moving what isn't soldered.", held]
+  expect tab.count(css("dialog section button")) == 0
+  for step in ["Close", role(:link, "Boards")] { tab.click(step) }
+  find_boards(tab)
+  expect tab.texts(css("dialog p"))[1..] == [
+    "There's nothing to add.",
+    "There's nothing to buy.",
+    "No better order was found by moving what isn't soldered.",
+    held,
+  ]
 }
 
 test "a repack is offered when it saves a board" {
