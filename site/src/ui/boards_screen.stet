@@ -9,7 +9,7 @@ import ../rules/names { Name }
 import ../workshop
 import ./board_form { BoardForm }
 import ./frame { Frame }
-import ./order_dialog
+import ./offers_dialog
 import ./price_list { PriceListSection }
 
 pub view BoardsScreen() at "/boards" in Frame {
@@ -29,7 +29,7 @@ pub view BoardsScreen() at "/boards" in Frame {
         </p>
       </hgroup>
       <a class="button ghost" href="#price-list">"Price list"</a>
-      <button on.click={order_dialog.open()}>
+      <button on.click={offers_dialog.open(:order)}>
         <Icon name={icons.shopping_cart}/>"Find boards to buy"
       </button>
       <button on.click={@adding = Model.kestrel.board(new_name())}>

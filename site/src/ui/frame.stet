@@ -7,8 +7,7 @@ import widgets/toasts
 import widgets/tooltips
 import ../saving
 import ../workshop { Direction }
-import ./order_dialog { OrderDialog }
-import ./plan_dialog { PlanDialog }
+import ./offers_dialog { OffersDialog }
 import ./unread_notice { UnreadNotices }
 import ./unsaved_notice { UnsavedNotice }
 
@@ -57,7 +56,7 @@ pub view Frame(children: view()) {
         >
           <Icon name={icons.redo_2}/>
         </button>
-        <button class="primary" on.click={plan_dialog.open()}>
+        <button class="primary" on.click={offers_dialog.open(:plan)}>
           <Icon name={icons.route}/>"Plan wiring"
         </button>
       </div>
@@ -68,8 +67,7 @@ pub view Frame(children: view()) {
       <UnsavedNotice/>
       <UnreadNotices/>
       children()
-      <PlanDialog/>
-      <OrderDialog/>
+      <OffersDialog/>
     }
     <dialog.ConfirmDialog/>
     <toasts.ToastList/>

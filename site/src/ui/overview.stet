@@ -4,7 +4,7 @@ import ../workshop
 import ./cockpit_menu { CockpitMenu }
 import ./frame { Frame }
 import ./harness_drawing { HarnessDrawing }
-import ./plan_dialog
+import ./offers_dialog
 
 pub view Overview() at "/" in Frame {
   <title>"Cockpit Panel Wiring"</title>
@@ -43,7 +43,7 @@ view NextStep() {
     <div class="alert warning next-step">
       <strong>"{unwired.with_noun("control needs", "controls need")} pins"</strong>
       <p>"Planning never moves what's soldered."</p>
-      <button on.click={plan_dialog.open()}>"Find pins"</button>
+      <button on.click={offers_dialog.open(:plan)}>"Find pins"</button>
     </div>
   }
 }

@@ -1,10 +1,12 @@
+// Plan wiring, from its button to the saved cockpit.
 import test_tabs { css, open_tab, role, wait }
+import ../planner/obstacles { Obstacle }
+import ../planner/proposals { Proposals }
 import ../rules/cockpit { Cockpit }
 import ../rules/samples { board, cockpit_of, control, lamp, lead_of, pin, pins, toggles, wire }
 import ./pages {
   find_boards, open_plans, open_with, plan, save_from_other_tab, saved_in, show_panel, totals,
 }
-import ../planner/obstacles { Obstacle }
 
 with test_tabs
 

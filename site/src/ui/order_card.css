@@ -1,4 +1,3 @@
-.orders { width: min(52rem, 100% - 2rem) }
 .actions { margin-top: auto; --gap: 0.5rem }
 .nothing, .total { font-weight: 600 }
 .bill :global(td.wrap) { min-width: 0; overflow-wrap: anywhere }

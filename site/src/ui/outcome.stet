@@ -1,34 +1,7 @@
-// What's shown of a plan, whether or not it comes with boards to buy.
-import icons { Icon }
+// What a plan would do, whether or not it comes with boards to buy.
 import ../planner/obstacles { Obstacle }
 import ../planner/proposals { Proposal }
 import ../workshop
-
-// The choices, side by side. If there's no repack among them, `no_repack` is what they're called.
-pub view Options(no_repack: Str?, boards_held: Int, children: view()) {
-  <p class="muted">{soldered_note(workshop.figures.soldered)}</p>
-  <div class="options">children()</div>
-  if no_repack is some(noun) {
-    <p class="muted">"No better {noun} was found by moving what isn't soldered."</p>
-  }
-  if boards_held > 0 {
-    <p class="alert held">
-      <Icon name={icons.lock}/>
-      "Moving soldered connections would save {boards_held.with_noun("board", "boards")}. They stay where they are."
-    </p>
-  }
-}
-
-pub view NoPlanner() {
-  <p class="alert danger" role="alert">
-    "The planner couldn't be loaded. Check your connection, and try again."
-  </p>
-}
-
-fn soldered_note(count: Int) -> Text {
-  if count == 0 { return "Nothing is soldered yet." }
-  "{count.with_noun("soldered connection stays", "soldered connections stay")} fixed."
-}
 
 // `most_named` is how many of the controls that don't fit are named, for each reason.
 pub view Outcome(title: Str, proposal: Proposal, most_named: Int, children: view()) {

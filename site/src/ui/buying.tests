@@ -1,7 +1,10 @@
+// Find boards to buy, from its button to the saved cockpit.
 import json { Json }
 import test_tabs { BrowserTab, css, open_tab, role, wait }
 import ../catalog/example
 import ../catalog/models { Model }
+import ../planner/quotes { Quotes }
+import ../rules/cockpit { Cockpit }
 import ../rules/connections { Connection }
 import ../rules/parts { Parts }
 import ../rules/samples {

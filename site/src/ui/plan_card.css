@@ -1,0 +1,1 @@
+.use { margin-top: auto }

@@ -1,2 +1,0 @@
-.plan { width: min(46rem, 100% - 2rem) }
-.use { margin-top: auto }
