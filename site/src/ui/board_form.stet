@@ -33,7 +33,6 @@ pub view BoardForm(start: Board, is_new: Bool, on.close) {
   var name: Text = start.name
   var limit: CurrentLimit? = start.limit
   var connectors = drafts_of(start)
-  var problem: Text? = none
 
   fn use_model(model: Model) {
     (@limit, @connectors) = (model.limit, drafts_of(model.board("New")))
@@ -71,12 +70,8 @@ pub view BoardForm(start: Board, is_new: Bool, on.close) {
   <FormDialog
     title={if is_new { "Add a board" } else { "Edit {start.name}" }}
     accept={if is_new { "Add" } else { "Save" }}
-    problem={@problem}
+    save={save}
     is_wide={true}
-    on.submit={
-      @problem = save()
-      if @problem is none { on.close() }
-    }
     on.close={on.close()}
   >
     <div class="basics">

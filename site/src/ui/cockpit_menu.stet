@@ -18,12 +18,8 @@ const largest_file = 50_000_000
 
 pub view CockpitMenu() {
   var is_renaming = false
-  var problem: Text? = none
 
-  fn rename(name: Name) {
-    @problem = workshop.revise(parts => parts.name = name)
-    @is_renaming = @problem is not none
-  }
+  fn rename(name: Name) -> Text? { workshop.revise(parts => parts.name = name) }
 
   <div class="row files">
     <button class="small" on.click={save_file()}><Icon name={icons.download}/>"Save file"</button>
@@ -37,9 +33,7 @@ pub view CockpitMenu() {
     </uploads.FileButton>
     <menus.Menu aria-label="More for this cockpit" class="small icon">
       view label() { <Icon name={icons.ellipsis}/> }
-      <menus.MenuItem on.click={(@is_renaming, @problem) = (true, none)}>
-        "Rename cockpit"
-      </menus.MenuItem>
+      <menus.MenuItem on.click={@is_renaming = true}>"Rename cockpit"</menus.MenuItem>
       <menus.MenuItem on.click={switch_to(Cockpit.empty(), "Start an empty cockpit?")}>
         "Start an empty cockpit"
       </menus.MenuItem>
@@ -53,8 +47,7 @@ pub view CockpitMenu() {
       title="Rename the cockpit"
       accept="Save"
       initial={workshop.parts.name}
-      problem={@problem}
-      on.submit={rename(value)}
+      save={rename}
       on.close={@is_renaming = false}
     />
   }

@@ -40,34 +40,23 @@ pub view AddControls(panel: Panel, on.close) {
   var chosen = choices.of_panel(panel)  // `panel` follows what other tabs save.
   var traits = Traits(first_control)
   var typed = ""
-  var problem: Text? = none
   live count = name_list.read(@typed).size catch _ { 0 }
 
-  fn submit() {
-    listed = name_list.read(@typed) catch mistake {
-      @problem = explain(mistake)
-      return
-    }
-
-    model = @traits.applied_to(first_control) else {
-      @problem = @traits.complaint()
-      return
-    }
-
+  fn save() -> Text? {
+    listed = name_list.read(@typed) catch mistake { return explain(mistake) }
+    model = @traits.applied_to(first_control) else return @traits.complaint()
     id = panel.id
-    @problem = workshop.revise(
+    workshop.revise(
       parts => for name in listed { parts.add_control(id, Control { ..model, name }) },
       chosen: [@chosen],
     )
-    if @problem is none { on.close() }
   }
 
   <FormDialog
     title="Add controls to {@chosen.name}"
     accept={if @count == 0 { "Add" } else { "Add {@count.with_noun("control", "controls")}" }}
-    problem={@problem}
+    save={save}
     is_wide={true}
-    on.submit={submit()}
     on.close={on.close()}
   >
     <TraitFields traits={edit @traits}/>
@@ -98,7 +87,6 @@ pub view EditControl(control: Control, on.close) {
   var opened = control  // `control` follows what other tabs save.
   var traits = Traits(control)
   var typed: Text = control.name
-  var problem: Text? = none
 
   fn save() -> Text? {
     name = names.read_edited(@typed, @opened.name) else return form_dialog.name_rule
@@ -110,12 +98,8 @@ pub view EditControl(control: Control, on.close) {
   <FormDialog
     title="Edit {control.name}"
     accept="Save"
-    problem={@problem}
+    save={save}
     is_wide={true}
-    on.submit={
-      @problem = save()
-      if @problem is none { on.close() }
-    }
     on.close={on.close()}
   >
     <label>"Name" <input autofocus value={edit @typed}/></label>

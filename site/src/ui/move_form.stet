@@ -39,25 +39,25 @@ pub view MoveControls(from: Panel, on.close) {
   var rows = from.controls.map(control => row_of(from, control))
   var wired = workshop.cockpit.connections
   var to = others_than(from)[0]
-  var problem: Text? = none
   live others = others_than(from)
   live table = data_table.table(@rows, row => row.name, columns, is_paged: false, selectable: true)
   live ticked = from.controls.filter(control => @table.selected.has(control.name))
 
-  fn submit() {
+  fn save() -> Text? {
     wanted = Move { from: from.id, to: @to.id, ticked: @ticked, wired: @wired }
-    @problem = workshop.move_controls(wanted, choices.of_panel(@to))
-    if @problem is not none { return }
+    workshop.move_controls(wanted, choices.of_panel(@to))
+  }
+
+  fn announce() {
     toasts.show("Moved {@ticked.size.with_noun("control", "controls")} to {@to.name}.")
-    on.close()
   }
 
   <FormDialog
     title="Move controls from {from.name}"
     accept="Move"
     can_accept={not @ticked.is_empty()}
-    problem={@problem}
-    on.submit={submit()}
+    save={save}
+    on.saved={announce()}
     on.close={on.close()}
   >
     <label>

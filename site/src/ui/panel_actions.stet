@@ -12,16 +12,14 @@ import ./form_dialog { NameDialog }
 
 pub view AddPanel() {
   var is_open = false
-  var problem: Text? = none
 
-  fn add(name: Name) {
-    @problem = workshop.revise(parts => parts.add_panel(name))
-    if @problem is not none { return }
-    @is_open = false
+  fn add(name: Name) -> Text? { workshop.revise(parts => parts.add_panel(name)) }
+
+  fn show_newest() {
     router.push("/panels?panel={Int(workshop.parts.panels.last()?.id else return)}")
   }
 
-  <button on.click={(@is_open, @problem) = (true, none)}>
+  <button on.click={@is_open = true}>
     <Icon name={icons.plus}/>"Add panel"
   </button>
   if @is_open {
@@ -29,8 +27,8 @@ pub view AddPanel() {
       title="Add a panel"
       accept="Add"
       initial=""
-      problem={@problem}
-      on.submit={add(value)}
+      save={add}
+      on.saved={show_newest()}
       on.close={@is_open = false}
     />
   }
@@ -40,12 +38,10 @@ type Form = adding_controls | renaming(Chosen)
 
 pub view PanelActions(panel: Panel, totals: Figures, on.move_controls) {
   var form: Form? = none
-  var problem: Text? = none
 
-  fn rename(chosen: Chosen, name: Name) {
+  fn rename(chosen: Chosen, name: Name) -> Text? {
     id = panel.id
-    @problem = workshop.revise(parts => parts.rename_panel(id, name), chosen: [chosen])
-    if @problem is none { @form = none }
+    workshop.revise(parts => parts.rename_panel(id, name), chosen: [chosen])
   }
 
   <button on.click={@form = :adding_controls}><Icon name={icons.plus}/>"Add controls"</button>
@@ -56,7 +52,7 @@ pub view PanelActions(panel: Panel, totals: Figures, on.move_controls) {
   }
   <menus.Menu aria-label="More for this panel" class="ghost icon">
     view label() { <Icon name={icons.ellipsis}/> }
-    <menus.MenuItem on.click={(@form, @problem) = (:renaming(choices.of_panel(panel)), none)}>
+    <menus.MenuItem on.click={@form = :renaming(choices.of_panel(panel))}>
       "Rename panel"
     </menus.MenuItem>
     <menus.MenuItem
@@ -83,8 +79,7 @@ pub view PanelActions(panel: Panel, totals: Figures, on.move_controls) {
       title="Rename {chosen.name}"
       accept="Save"
       initial={chosen.name}
-      problem={@problem}
-      on.submit={rename(chosen, value)}
+      save={name => rename(chosen, name)}
       on.close={@form = none}
     />
     none => {}

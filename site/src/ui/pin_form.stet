@@ -65,7 +65,6 @@ pub view PinForm(panel: Panel, control: Control, on.close) {
   var opened = connections_of(panel.leads(control))
   var opened_on = @choice.parts(panel.leads(control))
   var displaces = false
-  var problem: Text? = none
   live leads = panel.leads(control)
 
   // The chosen board as it is now. It's none if that's gone or has another name.
@@ -90,27 +89,19 @@ pub view PinForm(panel: Panel, control: Control, on.close) {
     workshop.parts.control(@leads[0]) != control or (now != @opened and not is_cut_off)
   }
 
-  fn save() {
+  fn save() -> Text? {
     saving.catch_up()
     free = @leads.filter(lead => not is_soldered(lead))
     chosen = @choice.parts(free)
     if is_outdated() and choices.first_lost(workshop.parts, chosen) is none {
-      @problem = wording.explain(workshop.parts, :outdated(control.name))
-      return
+      return wording.explain(workshop.parts, :outdated(control.name))
     }
 
     wanted = free.filter_map(lead => @choice.connection(control, lead))
-    @problem = workshop.rewire_control(control.id, wanted, @displaces, chosen)
-    if @problem is none { on.close() }
+    workshop.rewire_control(control.id, wanted, @displaces, chosen)
   }
 
-  <FormDialog
-    title="Pins for {control.name}"
-    accept="Save"
-    problem={@problem}
-    on.submit={save()}
-    on.close={on.close()}
-  >
+  <FormDialog title="Pins for {control.name}" accept="Save" save={save} on.close={on.close()}>
     <label>
       "Board"
       <PartSelect

@@ -97,7 +97,6 @@ view AddForm(on.close) {
   var board = workshop.parts.boards[0]
   var name = ""
   var price: Price? = none
-  var problem: Text? = none
 
   fn save() -> Text? {
     workshop.change_prices(
@@ -110,16 +109,7 @@ view AddForm(on.close) {
     )
   }
 
-  <FormDialog
-    title="Add a board to the price list"
-    accept="Add"
-    problem={@problem}
-    on.submit={
-      @problem = save()
-      if @problem is none { on.close() }
-    }
-    on.close={on.close()}
-  >
+  <FormDialog title="Add a board to the price list" accept="Add" save={save} on.close={on.close()}>
     <label>
       "Board"
       <PartSelect
@@ -139,22 +129,12 @@ view AddForm(on.close) {
 view TermsForm(seen: Design, on.close) {
   var price: Price? = seen.price
   var cap: Cap? = seen.cap
-  var problem: Text? = none
 
   fn save() -> Text? {
     workshop.change_prices(:set_terms(seen, @price else return price_missing, @cap))
   }
 
-  <FormDialog
-    title="Edit {seen.name}"
-    accept="Save"
-    problem={@problem}
-    on.submit={
-      @problem = save()
-      if @problem is none { on.close() }
-    }
-    on.close={on.close()}
-  >
+  <FormDialog title="Edit {seen.name}" accept="Save" save={save} on.close={on.close()}>
     <label>"Price" <input autofocus inputmode="numeric" value={edit @price}/></label>
     <label>"Cap" <input inputmode="numeric" placeholder="None" value={edit @cap}/></label>
   </FormDialog>
