@@ -1,8 +1,8 @@
 // An order's lines and its total, as they're shown and downloaded.
-import csv
 import fields
 import ../rules/orders { Order }
 import ../rules/promises
+import ./spreadsheet
 
 // `price` is none on the last line, which has the totals.
 pub data Line { design: Text, count: Int, price: Int?, sum: Int }
@@ -32,12 +32,10 @@ pub fn Line.price_text(self) -> Text {
 }
 
 pub fn as_csv(order: Order) -> Text {
-  var out = csv.Writer.for_people(',')
-  out.write_row(["Design", "Count", "Price", "Sum"])
-  for it in lines(order) {
-    out.write_row([it.design, "{it.count}", it.price_text(), "{it.sum}"])
-  }
-
-  // Without this mark, Excel misreads any name that isn't ASCII.
-  "\u{feff}{out.take_text()}"
+  spreadsheet.as_csv(["Design", "Count", "Price", "Sum"], lines(order), it => [
+    it.design,
+    "{it.count}",
+    it.price_text(),
+    "{it.sum}",
+  ])
 }

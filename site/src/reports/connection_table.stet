@@ -1,5 +1,4 @@
 // The connection table, which has a line for every lead, whether or not it has a pin yet.
-import csv
 import fields
 import ../rules/boards { Board }
 import ../rules/cockpit { Cockpit }
@@ -8,6 +7,7 @@ import ../rules/controls { Control, Lead, Panel }
 import ../rules/promises
 import ./paperwork
 import ./progress { Progress }
+import ./spreadsheet
 
 // `pin` reads or drives the lead, and `other_side` is where the control's other terminals go.
 pub data Line {
@@ -73,12 +73,9 @@ fn other_side(board: Board, control: Control, made: Connection) -> Text {
 }
 
 pub fn as_csv(listed: [Line]) -> Text {
-  var out = csv.Writer.for_people(',')
-  out.write_row(["Panel", "Control", "Kind", "Board", "Pin", "Other side", "Status"])
-  for it in listed {
-    out.write_row([it.panel, it.control, it.kind, it.board, it.pin, it.other_side, it.status])
-  }
-
-  // Without this mark, Excel misreads any name that isn't ASCII.
-  "\u{feff}{out.take_text()}"
+  spreadsheet.as_csv(
+    ["Panel", "Control", "Kind", "Board", "Pin", "Other side", "Status"],
+    listed,
+    it => [it.panel, it.control, it.kind, it.board, it.pin, it.other_side, it.status],
+  )
 }

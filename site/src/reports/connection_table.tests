@@ -1,3 +1,4 @@
+import csv
 import ../rules/random_cockpits { hand_wired }
 import ../rules/samples { cockpit_of, control }
 

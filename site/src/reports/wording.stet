@@ -65,7 +65,8 @@ pub fn lost_marks(parts: Parts, lost: [Connection]) -> Text {
   "{counted} would stop being marked as soldered: {first_few(named)}."
 }
 
-fn first_few(all: [Text]) -> Text {
+// Such as "A, B, C, D and 2 more".
+pub fn first_few(all: [Text]) -> Text {
   rest = if all.size > most_named { " and {all.size - most_named} more" } else { "" }
   "{all[..min(most_named, all.size)].join(", ")}{rest}"
 }

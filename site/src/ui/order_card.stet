@@ -22,7 +22,7 @@ pub view OrderCard(title: Str, quote: Quote, cockpit_name: Str, is_best: Bool, o
     Files.download(File([bill.as_csv(quote.order)], "{cockpit_name} order.csv"))
   }
 
-  <Outcome title={title} proposal={quote.proposal} most_named={quote.proposal.left_out.size}>
+  <Outcome title={title} proposal={quote.proposal} names_all={true}>
     if @buys_boards {
       <Bill order={quote.order}/>
     } else {

@@ -1,10 +1,11 @@
 // What a plan would do, whether or not it comes with boards to buy.
 import ../planner/obstacles { Obstacle }
 import ../planner/proposals { Proposal }
+import ../reports/wording
 import ../workshop
 
-// `most_named` is how many of the controls that don't fit are named, for each reason.
-pub view Outcome(title: Str, proposal: Proposal, most_named: Int, children: view()) {
+// Of the controls that don't fit, it names the first few for each reason, unless it `names_all`.
+pub view Outcome(title: Str, proposal: Proposal, children: view(), names_all: Bool = false) {
   (now, next) = (workshop.figures, proposal.figures)
 
   <hgroup><h3>{title}</h3><p>{summary(proposal)}</p></hgroup>
@@ -15,7 +16,7 @@ pub view Outcome(title: Str, proposal: Proposal, most_named: Int, children: view
     <Change name="Connectors" now={now.connectors} next={next.connectors}/>
     <Change name="Signal wires" now={now.wires} next={next.wires}/>
   </dl>
-  <LeftOut proposal={proposal} most_named={most_named}/>
+  <LeftOut proposal={proposal} names_all={names_all}/>
 }
 
 fn summary(proposal: Proposal) -> Text {
@@ -48,7 +49,7 @@ view Change(name: Str, now: Int, next: Int) {
   </div>
 }
 
-view LeftOut(proposal: Proposal, most_named: Int) {
+view LeftOut(proposal: Proposal, names_all: Bool) {
   for obstacle in Obstacle.all {
     names = proposal.left_out
       .filter(it => it.obstacle == obstacle)
@@ -56,9 +57,7 @@ view LeftOut(proposal: Proposal, most_named: Int) {
     if names.is_empty() { continue }
     <div class="alert warning left-out">
       <strong>
-        {names[..min(most_named, names.size)].join(", ")} if names.size > most_named {
-          " and {names.size - most_named} more"
-        }
+        {if names_all { names.join(", ") } else { wording.first_few(names) }}
       </strong>
       <p>{obstacle.advice}</p>
     </div>

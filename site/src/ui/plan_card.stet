@@ -3,11 +3,8 @@ import icons { Icon }
 import ../planner/proposals { Proposal }
 import ./outcome { Outcome }
 
-// How many of the controls that don't fit are named, for each reason.
-const most_named = 4
-
 pub view PlanCard(title: Str, proposal: Proposal, is_best: Bool, on.use, on.find_boards) {
-  <Outcome title={title} proposal={proposal} most_named={most_named}/>
+  <Outcome title={title} proposal={proposal}/>
   if proposal.figures.unwired > 0 {
     <button on.click={on.find_boards()}>
       <Icon name={icons.shopping_cart}/>"Find boards to buy"
