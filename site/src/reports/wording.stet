@@ -104,10 +104,11 @@ pub fn explain(parts: Parts, refusal: Refusal) -> Text {
   }
 }
 
+// What it is that has the chosen name.
 table noun(part: Part) -> Str {
-  :panel(_)        => "panel"
-  :board(_)        => "board"
-  :connector(_, _) => "connector"
+  :panel(_)  => "panel"
+  :board(_)  => "board"
+  :pin(_, _) => "connector"
 }
 
 fn locked(parts: Parts, connection: Connection, consequence: Str) -> Text {

@@ -263,8 +263,9 @@ pub spec fn is_as_chosen(parts: Parts, chosen: Chosen) -> Bool {
   match chosen.part {
     :panel(id) => any panel in parts.panels { panel.id == id and panel.name == chosen.name }
     :board(id) => any board in parts.boards { board.id == id and board.name == chosen.name }
-    :connector(owner, id) => any board in parts.boards {
-      board.id == owner and any it in board.connectors { it.id == id and it.name == chosen.name }
+    :pin(owner, pin) => any board in parts.boards {
+      board.id == owner
+        and any it in board.connectors { it.id == pin.connector and it.name == chosen.name }
     }
   }
 }

@@ -70,6 +70,24 @@ test "a push encoder is moved to another board, where only its button joins a ro
   expect tab.texts(css(".leads .pin-name")) == ["B J1.2", "B J1.3", "B J1.1 × J1.4"]
 }
 
+test "a choice that's lost is named before another tab's change to the control" {
+  tab = open_with(small_cockpit(), address: "/panels")
+  tab.click("FIRE: Planned")
+  tab.click("Choose pins")
+  var theirs = small_cockpit(), revised = copy theirs.parts
+  (revised.boards[0].name, revised.panels[0].controls[3].milliamps) = ("Z", 30)
+  theirs.revise(revised)
+  save_from_other_tab(tab, theirs)
+  tab.click("Save")
+  expect tab.texts(role(:alert))
+    == ["The board “A” was removed or renamed in another tab. Choose again, or cancel."]
+  tab.type("Board", "Z")
+  tab.click("Save")
+  expect tab.texts(role(:alert))
+    == ["“FIRE” was changed in another tab. Cancel, and edit it again, to keep that change."]
+  expect saved_in(tab) == theirs
+}
+
 test "a form that was left open doesn't take away a pin that another tab has chosen" {
   tab = open_with(small_cockpit(), address: "/panels")
   tab.click("TRIM: Needs pins")
