@@ -127,7 +127,7 @@ def a_crash_neither_loses_an_unreadable_text_nor_undoes_a_discard(profile):
         # This visit lets the last crash's repairs reach the disk.
         with Browser(profile, URL) as browser:
             browser.visit("/panels")
-            expect(len(browser.texts(".unread")), left, "The texts on offer")
+            expect(len(browser.texts(".unreadable")), left, "The texts on offer")
             browser.quit()
         if left > 0:
             with Browser(profile, URL) as browser:

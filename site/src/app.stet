@@ -3,6 +3,7 @@ import calls { CallError }
 import widgets/dialog
 import ./rules/promises
 import ./saving
+import ./saving/unreadable
 import ./ui/boards_screen
 import ./ui/connections_screen
 import ./ui/frame { Frame }
@@ -15,7 +16,7 @@ import ./workshop
 
 // Whatever a handler does to the saved cockpit, it does in one of four ways. `change` is proved to
 // keep what's soldered, and the other three have their rules below.
-claim never uses Storage.set except [saving.save, saving.discard]
+claim never uses Storage.set except [saving.save, unreadable.discard]
 
 claim never uses saving.save except [
   workshop.change,
@@ -42,7 +43,7 @@ claim never uses workshop.unsolder except [
 claim before workshop.replace_with(_, _) { dialog.confirm returned true }
 
 // A saved text that can't be read is discarded only once the builder has agreed.
-claim before saving.discard(_) { dialog.confirm returned true }
+claim before unreadable.discard(_) { dialog.confirm returned true }
 
 view Missing(error: CallError) at else in Frame {
   <main class="flow narrow">

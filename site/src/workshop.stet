@@ -16,10 +16,11 @@ import ./rules/parts { Parts }
 import ./rules/prices
 import ./rules/promises
 import ./saving { save }
+import ./saving/slots
 
 var history = undo.History<Cockpit>.new(max_steps: 100)
 
-pub live cockpit = saving.cockpit
+pub live cockpit = slots.shown
 pub live parts = @cockpit.parts
 pub live wires = Wires(@cockpit)
 pub live figures = Figures(@parts.panels, @cockpit.connections)

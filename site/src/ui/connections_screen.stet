@@ -5,7 +5,7 @@ import extra/data_table
 import extra/data_table/selection
 import widgets/toasts
 import ../reports/connection_table { Line }
-import ../saving
+import ../saving/slots
 import ../workshop
 import ./frame { Frame }
 
@@ -39,7 +39,7 @@ pub view ConnectionsScreen() at "/connections" in Frame {
 
   // A tick is for the pins that the line had then, and a plan or an Undo may have moved it since.
   fn mark(is_soldered: Bool) {
-    saving.catch_up()
+    slots.catch_up()
     same = @lines.filter(line => @ticks.picked.get(id_of(line)) == line)
     leads = same.map(line => line.lead)
     is_done = if is_soldered { workshop.solder(leads) } else { unlock_lines(same) }

@@ -8,7 +8,7 @@ import widgets/tooltips
 import ../saving
 import ../workshop { Direction }
 import ./offers_dialog { OffersDialog }
-import ./unread_notice { UnreadNotices }
+import ./unreadable_notice { UnreadableNotices }
 import ./unsaved_notice { UnsavedNotice }
 
 const commands = [
@@ -65,7 +65,7 @@ pub view Frame(children: view()) {
       <p class="row opening" role="status"><span class="spinner"></span>"Opening the cockpit…"</p>
     } else {
       <UnsavedNotice/>
-      <UnreadNotices/>
+      <UnreadableNotices/>
       children()
       <OffersDialog/>
     }

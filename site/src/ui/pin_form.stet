@@ -4,7 +4,7 @@ import ../rules/boards { Board }
 import ../rules/choices
 import ../rules/connections { Connection }
 import ../rules/controls { Control, Panel }
-import ../saving
+import ../saving/slots
 import ../workshop
 import ./form_dialog { FormDialog }
 import ./part_select { PartSelect, PinSelect }
@@ -26,7 +26,7 @@ pub view PinForm(panel: Panel, control: Control, on.close) {
   // 3. The pins would break a rule of the wiring.
   // The workshop gives the first and the last, so the second stands aside for the first.
   fn save() -> Text? {
-    saving.catch_up()
+    slots.catch_up()
     free = @leads.filter(lead => not pin_draft.is_soldered(lead, @wired))
     chosen = @draft.chosen_for(free)
     is_choice_lost = choices.first_lost(workshop.parts, chosen) is not none

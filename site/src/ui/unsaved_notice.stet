@@ -1,13 +1,13 @@
 // Warns for as long as a reload would lose what's shown.
 import icons { Icon }
-import ../saving
+import ../saving/failures
 import ./cockpit_menu
 
 pub view UnsavedNotice() {
-  if saving.is_unsaved {
+  if failures.standing != :safe {
     <div class="alert danger unsaved" role="alert">
       <p>
-        if saving.is_overtaken {
+        if failures.standing == :overtaken {
           "Your latest changes aren't saved, and can't be, since another tab has saved meanwhile. Save a file and reload."
         } else {
           "Your latest changes aren't saved in this browser. Save a file to keep them. The page tries again at your next change."

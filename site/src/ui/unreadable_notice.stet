@@ -3,13 +3,14 @@ import browser
 import icons { Icon }
 import widgets/dialog
 import widgets/toasts
-import ../saving
+import ../saving/slots
+import ../saving/unreadable
 
-pub view UnreadNotices() {
-  for at, text in saving.unread key text {
-    <section class="alert danger unread" role="alert">
+pub view UnreadableNotices() {
+  for at, text in unreadable.texts key text {
+    <section class="alert danger unreadable" role="alert">
       <p>
-        if at == 0 and saving.is_example {
+        if at == 0 and slots.source == :example {
           "The cockpit that was saved in this browser can't be read, so this is the example."
         } else {
           "A cockpit that was saved in this browser earlier can't be read."
@@ -34,7 +35,7 @@ action ask_to_discard(text: Text) {
     accept: "Discard",
     is_destructive: true,
   )
-  if is_agreed and not saving.discard(text) {
+  if is_agreed and not unreadable.discard(text) {
     toasts.show(
       "The browser wouldn't change its storage, so the text is still there.",
       kind: :error,

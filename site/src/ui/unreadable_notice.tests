@@ -13,11 +13,11 @@ const set_aside = "A cockpit that was saved in this browser earlier can't be rea
 
 // Downloads each text that's offered.
 fn offered(tab: BrowserTab) -> List<Text> {
-  List.filled_by(tab.count(css(".unread")), at => {
+  List.filled_by(tab.count(css(".unreadable")), at => {
     // A browser drops a burst of more than ten downloads.
     wait(2s)
     earlier = tab.downloads().size
-    tab.click(css(".unread:nth-of-type({at + 1}) button", text: "Download the text"))
+    tab.click(css(".unreadable:nth-of-type({at + 1}) button", text: "Download the text"))
     tab.downloads().get(earlier)?.text() else panic("nothing was downloaded")
   })
 }
@@ -101,7 +101,7 @@ test "whatever is done, each text is offered exactly until it's discarded" {
       :discard => if not kept.is_empty() {
         at = rng.below(kept.size)
         chosen = offered(tab).get(at) else panic("a text isn't offered")
-        tab.click(css(".unread:nth-of-type({at + 1}) button", text: "Discard it"))
+        tab.click(css(".unreadable:nth-of-type({at + 1}) button", text: "Discard it"))
         tab.click("Discard")
         kept.retain(text => text != chosen)
       }
