@@ -1,5 +1,5 @@
 // Says why a control has no pins, so that the builders know what to add.
-import ../rules/boards { Board, BoardId }
+import ../rules/boards { Board }
 import ../rules/connections { Connection }
 import ../rules/controls { Control, Panel }
 import ../rules/parts { Parts }
@@ -44,7 +44,7 @@ pub fn find(parts: Parts, panels: [Panel], made: [Connection]) -> List<Unwired> 
 
 // The same for an order's wiring, which leaves nothing out that has room or could be bought for.
 pub fn after_buying(parts: Parts, designs: [Design], made: [Connection]) -> List<Unwired> {
-  empty = designs.map(design => Site(parts, design.board(BoardId(parts.next_id), design.name), []))
+  empty = designs.map(design => Site(parts, design.board(parts.id_for_bought(0), design.name), []))
   parts.panels.flat_map(panel => jobs.left_on(panel, made).map(job => {
     obstacle: Obstacle = if job.begun is not none {
       :board_is_full

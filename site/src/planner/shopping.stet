@@ -30,7 +30,10 @@ const plenty = 16
 // A thorough trial plans just as Plan wiring would, and a quick one gives up sooner.
 type Effort = quick | thorough
 
-data Trial { basket: Basket, effort: Effort, may_move: Bool }
+// Whether a trial leaves every connection in place, or may move those that aren't soldered.
+type Way = in_place | repacking
+
+data Trial { basket: Basket, effort: Effort, way: Way }
 
 data Shop { cockpit: Cockpit, designs: List<Design> }
 
@@ -40,20 +43,20 @@ data Hunt { shop: Shop, best: Mix, tried: Set<Trial> }
 // Returns a mix that moves nothing, and one that moves connections if that's better.
 pub fn best_mixes(cockpit: Cockpit) -> (Mix, Mix?) {
   shop = Shop { cockpit, designs: cockpit.price_list().designs }
-  first = Trial { basket: [], effort: :thorough, may_move: false }
+  first = Trial { basket: [], effort: :thorough, way: :in_place }
   var hunt = Hunt { shop, best: shop.mix_from(first), tried: Set.of([first]) }
-  hunt.settle([false])
+  hunt.settle([:in_place])
   if cockpit.planned().is_empty() { return (hunt.best, none) }
 
   // Plan wiring offers its repack only if that beats its other plan, so both have to be tried.
   in_place = copy hunt.best
-  _ = hunt.attempt(Trial { ..first, may_move: true })
-  hunt.settle([true, false])
+  _ = hunt.attempt(Trial { ..first, way: :repacking })
+  hunt.settle([:repacking, :in_place])
   if hunt.best.moves { (in_place, hunt.best) } else { (hunt.best, none) }
 }
 
 // It ends only when Plan wiring can't do as well with a board fewer, or with a cheaper one.
-fn Hunt.settle(edit self, ways: [Bool]) {
+fn Hunt.settle(edit self, ways: [Way]) {
   loop {
     savings = @shop.savings(@best)
     if @make_trades(savings + @shop.upgrades(@best), :quick, ways) { continue }
@@ -62,12 +65,12 @@ fn Hunt.settle(edit self, ways: [Bool]) {
 }
 
 // Makes each trade for as long as it helps, and returns whether any did.
-fn Hunt.make_trades(edit self, trades: [Trade], effort: Effort, ways: [Bool]) -> Bool {
+fn Hunt.make_trades(edit self, trades: [Trade], effort: Effort, ways: [Way]) -> Bool {
   var has_helped = false
   for trade in trades {
-    for may_move in ways {
+    for way in ways {
       while @shop.traded(@best.basket, trade) is some(basket)
-          and @attempt(Trial { basket, effort, may_move }) {
+          and @attempt(Trial { basket, effort, way }) {
         has_helped = true
       }
     }
@@ -150,7 +153,7 @@ fn Shop.mix_from(self, trial: Trial) -> Mix {
   var basket = copy trial.basket
   bought = List.filled_by(basket.size, at => @board(basket[at], at))
   parts = Parts { ..@cockpit.parts, boards: @cockpit.parts.boards + bought }
-  fixed = if trial.may_move { @cockpit.soldered() } else { @cockpit.connections }
+  fixed = if trial.way == :repacking { @cockpit.soldered() } else { @cockpit.connections }
   var made = fixed + match trial.effort {
     :quick => search.sketch(parts, fixed)
     :thorough => search.complete(parts, fixed)

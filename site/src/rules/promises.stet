@@ -23,10 +23,10 @@ pub spec fn has_own_ids(parts: Parts) -> Bool {
       Int(board.id) < parts.next_id and board.connectors.all_distinct(connector => connector.id)
     })
     and (every panel in parts.panels {
-      is_spare(parts, Int(panel.id))
+      is_given_to_non_board(parts, Int(panel.id))
         and panel.controls.all_distinct(control => control.id)
         and (every control in panel.controls {
-          is_spare(parts, Int(control.id))
+          is_given_to_non_board(parts, Int(control.id))
             and (every other in parts.panels {
               Int(other.id) != Int(control.id)
                 and (other.id == panel.id or every it in other.controls { it.id != control.id })
@@ -36,7 +36,7 @@ pub spec fn has_own_ids(parts: Parts) -> Bool {
 }
 
 // The id has been given out, and not to a board.
-spec fn is_spare(parts: Parts, id: Int) -> Bool {
+spec fn is_given_to_non_board(parts: Parts, id: Int) -> Bool {
   id < parts.next_id and every board in parts.boards { Int(board.id) != id }
 }
 

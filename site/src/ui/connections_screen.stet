@@ -133,6 +133,7 @@ pub view ConnectionsScreen() at "/connections" in Frame {
   </main>
 }
 
+// A claim in app.stet names this, as one of the only three functions that may take a mark off.
 fn unlock_lines(ticked: [Line]) -> Bool { workshop.unsolder(ticked.map(line => line.lead)) }
 
 fn warn_of(count: Int, one: Str, several: Str) {

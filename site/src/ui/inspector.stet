@@ -106,4 +106,5 @@ view LeadRow(control: Control, lead: Lead) {
   </li>
 }
 
+// A claim in app.stet names this, as one of the only three functions that may take a mark off.
 fn unlock_lead(lead: Lead) { workshop.unsolder([lead]) }

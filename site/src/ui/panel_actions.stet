@@ -86,4 +86,5 @@ pub view PanelActions(panel: Panel, totals: Figures, on.move_controls) {
   }
 }
 
+// A claim in app.stet names this, as one of the only three functions that may take a mark off.
 fn unlock_panel(panel: Panel) { workshop.unsolder(panel.all_leads()) }
