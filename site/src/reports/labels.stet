@@ -23,7 +23,8 @@ pub data Label {
 
 // Such as "Left J1.4". Quotes show where the board's name ends, if that's in doubt.
 pub fn Label.code(self) -> Text {
-  claim result == "{@board} {@terminal}" or (@is_quoted and result == "“{@board}” {@terminal}")
+  claim if @is_quoted { result == "“{@board}” {@terminal}" }
+  claim if not @is_quoted { result == "{@board} {@terminal}" }
 
   if @is_quoted { "“{@board}” {@terminal}" } else { "{@board} {@terminal}" }
 }

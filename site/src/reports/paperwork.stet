@@ -171,17 +171,3 @@ pub proof fn quotes_change_nothing(cockpit: Cockpit, before: [Label], after: [La
 
   claim every at, label in after { is_needed(cockpit, label) == is_needed(cockpit, before[at]) }
 }
-
-pub proof fn shows_need(
-  cockpit: Cockpit,
-  made: Connection,
-  pin: Pin,
-  strand: Strand,
-  label: Label,
-) {
-  claim if cockpit.connections.has(made)
-      and needs(cockpit.parts, made, pin, strand)
-      and is_label_for(cockpit.parts, made, pin, strand, label) {
-    is_needed(cockpit, label)
-  }
-}
