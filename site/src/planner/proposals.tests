@@ -3,7 +3,9 @@ import ../rules/checks
 import ../rules/connections { Route }
 import ../rules/controls { Control, ControlId, Kind, Lead }
 import ../rules/random_cockpits { hand_wired }
-import ../rules/samples { board, cockpit_of, control, lamp, lead_of, pin, pins, toggles, wire }
+import ../rules/samples {
+  board, cockpit_of, control, lamp, lead_of, pin, pins, revised, toggles, wire,
+}
 import ./obstacles
 
 fn plain(count: Size) -> List<List<Ability>> { pins(count, [:input, :scan]) }
@@ -121,13 +123,14 @@ test "a cockpit that grows is planned within the rules, in whole controls, with 
   set_time_limit(2m)
   var it = cockpit_of([[], [], [], []], random_boards(connectors))
   for batch in batches {
-    var revised = copy it.parts, to_solder = List<ControlId>()
-    for each in batch {
-      if each.is_soldered { to_solder.push(ControlId(revised.next_id)) }
-      revised.add_control(revised.panels[each.panel].id, random_control(revised.next_id, each))
-    }
+    var to_solder = List<ControlId>()
+    it = revised(it, parts => {
+      for each in batch {
+        if each.is_soldered { to_solder.push(ControlId(parts.next_id)) }
+        parts.add_control(parts.panels[each.panel].id, random_control(parts.next_id, each))
+      }
+    })
 
-    it.revise(revised)
     found = Proposals(it)
     expect found.in_place.moved == 0 and found.in_place.dropped == 0
     it.rewire((if repacks { found.repacked else found.in_place } else { found.in_place }).planned)
@@ -178,9 +181,7 @@ test "a selector that gains positions keeps to its soldered row, or stays direct
     )
   )
   it.solder(it.connections.map(made => made.lead))
-  var revised = copy it.parts
-  revised.panels[0].controls[8].positions = 5
-  it.revise(revised)
+  it = revised(it, parts => parts.panels[0].controls[8].positions = 5)
   it.rewire(Proposals(it).in_place.planned)
   expect it.connections.size == 13
 }

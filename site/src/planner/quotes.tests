@@ -5,7 +5,7 @@ import ../rules/controls { Control, Kind }
 import ../rules/prices { Cap, Design, Price }
 import ../rules/random_cockpits { hand_wired }
 import ../rules/samples {
-  board, cockpit_of, control, lamp, lamps, lead_of, pin, pins, toggles, wire,
+  board, cockpit_of, control, lamp, lamps, lead_of, pin, pins, revised, toggles, wire,
 }
 import ./proposals { Proposals }
 
@@ -65,31 +65,36 @@ test "with nothing to buy, the order is Plan wiring's plan" {
 
 // Hand-wired panels and some new ones, with too few boards and a price list full of ties and caps.
 fn short_of_boards(seed: u32) -> Cockpit {
-  var rng = random.new(seed), it = hand_wired(seed), revised = copy it.parts
-  for number in 0..rng.below(5) {
-    id = revised.add_panel("New {number}")
-    for at in 0..1 + rng.below(6) {
-      revised.add_control(id, Control {
-        ..control("N{at}", Kind.all[rng.below(Kind.all.size)]),
-        positions: [2, 5, 24][rng.below(3)],
-        milliamps: [20, 60, 150, 950][rng.below(4)],
-      })
+  var rng = random.new(seed)
+  var it = revised(hand_wired(seed), parts => {
+    for number in 0..rng.below(5) {
+      id = parts.add_panel("New {number}")
+      for at in 0..1 + rng.below(6) {
+        parts.add_control(id, Control {
+          ..control("N{at}", Kind.all[rng.below(Kind.all.size)]),
+          positions: [2, 5, 24][rng.below(3)],
+          milliamps: [20, 60, 150, 950][rng.below(4)],
+        })
+      }
     }
-  }
+
+    parts.add_board(board("Odd", List.filled_by(2, _ => any_pins(edit rng))))
+  })
 
   // The board that's listed isn't kept, and mine lose connectors that are free.
-  odd = revised.add_board(board("Odd", List.filled_by(2, _ => any_pins(edit rng))))
-  it.revise(revised)
+  odd = it.parts.boards.last()?.id else panic("it was just added")
   it.change_prices(:add(odd, "Odd", 1))
-  revised.remove_board(odd)
-  for edit mine in revised.boards {
-    taken = it.connections.filter(made => made.board == mine.id).flat_map(made => made.route.pins())
-    mine.connectors.retain(
-      own => taken.any(((at, _)) => at.connector == own.id) or rng.below(4) == 0
-    )
-  }
+  it = revised(it, parts => {
+    parts.remove_board(odd)
+    for edit mine in parts.boards {
+      taken =
+        it.connections.filter(made => made.board == mine.id).flat_map(made => made.route.pins())
+      mine.connectors.retain(
+        own => taken.any(((at, _)) => at.connector == own.id) or rng.below(4) == 0
+      )
+    }
+  })
 
-  it.revise(revised)
   designs = it.price_list().designs
   for design in designs {
     cap = if rng.below(2) == 0 { Cap.of(rng.below(3)) } else { none }
@@ -105,9 +110,10 @@ fn any_pins(edit rng: Rng) -> List<List<Ability>> {
 
 // How many controls Plan wiring would leave out, once these boards had been added by hand.
 fn left_out_with(before: Cockpit, designs: [Design], may_move: Bool) -> Int {
-  var it = copy before, revised = copy before.parts
-  for at, design in designs { revised.add_board(design.board(BoardId(0), "Bought {at}")) }
-  it.revise(revised)
+  it = revised(before, parts => {
+    for at, design in designs { parts.add_board(design.board(BoardId(0), "Bought {at}")) }
+  })
+
   plans = Proposals(it)
   (if may_move { plans.repacked else plans.in_place } else { plans.in_place }).figures.unwired
 }
@@ -190,8 +196,7 @@ test "however few ids are left, the order is the same, and it can be used just i
 ) {
   set_time_limit(5m)
   (usual, left) = (short_of_boards(seed), Int(seed % 4))
-  var it = copy usual
-  it.revise(Parts { ..it.parts, next_id: Int.max_value() - left })
+  var it = revised(usual, parts => parts.next_id = Int.max_value() - left)
   (found, expected) = (Quotes(it).in_place, Quotes(usual).in_place)
   expect bill(found) == bill(expected) and found.proposal.figures == expected.proposal.figures
   expect found.proposal.left_out == expected.proposal.left_out

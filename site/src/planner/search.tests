@@ -5,31 +5,30 @@ import ../catalog/models { Model }
 import ../rules/cockpit { Cockpit }
 import ../rules/controls { Control, Kind }
 import ../rules/random_cockpits { hand_wired }
-import ../rules/samples { control }
+import ../rules/samples { control, revised }
 
 // Hand-wired panels and new ones of all sizes, with boards that are alike, both in runs and apart.
 fn crowded(seed: u32) -> Cockpit {
-  var rng = random.new(seed), it = hand_wired(seed), revised = copy it.parts
-  for number in 0..rng.below(9) {
-    id = revised.add_panel("New {number}")
-    kinds = List.filled_by(1 + rng.below(5), _ => Kind.all[rng.below(Kind.all.size)])
-    for at in 0..1 + rng.below([4, 15, 70][rng.below(3)]) {
-      revised.add_control(id, Control {
-        ..control("N{at}", kinds[rng.below(kinds.size)]),
-        positions: [2, 3, 5, 12][rng.below(4)],
-        milliamps: [10, 20, 60, 150][rng.below(4)],
-        avoids_grid: rng.below(8) == 0,
-      })
+  var rng = random.new(seed)
+  revised(hand_wired(seed), parts => {
+    for number in 0..rng.below(9) {
+      id = parts.add_panel("New {number}")
+      kinds = List.filled_by(1 + rng.below(5), _ => Kind.all[rng.below(Kind.all.size)])
+      for at in 0..1 + rng.below([4, 15, 70][rng.below(3)]) {
+        parts.add_control(id, Control {
+          ..control("N{at}", kinds[rng.below(kinds.size)]),
+          positions: [2, 3, 5, 12][rng.below(4)],
+          milliamps: [10, 20, 60, 150][rng.below(4)],
+          avoids_grid: rng.below(8) == 0,
+        })
+      }
     }
-  }
 
-  for run in 0..rng.below(6) {
-    model = Model.all[rng.below(Model.all.size)]
-    for number in 0..1 + rng.below(4) { revised.add_board(model.board("M{run}.{number}")) }
-  }
-
-  it.revise(revised)
-  it
+    for run in 0..rng.below(6) {
+      model = Model.all[rng.below(Model.all.size)]
+      for number in 0..1 + rng.below(4) { parts.add_board(model.board("M{run}.{number}")) }
+    }
+  })
 }
 
 fn digest_of_plans(first_seed: Int, count: Size) -> Text {

@@ -5,7 +5,7 @@ import ../rules/connections { Connection }
 import ../rules/controls { Control, Kind }
 import ../rules/names
 import ../rules/random_cockpits { hand_wired }
-import ../rules/samples { board, cockpit_of, control, move_of, pin, pins, toggles, wire }
+import ../rules/samples { board, cockpit_of, control, move_of, pin, pins, revised, toggles, wire }
 
 // A slow model, which asks of each terminal in turn which connections go to it.
 fn plain_labels(it: Cockpit) -> List<Label> {
@@ -88,18 +88,19 @@ test "each wire has just one label, in the order of the pins, which lists all th
 
 // The second board's name runs into the first's connectors, in any case or spacing.
 fn with_awkward_names(seed: u32) -> Cockpit {
-  var it = hand_wired(seed), revised = copy it.parts, rng = random.new(seed)
-  revised.boards[0].name = "Main"
-  revised.boards[1].name =
-    ["Main Top", "MAIN TOP", "Main  Top", "Main\u{200b} Top", "“Main”"][rng.below(5)]
-  for edit each in revised.boards {
-    for at, edit plug in each.connectors {
-      plug.name = "{if (rng.below(3) > 0) == (each.name == "Main") { "Top " } else { "" }}K{at}"
+  var rng = random.new(seed)
+  revised(hand_wired(seed), parts => {
+    parts.boards[0].name = "Main"
+    parts.boards[1].name =
+      ["Main Top", "MAIN TOP", "Main  Top", "Main\u{200b} Top", "“Main”"][rng.below(5)]
+    for edit each in parts.boards {
+      for at, edit plug in each.connectors {
+        plug.name = "{if (rng.below(3) > 0) == (each.name == "Main") { "Top " } else { "" }}K{at}"
+      }
     }
+  }) catch _ {
+    panic("the new names are fresh")
   }
-
-  it.revise(revised) catch _ { panic("the new names are fresh") }
-  it
 }
 
 fn look(text: Str) -> Text {

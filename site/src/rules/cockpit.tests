@@ -1,6 +1,6 @@
 import ./boards { Connector }
 import ./controls { Kind }
-import ./samples { board, cockpit_of, control, lamp, lead_of, pin, pins, toggles, wire }
+import ./samples { board, cockpit_of, control, lamp, lead_of, pin, pins, revised, toggles, wire }
 
 fn bench() -> Cockpit {
   first = toggles(3) + [
@@ -71,23 +71,23 @@ test "a lower limit drops a planned lamp, and never the soldered one that was li
   var it = bench()
   it.rewire([wire(it, "L1", :direct(pin(1, 1))), wire(it, "L2", :direct(pin(1, 2)))])
   it.solder([lead_of(it, "L2")])
-  var revised = copy it.parts
-  revised.boards[0].limit = 60
-  it.revise(revised)
+  it = revised(it, parts => parts.boards[0].limit = 60)
   expect it.connections.map(connection => connection.lead) == [lead_of(it, "L2")]
-
-  revised.boards[0].limit = 39
-  expect it.revise(revised) fails Refusal.disturbs_soldered(_, :over_limit(40))
+  expect revised(it, parts => parts.boards[0].limit = 39) fails Refusal.disturbs_soldered(
+    _,
+    :over_limit(40),
+  )
 }
 
 test "an edit drops only the planned connections that no longer fit" {
   var it = bench()
   kept = [wire(it, "S1", :grid(pin(1, 1), pin(1, 2))), wire(it, "L2", :direct(pin(1, 3)))].list()
   it.rewire([wire(it, "L1", :direct(pin(1, 4))), wire(it, "S2", :direct(pin(1, 6)))].list() + kept)
-  var revised = copy it.parts
-  revised.boards[0].limit = 59
-  revised.boards[0].connectors[0].pins.truncate(5)
-  it.revise(revised)
+  it = revised(it, parts => {
+    parts.boards[0].limit = 59
+    parts.boards[0].connectors[0].pins.truncate(5)
+  })
+
   expect it.connections == kept
 }
 
@@ -114,17 +114,16 @@ test "what's soldered can't be moved or removed until it's unsoldered" {
   it.rewire([wire(it, "S1", :direct(pin(1, 1)))])
   lead = lead_of(it, "S1")
   it.solder([lead])
-  var revised = copy it.parts
-  revised.remove_control(lead.control)
-  expect it.revise(revised) fails Refusal.disturbs_soldered(_, :no_such_lead)
+  expect revised(it, parts => parts.remove_control(lead.control)) fails Refusal.disturbs_soldered(
+    _, :no_such_lead,
+  )
   expect it.rewire([wire(it, "S1", :direct(pin(1, 2)))]) fails Refusal.cannot_connect(
     _,
     :clash(:already_wired, _),
   )
 
   it.unsolder([lead])
-  it.revise(revised)
-  expect it.connections.is_empty()
+  expect revised(it, parts => parts.remove_control(lead.control)).connections.is_empty()
 }
 
 // Its one connection would fit any of its connectors, and would suit a lamp.
@@ -139,53 +138,68 @@ fn twins(is_soldered: Bool) -> Cockpit {
 }
 
 test "a soldered control keeps its kind, even if its pin would suit another" {
-  var it = twins(true), revised = copy it.parts
-  revised.panels[0].controls[0].kind = each(Kind.lamp, :button, :three_way)
-  expect it.revise(revised) fails Refusal.swaps_soldered(_, :other_kind)
+  kind = each(Kind.lamp, :button, :three_way)
+  expect with_kind(twins(true), kind) fails Refusal.swaps_soldered(_, :other_kind)
+  expect with_kind(twins(false), kind).connections.size == 1
+}
 
-  it = twins(false)
-  it.revise(revised)
-  expect it.connections.size == 1
+fn with_kind(it: Cockpit, kind: Kind) -> Cockpit {
+  revised(it, parts => parts.panels[0].controls[0].kind = kind)
+}
+
+// Ways to make the connection of `twins` join another part, each with the name that it passes on.
+table Slip                   | passed_name: Str {
+  connectors_trade_ids       | "J2"
+  connector_takes_its_id     | "J2"
+  connectors_trade_names     | "J2"
+  connector_takes_its_name   | "J1"
+  it_takes_a_connectors_name | "j2"
+  controls_trade_ids         | "S2"
+  boards_trade_names         | "B"
+  panels_trade_names         | "P2"
+}
+
+fn Slip.make(self, edit parts: Parts) {
+  edit plugs = parts.boards[0].connectors
+  edit switches = parts.panels[0].controls
+  match self {
+    :connectors_trade_ids => (plugs[0].id, plugs[1].id) = (plugs[1].id, plugs[0].id)
+    :connector_takes_its_id => plugs = [Connector { ..plugs[1], id: plugs[0].id }]
+    :connectors_trade_names => (plugs[0].name, plugs[1].name) = ("J2", "J1")
+    :connector_takes_its_name => (plugs[0].name, plugs[1].name) = ("J9", "j1")
+    :it_takes_a_connectors_name => (plugs[0].name, plugs[1].name) = ("j2", "J9")
+    :controls_trade_ids => (switches[0].id, switches[1].id) = (switches[1].id, switches[0].id)
+    :boards_trade_names => (parts.boards[0].name, parts.boards[1].name) = ("B", "A")
+    :panels_trade_names => (parts.panels[0].name, parts.panels[1].name) = ("P2", "P1")
+  }
 }
 
 test "no part takes the id or the name of one that's soldered, or gives it its own" {
-  var it = twins(true), revised = copy it.parts
-  edit plugs = revised.boards[0].connectors
-  edit switches = revised.panels[0].controls
-  slip = each(0..8)
-  match slip {
-    0 => (plugs[0].id, plugs[1].id) = (plugs[1].id, plugs[0].id)
-    1 => plugs = [Connector { ..plugs[1], id: plugs[0].id }]
-    2 => (plugs[0].name, plugs[1].name) = ("J2", "J1")
-    3 => (plugs[0].name, plugs[1].name) = ("J9", "j1")
-    4 => (plugs[0].name, plugs[1].name) = ("j2", "J9")
-    5 => (switches[0].id, switches[1].id) = (switches[1].id, switches[0].id)
-    6 => (revised.boards[0].name, revised.boards[1].name) = ("B", "A")
-    else => (revised.panels[0].name, revised.panels[1].name) = ("P2", "P1")
-  }
-
-  name = ["J2", "J2", "J2", "J1", "j2", "S2", "B", "P2"][slip]
-  expect it.revise(revised) fails Refusal.swaps_soldered(_, :passed_name(name))
-  it = twins(false)
-  expect it.revise(revised) succeeds
+  slip = each(Slip.all)
+  name: Text = slip.passed_name
+  expect revised(twins(true), parts => slip.make(edit parts)) fails Refusal.swaps_soldered(
+    _,
+    :passed_name(name),
+  )
+  expect revised(twins(false), parts => slip.make(edit parts)) succeeds
 }
 
 test "soldered parts can be renamed and reordered, and others can trade names" {
-  var it = twins(true), revised = copy it.parts
-  (revised.panels[0].name, revised.panels[0].controls[0].name) = ("Overhead", "BATT")
-  (revised.boards[0].name, revised.boards[0].connectors[0].name) = ("a", "Top")
-  (revised.boards[1].connectors[0].name, revised.boards[1].connectors[1].name) = ("J2", "J1")
-  revised.boards[0].connectors.reverse()
-  revised.boards.reverse()
-  it.revise(revised)
+  it = revised(twins(true), parts => {
+    (parts.panels[0].name, parts.panels[0].controls[0].name) = ("Overhead", "BATT")
+    (parts.boards[0].name, parts.boards[0].connectors[0].name) = ("a", "Top")
+    (parts.boards[1].connectors[0].name, parts.boards[1].connectors[1].name) = ("J2", "J1")
+    parts.boards[0].connectors.reverse()
+    parts.boards.reverse()
+  })
+
   expect it.connections == twins(true).connections
 }
 
 test "a fresh name is a rename, even if three of them make two connectors trade names" {
-  var it = twins(true), revised = copy it.parts
+  var it = twins(true)
   for (at, name) in [(0, "X"), (1, "J1"), (0, "J2")] {
-    revised.boards[0].connectors[at].name = name
-    it.revise(revised)
+    it = revised(it, parts => parts.boards[0].connectors[at].name = name)
   }
 
   expect it.connections == twins(true).connections

@@ -2,7 +2,7 @@ import json
 import random
 import ../reports/wording
 import ./random_cockpits { hand_wired }
-import ./samples { board, cockpit_of, control, lead_of, move_of, pin, pins, toggles, wire }
+import ./samples { board, cockpit_of, control, lead_of, move_of, pin, pins, revised, toggles, wire }
 
 // P1 has S1 and S2 on J1, S3 in a grid across J2 and J3, and S4 on J3. Half of TRIM is on J4.
 fn bench() -> Cockpit {
@@ -72,30 +72,37 @@ test "a move needs another panel, and one that doesn't have the name" {
   expect changed.move_controls(move_of(it, ["S5"], "P1")) fails Refusal.no_other_panel
 }
 
-test "a move is out of date once a ticked control has changed in any way, and only then" {
-  var it = bench(), revised = copy it.parts
-  wanted = move_of(it, ["S5", "TRIM"], "P3")
-  change = each(0..9)
-  match change {
-    0 => revised.panels[0].controls[5].name = "PITCH"
-    1 => revised.panels[0].controls[5].avoids_grid = true
-    2 => revised.remove_control(lead_of(it, "TRIM").control)
-    3 => revised.panels[0].controls[0].name = "BATT"
-    4 => revised.panels[2].name = "Spare"
-    else => {}
-  }
+// What happens after S5 and TRIM have been ticked.
+table Meanwhile         | stops_the_move: Bool {
+  trim_renamed          | true
+  trim_edited           | true
+  trim_removed          | true
+  trim_moved            | true
+  trim_gains_a_pin      | true
+  trim_loses_its_pin    | true
+  other_control_renamed | false
+  new_panel_renamed     | false
+  connections_reordered | false
+}
 
-  it.revise(revised)
+test "a move is out of date once a ticked control has changed in any way, and only then" {
+  var it = bench()
+  (wanted, trim) = (move_of(it, ["S5", "TRIM"], "P3"), lead_of(it, "TRIM").control)
+  change = each(Meanwhile.all)
   match change {
-    5 => it.move_controls(move_of(it, ["TRIM"], each("P2", "P3")))
-    6 => it.rewire(it.planned() + [wire(it, "TRIM", :direct(pin(4, 2)))])
-    7 => it.rewire([])
-    8 => it.rewire(it.planned().reversed())
-    else => {}
+    :trim_renamed => it = revised(it, parts => parts.panels[0].controls[5].name = "PITCH")
+    :trim_edited => it = revised(it, parts => parts.panels[0].controls[5].avoids_grid = true)
+    :trim_removed => it = revised(it, parts => parts.remove_control(trim))
+    :trim_moved => it.move_controls(move_of(it, ["TRIM"], each("P2", "P3")))
+    :trim_gains_a_pin => it.rewire(it.planned() + [wire(it, "TRIM", :direct(pin(4, 2)))])
+    :trim_loses_its_pin => it.rewire([])
+    :other_control_renamed => it = revised(it, parts => parts.panels[0].controls[0].name = "BATT")
+    :new_panel_renamed => it = revised(it, parts => parts.panels[2].name = "Spare")
+    :connections_reordered => it.rewire(it.planned().reversed())
   }
 
   expect complaint(it, wanted)
-    == if change is 3 | 4 | 8 {
+    == if not change.stops_the_move {
       none
     } else {
       "“TRIM” was changed, moved or removed in another tab. Untick it, or cancel and start again."
@@ -120,14 +127,17 @@ fn plain_move(before: Cockpit, from: Int, to: Int, ticked: [Control]) -> Cockpit
 
 // Returns how many connections moved, or none if it was refused, once that agrees with the model.
 fn try_random_move(seed: u32) -> Int? {
-  var it = hand_wired(seed), rng = random.new(seed), revised = copy it.parts
-  for edit panel in revised.panels {
-    for edit each in panel.controls {
-      if rng.below(8) > 0 { each.name = "N{Int(each.id)}" }
+  var rng = random.new(seed)
+  var it = revised(hand_wired(seed), parts => {
+    for edit panel in parts.panels {
+      for edit each in panel.controls {
+        if rng.below(8) > 0 { each.name = "N{Int(each.id)}" }
+      }
     }
+  }) catch _ {
+    panic("the new names are fresh")
   }
 
-  it.revise(revised) catch _ { panic("the new names are fresh") }
   from = rng.below(3)
   (source, to) = (copy it.parts.panels[from], (from + 1 + rng.below(2)) % 3)
   if rng.below(4) > 0 { it.unsolder(source.all_leads()) }

@@ -38,24 +38,36 @@ test "ids that are repeated, or that would be given out again, are ambiguous" {
     == :repeated_id
 }
 
+table Slip       | repeats_a_name: Bool {
+  panel_name     | true
+  board_name     | true
+  connector_name | true
+  control_name   | true
+  board_id       | false
+  connector_id   | false
+  control_id     | false
+  next_id        | false
+}
+
 test "each kind of part needs a name and an id of its own" {
   plain = [pins(1, [:input]), pins(1, [:input])].list()
   fair = cockpit_of([toggles(2), toggles(1)], [board("A", plain), board("B", plain)]).parts
   expect fair.ambiguity() is none
 
   var it = copy fair
-  slip = each(0..8)
+  slip = each(Slip.all)
   match slip {
-    0 => it.panels[1].name = "p1"
-    1 => it.boards[1].name = "a"
-    2 => it.boards[1].connectors[1].name = "j1"
-    3 => (it.panels[0].controls[0].name, it.panels[0].controls[1].name) = ("é", "e\u{301}")
-    4 => it.boards[1].id = it.boards[0].id
-    5 => it.boards[1].connectors[1].id = it.boards[1].connectors[0].id
-    6 => it.panels[1].controls[0].id = it.panels[0].controls[1].id
-    else => it.next_id -= 1
+    :panel_name => it.panels[1].name = "p1"
+    :board_name => it.boards[1].name = "a"
+    :connector_name => it.boards[1].connectors[1].name = "j1"
+    :control_name =>
+      (it.panels[0].controls[0].name, it.panels[0].controls[1].name) = ("é", "e\u{301}")
+    :board_id => it.boards[1].id = it.boards[0].id
+    :connector_id => it.boards[1].connectors[1].id = it.boards[1].connectors[0].id
+    :control_id => it.panels[1].controls[0].id = it.panels[0].controls[1].id
+    :next_id => it.next_id -= 1
   }
 
-  expect (it.ambiguity() is some(:repeated_name(_))) == (slip < 4)
-  expect (it.ambiguity() == :repeated_id) == (slip >= 4)
+  expect (it.ambiguity() is some(:repeated_name(_))) == slip.repeats_a_name
+  expect (it.ambiguity() == :repeated_id) == not slip.repeats_a_name
 }

@@ -1,7 +1,7 @@
 import json
 import ./cockpit { Cockpit }
 import ./random_cockpits { hand_wired }
-import ./samples { board, cockpit_of, pins }
+import ./samples { board, cockpit_of, pins, revised }
 
 fn terms(it: Cockpit) -> List<(Text, Int, Int?)> {
   it.price_list().designs.map(design => (design.name, design.price, design.cap))
@@ -21,10 +21,8 @@ test "a cockpit that was saved without a list has the starting one" {
 }
 
 test "a design is a copy of the board as it was, and outlasts it" {
-  var it = with_pots(), revised = copy it.parts
-  bench = copy revised.boards[0]
-  revised.remove_board(bench.id)
-  it.revise(revised)
+  bench = copy with_pots().parts.boards[0]
+  var it = revised(with_pots(), parts => parts.remove_board(bench.id))
   it.rewire([])
   expect it.price_list().designs[3]
     == Design { name: "Pots", price: 5, limit: 35, connectors: bench.connectors }

@@ -1,6 +1,6 @@
 // Small cockpits for tests to start from.
 import ./boards { Ability, Board, BoardId, Connector, ConnectorId, CurrentLimit, Pin }
-import ./cockpit { Cockpit }
+import ./cockpit { Cockpit, Refusal }
 import ./connections { Connection, Route }
 import ./controls { Control, ControlId, Kind, LampCurrent, Lead }
 import ./moves { Move }
@@ -55,6 +55,14 @@ pub fn cockpit_of(panels: List<List<Control>>, with_boards: List<Board>) -> Cock
 
   for each in with_boards { listed.add_board(each) }
   Cockpit(listed) catch _ { panic("the sample repeats a name") }
+}
+
+// The cockpit once its parts have had this change. It fails if the change is refused.
+pub fn revised(before: Cockpit, change: fn(edit Parts) fails Refusal) -> Cockpit {
+  var after = copy before, parts = copy before.parts
+  change(edit parts)
+  after.revise(parts)
+  after
 }
 
 // `pin(2, 5)` is J2.5.
