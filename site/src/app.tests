@@ -1,6 +1,7 @@
 import test_tabs { css, open_blank_tab, open_tab, role }
 import ./rules/cockpit { Cockpit }
-import ./rules/samples { control }
+import ./rules/parts { Parts }
+import ./rules/samples { control, revised }
 import ./ui/pages { open_with, plan, save_from_other_tab, saved_in, small_cockpit, totals }
 
 with test_tabs
@@ -41,41 +42,48 @@ test "two tabs keep each other's work, and neither can undo the other's" {
   expect second.texts(css(".engraving")) == ["S2", "S3", "FIRE", "TRIM"]
 }
 
+type RenamingForm = of_board | of_lamp | of_panel
+type TheirChange = board_limit | board_pins | lamp_current | lamp_kind | switch_name | new_control
+
+fn TheirChange.make(self, edit parts: Parts) {
+  match self {
+    :board_limit => parts.boards[0].limit = 50
+    :board_pins => parts.boards[0].connectors[1].pins.push([:dimmer])
+    :lamp_current => parts.panels[0].controls[3].milliamps = 90
+    :lamp_kind => parts.panels[0].controls[3].kind = :dimmed_lamp
+    :switch_name => parts.panels[0].controls[0].name = "BATT"
+    :new_control => parts.add_control(parts.panels[0].id, control("HORN", :button))
+  }
+}
+
 test "no form undoes a change that another tab made while it was open" {
   set_time_limit(2m)
-  (form, change, is_heard) = (each(0..3), each(0..6), each(true, false))
-  var theirs = small_cockpit(), revised = copy theirs.parts
-  match change {
-    0 => revised.boards[0].limit = 50
-    1 => revised.boards[0].connectors[1].pins.push([:dimmer])
-    2 => revised.panels[0].controls[3].milliamps = 90
-    3 => revised.panels[0].controls[3].kind = :dimmed_lamp
-    4 => revised.panels[0].controls[0].name = "BATT"
-    else => revised.add_control(revised.panels[0].id, control("HORN", :button))
+  (form, change, is_heard) = (each(RenamingForm.all), each(TheirChange.all), each(true, false))
+  theirs = revised(small_cockpit(), parts => change.make(edit parts))
+  steps: List<Text> = match form {
+    :of_board => ["Boards", "Edit A"]
+    :of_lamp => ["FIRE: Planned", "Edit"]
+    :of_panel => ["More for this panel", "Rename panel"]
   }
 
-  theirs.revise(revised)
-  steps: List<List<Text>> = [
-    ["Boards", "Edit A"],
-    ["FIRE: Planned", "Edit"],
-    ["More for this panel", "Rename panel"],
-  ]
   tab = open_with(small_cockpit(), address: "/panels")
-  for step in steps[form] { tab.click(step) }
+  for step in steps { tab.click(step) }
   tab.type("Name", "NEW")
   save_from_other_tab(tab, theirs, is_heard: is_heard)
   tab.click("Save")
 
   // It's refused just if both changed the same board or control.
-  is_refused = (form, change) is (0, 0 | 1) | (1, 2 | 3)
+  is_refused = (form, change) is (:of_board, :board_limit | :board_pins)
+    | (:of_lamp, :lamp_current | :lamp_kind)
+  var expected = copy theirs.parts
   match form {
     _ if is_refused => {}
-    0 => revised.boards[0].name = "NEW"
-    1 => revised.panels[0].controls[3].name = "NEW"
-    else => revised.panels[0].name = "NEW"
+    :of_board => expected.boards[0].name = "NEW"
+    :of_lamp => expected.panels[0].controls[3].name = "NEW"
+    :of_panel => expected.panels[0].name = "NEW"
   }
 
-  expect saved_in(tab).parts == revised and tab.is_visible("Save") == is_refused
+  expect saved_in(tab).parts == expected and tab.is_visible("Save") == is_refused
 }
 
 test "saved text that can't be read is reported" {
@@ -87,12 +95,14 @@ test "saved text that can't be read is reported" {
   )
 }
 
+type NumberField = lamp_limit | pin_count | current | positions
+
 test "every field for a number takes its limits, and refuses what's outside them" {
-  (steps, field, lowest, highest): (List<Text>, Text, Int, Int) = match each(0..4) {
-    0 => (["Boards", "Edit A"], "Lamp limit in mA", 0, 100_000)
-    1 => (["Boards", "Edit A"], "Pins on connector 1", 1, 64)
-    2 => (["FIRE: Planned", "Edit"], "Current in mA", 1, 5000)
-    else => (["FIRE: Planned", "Edit", "Rotary selector"], "Positions", 2, 24)
+  (steps, field, lowest, highest): (List<Text>, Text, Int, Int) = match each(NumberField.all) {
+    :lamp_limit => (["Boards", "Edit A"], "Lamp limit in mA", 0, 100_000)
+    :pin_count => (["Boards", "Edit A"], "Pins on connector 1", 1, 64)
+    :current => (["FIRE: Planned", "Edit"], "Current in mA", 1, 5000)
+    :positions => (["FIRE: Planned", "Edit", "Rotary selector"], "Positions", 2, 24)
   }
 
   tab = open_with(small_cockpit(), address: "/panels")

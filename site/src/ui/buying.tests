@@ -8,7 +8,7 @@ import ../rules/cockpit { Cockpit }
 import ../rules/connections { Connection }
 import ../rules/parts { Parts }
 import ../rules/samples {
-  board, cockpit_of, control, lamp, lamps, lead_of, pin, pins, toggles, wire,
+  board, cockpit_of, control, lamp, lamps, lead_of, pin, pins, revised, toggles, wire,
 }
 import ./pages {
   choose_file, find_boards, open_plans, open_with, save_from_other_tab, saved_in, set_terms,
@@ -131,9 +131,7 @@ test "each control that an order leaves out is named, with the first reason that
   )
   it.rewire(List.filled_by(4, at => wire(it, "MODE", :direct(pin(1, at + 1)), index: at)))
   it.solder(it.parts.leads())
-  var revised = copy it.parts
-  revised.panels[3].controls[0].positions = 6
-  it.revise(revised)
+  it = revised(it, parts => parts.panels[3].controls[0].positions = 6)
 
   tab = open_with(it, address: "/boards")
   set_terms(tab, "Firefly 64", "30", cap: "1")
@@ -201,14 +199,15 @@ test "an earlier file of the example has the starting designs, and needs no boar
   expect totals(tab)[..2] == ["171 of 171", "33 of 204"]
 }
 
+type TheirChange = new_price | new_control
+
 test "no order is offered or used for a cockpit that another tab has changed" {
   (is_searching, is_heard) = (each(true, false), each(true, false))
   var theirs = switch_and_lamp()
-  theirs.change_prices(:set_terms(theirs.price_list().designs[1], 16, none))
-  if each(true, false) {
-    var revised = copy theirs.parts
-    revised.add_control(revised.panels[0].id, control("HORN", :button))
-    theirs = Cockpit(revised)
+  match each(TheirChange.all) {
+    :new_price => theirs.change_prices(:set_terms(theirs.price_list().designs[1], 16, none))
+    :new_control => theirs =
+      revised(theirs, parts => parts.add_control(parts.panels[0].id, control("HORN", :button)))
   }
 
   tab = open_with(switch_and_lamp(), address: "/boards")

@@ -4,7 +4,7 @@ import ../rules/boards { Board, Connector }
 import ../rules/cockpit { Cockpit }
 import ../rules/controls { Control, Panel }
 import ../rules/parts { Parts }
-import ../rules/samples { board, pins }
+import ../rules/samples { board, pins, revised }
 import ./pages { open_with, save_from_other_tab, saved_in, show_panel, small_cockpit }
 
 with test_tabs
@@ -25,11 +25,10 @@ table Use      | part: Str | accept: Str {
 type Upset = removed | renamed | swapped | unrelated
 
 fn start() -> Cockpit {
-  var it = small_cockpit(), revised = copy it.parts
-  revised.add_panel("P3")
-  revised.add_board(board("B", List.filled(3, pins(4, [:input, :scan]))))
-  it.revise(revised)
-  it
+  revised(small_cockpit(), parts => {
+    parts.add_panel("P3")
+    parts.add_board(board("B", List.filled(3, pins(4, [:input, :scan]))))
+  })
 }
 
 fn fill_in(use: Use) -> BrowserTab {
@@ -81,9 +80,7 @@ fn upset(use: Use, how: Upset) -> Cockpit {
     :unrelated => changes[fellow] = "Other"
   }
 
-  var theirs = start()
-  theirs.revise(renamed(theirs.parts, changes))
-  theirs
+  revised(start(), parts => parts = renamed(parts, changes))
 }
 
 test "a form acts on the part that was chosen, or names it and changes nothing" {

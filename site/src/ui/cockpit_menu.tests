@@ -1,7 +1,7 @@
 import test_tabs { css }
 import ../rules/boards { Ability }
 import ../rules/random_cockpits { hand_wired }
-import ../rules/samples { board, cockpit_of, lead_of, pin, pins, wire }
+import ../rules/samples { board, cockpit_of, lead_of, pin, pins, revised, wire }
 import ./pages { choose_file, open_with, saved_in, small_cockpit, totals }
 
 with test_tabs
@@ -41,9 +41,7 @@ test "nothing is replaced by a file that breaks a rule, or after Cancel" {
 test "undoing a replacement asks if the same pins stay soldered, but to another control" {
   var toggle = small_cockpit()
   toggle.rewire([wire(toggle, "S1", :direct(pin(1, 1)))])
-  var button = copy toggle, revised = copy toggle.parts
-  revised.panels[0].controls[0].kind = :button
-  button.revise(revised)
+  var button = revised(toggle, parts => parts.panels[0].controls[0].kind = :button)
   toggle.solder([lead_of(toggle, "S1")])
   button.solder([lead_of(toggle, "S1")])
 

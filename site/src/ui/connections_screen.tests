@@ -1,7 +1,7 @@
-import random
+import random { Rng }
 import test_tabs { BrowserTab, css, in_row, open_tab, role, wait }
 import ../catalog/example
-import ../rules/samples { board, cockpit_of, lead_of, pin, pins, toggles, wire }
+import ../rules/samples { board, cockpit_of, lead_of, pin, pins, revised, toggles, wire }
 import ./pages { open_plans, open_with, save_from_other_tab, saved_in, small_cockpit }
 
 with test_tabs
@@ -91,9 +91,8 @@ test "Shift ticks a run of lines, and the heading's box is there on a phone too"
 test "a Mark button says which ticks it couldn't act on, even before another tab's change is heard" {
   tab = open_with(small_cockpit(), address: "/connections")
   for name in ["S1", "S2", "FIRE", "TRIM up"] { tab.click("Select {name}") }
-  var theirs = small_cockpit(), revised = copy theirs.parts
-  revised.remove_control(lead_of(theirs, "S2").control)
-  theirs.revise(revised)
+  removed = lead_of(small_cockpit(), "S2").control
+  var theirs = revised(small_cockpit(), parts => parts.remove_control(removed))
   moved = wire(theirs, "FIRE", :direct(pin(1, 7)))
   theirs.rewire_control(moved.lead.control, [moved], false)
   save_from_other_tab(tab, theirs, is_heard: false)
@@ -116,18 +115,22 @@ test "ticks are kept if their marks are refused" {
 
 type Step = tick | heading | search | filter | sort | clear | leave | other_tab | mark
 
+type LineChange = lamp_at_pin_6 | lamp_at_pin_7 | lamp_unwired | mark_flipped
+
 // In another tab, FIRE gets another pin or none, or S1's mark changes.
-fn change_a_line(tab: BrowserTab, how: Int, is_heard: Bool) {
+fn change_a_line(tab: BrowserTab, edit rng: Rng, is_heard: Bool) {
   var theirs = saved_in(tab)
   (lamp, switch) = (lead_of(theirs, "FIRE"), lead_of(theirs, "S1"))
-  if how < 3 {
-    theirs.unsolder([lamp])
-    moved = [wire(theirs, "FIRE", :direct(pin(1, 6 + how)))].list()
-    theirs.rewire_control(lamp.control, if how == 2 { [] } else { moved }, false)
-  } else if theirs.connection(switch)?.is_soldered == true {
-    theirs.unsolder([switch])
-  } else {
-    theirs.solder([switch])
+  change = LineChange.all[rng.below(LineChange.all.size)]
+  if change != :mark_flipped { theirs.unsolder([lamp]) }
+  match change {
+    :lamp_at_pin_6 =>
+      theirs.rewire_control(lamp.control, [wire(theirs, "FIRE", :direct(pin(1, 6)))], false)
+    :lamp_at_pin_7 =>
+      theirs.rewire_control(lamp.control, [wire(theirs, "FIRE", :direct(pin(1, 7)))], false)
+    :lamp_unwired => theirs.rewire_control(lamp.control, [], false)
+    :mark_flipped if theirs.connection(switch)?.is_soldered == true => theirs.unsolder([switch])
+    :mark_flipped => theirs.solder([switch])
   }
 
   save_from_other_tab(tab, theirs, is_heard: is_heard)
@@ -173,10 +176,10 @@ test "whatever is done between a tick and a Mark button, it acts on that line or
         for screen in ["Labels", "Connections"] { tab.click(role(:link, screen)) }
         ticked.clear()
       }
-      :other_tab => change_a_line(tab, rng.below(4), true)
+      :other_tab => change_a_line(tab, edit rng, true)
       :mark => if not ticked.is_empty() {
         (said, is_soldered) = (tally(tab), rng.below(3) > 0)
-        if rng.below(2) == 0 { change_a_line(tab, rng.below(4), false) }
+        if rng.below(2) == 0 { change_a_line(tab, edit rng, false) }
         var expected = saved_in(tab)
         same = connection_table.lines(expected).filter(line => ticked.has(line))
         leads = same.map(line => line.lead)
@@ -244,27 +247,29 @@ test "a line that a repack moves after it's ticked isn't locked at its new pin" 
   expect tab.is_visible("1 line has changed since it was ticked, so it was left alone.")
 }
 
+// What another tab does to S1, or in the last case to S2.
+type TheirChange = other_column | other_row | wired_direct | other_board | renamed | s2_renamed
+
 test "a tick marks or unlocks only the connection that was ticked, whatever happens meanwhile" {
   set_time_limit(2m)
-  (was_soldered, change) = (each(false, true), each(0..6))
+  (was_soldered, change) = (each(false, true), each(TheirChange.all))
   var it = small_cockpit()
   if was_soldered { it.solder(it.parts.leads()) }
   tab = open_with(it, address: "/connections")
   for name in ["S1", "FUEL"] { tab.click(in_row(name, role(:checkbox))) }
 
-  // Another tab changes S1, except in the last case.
-  it = small_cockpit()
-  var revised = copy it.parts
-  revised.add_board(board("B", [pins(8, [:input, :scan])]))
-  if change == 4 { revised.panels[0].controls[0].name = "HORN" }
-  if change == 5 { revised.panels[0].controls[1].name = "HORN" }
-  it.revise(revised)
+  it = revised(small_cockpit(), parts => {
+    parts.add_board(board("B", [pins(8, [:input, :scan])]))
+    if change == :renamed { parts.panels[0].controls[0].name = "HORN" }
+    if change == :s2_renamed { parts.panels[0].controls[1].name = "HORN" }
+  })
+
   moved = match change {
-    0 => wire(it, "S1", :grid(pin(1, 1), pin(1, 5)))
-    1 => wire(it, "S1", :grid(pin(1, 2), pin(1, 3)))
-    2 => wire(it, "S1", :direct(pin(1, 3)))
-    3 => wire(it, "S1", :grid(pin(1, 1), pin(1, 3)), on_board: 1)
-    else => it.connections[0]
+    :other_column => wire(it, "S1", :grid(pin(1, 1), pin(1, 5)))
+    :other_row => wire(it, "S1", :grid(pin(1, 2), pin(1, 3)))
+    :wired_direct => wire(it, "S1", :direct(pin(1, 3)))
+    :other_board => wire(it, "S1", :grid(pin(1, 1), pin(1, 3)), on_board: 1)
+    :renamed | :s2_renamed => it.connections[0]
   }
 
   it.rewire_control(moved.lead.control, [moved], false)
@@ -274,13 +279,14 @@ test "a tick marks or unlocks only the connection that was ticked, whatever happ
 
   marked = saved_in(tab).connections.filter(made => made.is_soldered != was_soldered)
   expect Set.of(marked.map(made => made.lead))
-    == Set.of([lead_of(it, "FUEL")].list() + if change == 5 { [moved.lead] } else { [] })
+    == Set.of([lead_of(it, "FUEL")].list() + if change == :s2_renamed { [moved.lead] } else { [] })
 }
 
 test "a long name for a connector doesn't hide the pin's number" {
-  var it = small_cockpit(), revised = copy it.parts
-  revised.boards[0].connectors[0].name = "Upper left ribbon header"
-  it.revise(revised)
+  it = revised(
+    small_cockpit(),
+    parts => parts.boards[0].connectors[0].name = "Upper left ribbon header",
+  )
   tab = open_with(it, address: "/connections")
   expect tab.is_visible("Upper left ribbon header.3")
   expect not tab.overflows_horizontally(css("td:has(.pin-name)"))
@@ -289,11 +295,12 @@ test "a long name for a connector doesn't hide the pin's number" {
 test "no cell is cut off, however long the names" {
   set_time_limit(2m)
   long = each("Captain side console main board", "W".repeat(32))
-  var it = small_cockpit(), revised = copy it.parts
-  (revised.panels[0].name, revised.panels[0].controls[4].name) = (long, long)
-  (revised.boards[0].name, revised.boards[0].connectors[0].name) = (long, long)
-  revised.panels[0].controls[3].kind = :dimmed_lamp
-  it.revise(revised)
+  it = revised(small_cockpit(), parts => {
+    (parts.panels[0].name, parts.panels[0].controls[4].name) = (long, long)
+    (parts.boards[0].name, parts.boards[0].connectors[0].name) = (long, long)
+    parts.panels[0].controls[3].kind = :dimmed_lamp
+  })
+
   tab = open_with(it, address: "/connections")
   for width in [1280, 800, 360] {
     tab.resize(width, 900)

@@ -5,7 +5,7 @@ import ../catalog/example
 import ../rules/boards { ConnectorId }
 import ../rules/cockpit { Cockpit }
 import ../rules/parts { Parts }
-import ../rules/samples { board, cockpit_of, lamps, pins }
+import ../rules/samples { board, cockpit_of, lamps, pins, revised }
 import ./pages { choose_file, open_with, saved_in, show_panel, totals }
 
 with test_tabs
@@ -39,8 +39,7 @@ test "with no id left, adding a part is refused with a reason, and the rest stil
 }
 
 test "with no id left, an order is shown, and using it is refused with a reason" {
-  var it = cockpit_of([lamps(70, 10)], [])
-  it.revise(Parts { ..it.parts, next_id: Int.max_value() })
+  it = revised(cockpit_of([lamps(70, 10)], []), parts => parts.next_id = Int.max_value())
   tab = open_with(it, address: "/boards")
   tab.click("Find boards to buy")
   wait(100ms)

@@ -1,6 +1,6 @@
 import test_tabs { BrowserTab, css, in_row, open_tab, role, wait }
 import ../catalog/example
-import ../rules/samples { cockpit_of, control, lead_of, move_of, toggles }
+import ../rules/samples { cockpit_of, control, lead_of, move_of, revised, toggles }
 import ./pages {
   add_panel, open_with, save_from_other_tab, saved_in, show_panel, small_cockpit, totals,
 }
@@ -232,40 +232,44 @@ test "sorting the form's list moves nothing, and doesn't change the order of a m
   expect mounted_on(tab, "P2") == ["S1", "S3"]
 }
 
+// What another tab does once S1, S2, S3 and FIRE have been ticked.
+type TheirChange =
+  | fire_edited
+  | fire_removed
+  | fire_soldered
+  | fire_unwired
+  | all_moved
+  | panel_removed
+  | unticked_renamed
+  | control_added
+
 test "a move is refused if another tab has touched a ticked control, and keeps any other change" {
   set_time_limit(2m)
-  (change, is_heard) = (each(0..8), each(true, false))
-  var theirs = small_cockpit(), revised = copy theirs.parts
+  (change, is_heard) = (each(TheirChange.all), each(true, false))
+  var theirs = small_cockpit()
+  (wired, fire) = (["S1", "S2", "S3", "FIRE"], lead_of(theirs, "FIRE"))
   match change {
-    0 => revised.panels[0].controls[3].milliamps = 30
-    1 => revised.remove_control(lead_of(theirs, "FIRE").control)
-    2 => revised.panels[0].controls[4].name = "PITCH"
-    3 => revised.add_control(revised.panels[1].id, control("HORN", :button))
-    else => {}
-  }
-
-  theirs.revise(revised)
-  wired = ["S1", "S2", "S3", "FIRE"]
-  match change {
-    4 => theirs.move_controls(move_of(theirs, wired, "P2"))
-    5 => theirs.solder([lead_of(theirs, "FIRE")])
-    6 => theirs.rewire_control(lead_of(theirs, "FIRE").control, [], false)
-    7 => {
-      revised.remove_panel(revised.panels[0].id)
-      theirs.revise(revised)
-    }
-    else => {}
+    :fire_edited => theirs = revised(theirs, parts => parts.panels[0].controls[3].milliamps = 30)
+    :fire_removed => theirs = revised(theirs, parts => parts.remove_control(fire.control))
+    :fire_soldered => theirs.solder([fire])
+    :fire_unwired => theirs.rewire_control(fire.control, [], false)
+    :all_moved => theirs.move_controls(move_of(theirs, wired, "P2"))
+    :panel_removed => theirs = revised(theirs, parts => parts.remove_panel(fire.panel))
+    :unticked_renamed =>
+      theirs = revised(theirs, parts => parts.panels[0].controls[4].name = "PITCH")
+    :control_added => theirs =
+      revised(theirs, parts => parts.add_control(parts.panels[1].id, control("HORN", :button)))
   }
 
   tab = open_with(small_cockpit(), address: "/panels")
   prepare(tab, "P1", wired, "P2")
   save_from_other_tab(tab, theirs, is_heard: is_heard)
   tab.click("Move")
-  if change is 2 | 3 {
+  if change is :unticked_renamed | :control_added {
     theirs.move_controls(move_of(theirs, wired, "P2"))
     expect not tab.is_visible("Move")
   } else {
-    name = if change is 4 | 7 { "S1" } else { "FIRE" }
+    name = if change is :all_moved | :panel_removed { "S1" } else { "FIRE" }
     expect tab.texts(css("dialog .alert")) == [
       "“{name}” was changed, moved or removed in another tab. Untick it, or cancel and start again.",
     ]

@@ -1,6 +1,5 @@
 import test_tabs { BrowserTab, css, open_tab, role }
-import ../rules/parts { Parts }
-import ../rules/samples { board, cockpit_of, control, lead_of, pin, pins, wire }
+import ../rules/samples { board, cockpit_of, control, lead_of, pin, pins, revised, wire }
 import ./pages { open_with, save_from_other_tab, saved_in, show_panel, small_cockpit }
 
 with test_tabs
@@ -74,9 +73,11 @@ test "a choice that's lost is named before another tab's change to the control" 
   tab = open_with(small_cockpit(), address: "/panels")
   tab.click("FIRE: Planned")
   tab.click("Choose pins")
-  var theirs = small_cockpit(), revised = copy theirs.parts
-  (revised.boards[0].name, revised.panels[0].controls[3].milliamps) = ("Z", 30)
-  theirs.revise(revised)
+  theirs = revised(small_cockpit(), parts => {
+    parts.boards[0].name = "Z"
+    parts.panels[0].controls[3].milliamps = 30
+  })
+
   save_from_other_tab(tab, theirs)
   tab.click("Save")
   expect tab.texts(role(:alert))
@@ -195,10 +196,11 @@ test "a board or a row that solder locks can be chosen again once it's renamed" 
   tab.click("Choose pins")
   tab.type("Column for TRIM down", "J1.7 · free")
 
-  var revised = copy it.parts
   is_board = each(true, false)
-  if is_board { revised.boards[0].name = "Z" } else { revised.boards[0].connectors[0].name = "X" }
-  it.revise(revised)
+  it = revised(it, parts => {
+    if is_board { parts.boards[0].name = "Z" } else { parts.boards[0].connectors[0].name = "X" }
+  })
+
   save_from_other_tab(tab, it)
   tab.click("Save")
   expect saved_in(tab) == it
@@ -215,8 +217,7 @@ test "the form stays open, and names the board, when the last one is removed" {
   tab = open_with(small_cockpit(), address: "/panels")
   tab.click("S1: Planned")
   tab.click("Choose pins")
-  var theirs = small_cockpit()
-  theirs.revise(Parts { ..theirs.parts, boards: [] })
+  var theirs = revised(small_cockpit(), parts => parts.boards = [])
   save_from_other_tab(tab, theirs)
   expect tab.texts(css("dialog option:checked"))[0] == "A (removed)"
   tab.click("Save")
@@ -225,9 +226,7 @@ test "the form stays open, and names the board, when the last one is removed" {
       == ["The board “A” was removed or renamed in another tab. Choose again, or cancel."]
 
   // The control has lost its pins with that board, which doesn't stop it from getting others.
-  var revised = copy theirs.parts
-  revised.add_board(board("B", [pins(2, [:input])]))
-  theirs.revise(revised)
+  theirs = revised(theirs, parts => parts.add_board(board("B", [pins(2, [:input])])))
   save_from_other_tab(tab, theirs)
   tab.type("Board", "B")
   tab.type("Pin for S1", "J1.2 · free")

@@ -3,7 +3,9 @@ import test_tabs { css, open_tab, role, wait }
 import ../planner/obstacles { Obstacle }
 import ../planner/proposals { Proposals }
 import ../rules/cockpit { Cockpit }
-import ../rules/samples { board, cockpit_of, control, lamp, lead_of, pin, pins, toggles, wire }
+import ../rules/samples {
+  board, cockpit_of, control, lamp, lead_of, pin, pins, revised, toggles, wire,
+}
 import ./pages {
   find_boards, open_plans, open_with, plan, save_from_other_tab, saved_in, show_panel, totals,
 }
@@ -99,16 +101,16 @@ test "a wire that another tab solders while the plans are showing isn't moved" {
   expect saved_in(tab).soldered() == it.soldered() and totals(tab)[5] == "2 of 2"
 }
 
+type TheirChange = new_mark | new_pin | new_control
+
 test "no plan is offered or made for a cockpit that another tab has changed" {
   (is_searching, is_heard) = (each(true, false), each(true, false))
-  var theirs = spread_out(), revised = copy theirs.parts
-  match each(0..3) {
-    0 => theirs.solder([lead_of(theirs, "S1")])
-    1 => theirs.rewire([wire(theirs, "S1", :direct(pin(1, 1)))])
-    else => {
-      revised.add_control(revised.panels[0].id, control("HORN", :button))
-      theirs.revise(revised)
-    }
+  var theirs = spread_out()
+  match each(TheirChange.all) {
+    :new_mark => theirs.solder([lead_of(theirs, "S1")])
+    :new_pin => theirs.rewire([wire(theirs, "S1", :direct(pin(1, 1)))])
+    :new_control => theirs =
+      revised(theirs, parts => parts.add_control(parts.panels[0].id, control("HORN", :button)))
   }
 
   tab = open_with(spread_out(), address: "/labels")

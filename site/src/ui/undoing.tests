@@ -132,15 +132,15 @@ fn mark(tab: BrowserTab, step: Step) -> Bool {
   true
 }
 
+type Question = of_undo | of_redo | of_replacing
+
 test "no yes loses a mark that another tab made after the question was asked" {
   set_time_limit(2m)
-  (asking, accept): (List<Text>, Text) = match each(0..3) {
-    0 => (["Mark all soldered", "Undo"], yes)
-    1 => (
-      ["Mark all soldered", "More for this panel", "Mark all not soldered", "Undo", "Redo"],
-      yes,
-    )
-    else => (["Cockpit", "More for this cockpit", "Start an empty cockpit"], "Replace")
+  (asking, accept): (List<Text>, Text) = match each(Question.all) {
+    :of_undo => (["Mark all soldered", "Undo"], yes)
+    :of_redo =>
+      (["Mark all soldered", "More for this panel", "Mark all not soldered", "Undo", "Redo"], yes)
+    :of_replacing => (["Cockpit", "More for this cockpit", "Start an empty cockpit"], "Replace")
   }
 
   tab = open_with(small_cockpit(), address: "/panels")

@@ -3,6 +3,7 @@ import random
 import test_tabs { BrowserTab, css, open_tab, role, wait }
 import ../catalog/example
 import ../rules/cockpit { Cockpit }
+import ../rules/samples { revised }
 import ./pages {
   add_panel, open_with, save_from_other_tab, saved_in, show_panel, small_cockpit, totals,
 }
@@ -125,9 +126,7 @@ test "whatever happens, what a tab shows is saved, or it says that it isn't and 
         tab.set_storage_full(is_full)
       }
       :other_tab | :unheard => {
-        var theirs = small_cockpit(), revised = copy theirs.parts
-        revised.add_panel("Theirs {turn}")
-        theirs.revise(revised)
+        theirs = revised(small_cockpit(), parts => parts.add_panel("Theirs {turn}"))
         save_from_other_tab(tab, theirs, is_heard: step == :other_tab)
         add_panel(tab, "Mine {turn}")
         expect panels_kept(tab)?.has("Theirs {turn}") == true
