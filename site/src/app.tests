@@ -1,12 +1,10 @@
-import test_tabs { css, open_blank_tab, open_tab, role }
+import test_tabs { css, open_tab, role }
 import ./rules/cockpit { Cockpit }
 import ./rules/parts { Parts }
 import ./rules/samples { control, revised }
-import ./ui/pages { open_with, plan, save_from_other_tab, saved_in, small_cockpit, totals }
+import ./ui/pages { open_with, plan, save_from_other_tab, saved_in, screens, small_cockpit, totals }
 
 with test_tabs
-
-const screens = ["Cockpit", "Panels", "Boards", "Connections", "Labels"]
 
 test "a first visit shows the example, whose new panel is planned without moving anything" {
   set_time_limit(2m)
@@ -84,15 +82,6 @@ test "no form undoes a change that another tab made while it was open" {
   }
 
   expect saved_in(tab).parts == expected and tab.is_visible("Save") == is_refused
-}
-
-test "saved text that can't be read is reported" {
-  tab = open_blank_tab()
-  tab.store(:local, "cockpit", "oops")
-  tab.visit("/labels")
-  expect tab.is_visible(
-    "The cockpit that was saved in this browser can't be read, so this is the example."
-  )
 }
 
 type NumberField = lamp_limit | pin_count | current | positions

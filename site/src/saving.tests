@@ -1,7 +1,7 @@
 import json
 import test_tabs { BrowserTab, css, open_blank_tab, open_tab }
 import ./rules/samples { lead_of }
-import ./ui/pages { open_with, saved_in, small_cockpit }
+import ./ui/pages { for_now, open_with, saved_in, small_cockpit, warnings }
 
 with test_tabs
 
@@ -67,7 +67,7 @@ test "the earlier copy is kept while the browser won't store the new one" {
   tab.set_storage_full(true)
   tab.click("Mark all soldered")
   expect tab.is_visible("FIRE: Soldered") and tab.stored(:local, "cockpit") == first_version
-  expect tab.has_text(css("body"), "saved")
+  expect warnings(tab) == [for_now]
 
   // The next save includes the change that failed.
   tab.set_storage_full(false)

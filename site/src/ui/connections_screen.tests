@@ -2,11 +2,9 @@ import random { Rng }
 import test_tabs { BrowserTab, css, in_row, open_tab, role, wait }
 import ../catalog/example
 import ../rules/samples { board, cockpit_of, lead_of, pin, pins, revised, toggles, wire }
-import ./pages { open_plans, open_with, save_from_other_tab, saved_in, small_cockpit }
+import ./pages { open_plans, open_with, save_from_other_tab, saved_in, small_cockpit, tick_all }
 
 with test_tabs
-
-const heading_box = "Select all rows shown"
 
 fn search(tab: BrowserTab, words: Str) {
   tab.type("Search", words)
@@ -65,9 +63,9 @@ test "the heading's box takes only the lines that match, and clearing takes ever
   tab = open_tab("/connections")
   tab.click("Select NOSE")
   search(tab, "SWAP")
-  tab.click(heading_box)
+  tab.click(tick_all)
   expect tally(tab) == ["5 ticked, 1 hidden"]
-  tab.click(heading_box)
+  tab.click(tick_all)
   expect tally(tab) == ["1 ticked, 1 hidden"]
   search(tab, "")
   expect tab.is_checked("Select NOSE") and tally(tab) == ["1 ticked, 0 hidden"]
@@ -83,8 +81,8 @@ test "Shift ticks a run of lines, and the heading's box is there on a phone too"
   tab.key_down("shift")
   tab.click("Select S3")
   tab.key_up("shift")
-  expect tally(tab) == ["3 ticked, 0 hidden"] and not tab.is_checked(heading_box)
-  tab.click(heading_box)
+  expect tally(tab) == ["3 ticked, 0 hidden"] and not tab.is_checked(tick_all)
+  tab.click(tick_all)
   expect tally(tab) == ["7 ticked, 0 hidden"] and not tab.overflows_horizontally(css("html"))
 }
 
@@ -156,7 +154,7 @@ test "whatever is done between a tick and a Mark button, it acts on that line or
       }
       :heading => if not shown.is_empty() {
         were_ticked = ticked.size - hidden == shown.size
-        tab.click(heading_box)
+        tab.click(tick_all)
         ticked.retain(it => not shown.any(line => line.lead == it.lead))
         if not were_ticked { ticked.extend(shown) }
       }

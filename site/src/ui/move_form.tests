@@ -2,12 +2,10 @@ import test_tabs { BrowserTab, css, in_row, open_tab, role, wait }
 import ../catalog/example
 import ../rules/samples { cockpit_of, control, lead_of, move_of, revised, toggles }
 import ./pages {
-  add_panel, open_with, save_from_other_tab, saved_in, show_panel, small_cockpit, totals,
+  add_panel, open_with, save_from_other_tab, saved_in, show_panel, small_cockpit, tick_all, totals,
 }
 
 with test_tabs
-
-const tick_all = "Select all rows shown"
 
 fn open_form(tab: BrowserTab) {
   tab.click("More for this panel")

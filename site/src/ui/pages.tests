@@ -1,9 +1,21 @@
 // What the page tests share.
 import json
-import test_tabs { BrowserTab, css, open_blank_tab, wait }
+import test_tabs { BrowserTab, css, open_blank_tab, role, wait }
 import ../catalog/models { Model }
 import ../rules/cockpit { Cockpit }
 import ../rules/samples { board, cockpit_of, control, lamp, pin, pins, toggles, wire }
+
+pub const screens = ["Cockpit", "Panels", "Boards", "Connections", "Labels"]
+
+// The box in a table's heading.
+pub const tick_all = "Select all rows shown"
+
+// The two warnings that what's shown isn't saved.
+pub const for_now = "Your latest changes aren't saved in this browser. Save a file to keep them. The page tries again at your next change."
+
+pub const for_good = "Your latest changes aren't saved, and can't be, since another tab has saved meanwhile. Save a file and reload."
+
+pub fn warnings(tab: BrowserTab) -> List<Text> { tab.texts(css(".unsaved p")) }
 
 // Opens the page in a browser that has this cockpit saved. It's where the page's first version kept
 // it, since a test can't write to :unsent before the page is open.
@@ -30,13 +42,18 @@ pub fn choose_file(tab: BrowserTab, text: Str) {
   wait(100ms)
 }
 
-// These two are for the Panels screen.
+// These three are for the Panels screen.
 pub fn show_panel(tab: BrowserTab, panel: Str) { tab.click(css(".panel-list .title", text: panel)) }
 
 pub fn add_panel(tab: BrowserTab, name: Str) {
   tab.click("Add panel")
   tab.type("Name", name)
   tab.click("Add")
+}
+
+// Add panel stays open if it's refused.
+pub fn cancel_if_refused(tab: BrowserTab) {
+  if tab.is_visible(role(:button, "Add")) { tab.click("Cancel") }
 }
 
 pub fn open_plans(tab: BrowserTab) {

@@ -2,7 +2,7 @@ import json
 import random
 import test_tabs { BrowserTab, css, open_blank_tab, open_tab, role, wait }
 import ../catalog/example
-import ./pages { save_from_other_tab, small_cockpit }
+import ./pages { add_panel, cancel_if_refused, save_from_other_tab, small_cockpit }
 
 with test_tabs
 
@@ -22,23 +22,16 @@ fn offered(tab: BrowserTab) -> List<Text> {
   })
 }
 
-fn add_panel(tab: BrowserTab, name: Str) {
-  tab.click("Add panel")
-  tab.type("Name", name)
-  tab.click("Add")
-
-  // It's refused if there's no room to keep a text.
-  if tab.is_visible(role(:button, "Add")) { tab.click("Cancel") }
-}
-
 test "a text that can't be read is offered through edits and reloads, until it's discarded" {
   set_time_limit(2m)
   whole = json.encode(small_cockpit())
   cut = whole[..whole.size - 20]
   tab = open_blank_tab()
   tab.store(:local, "cockpit", cut)
-  tab.visit("/panels")
-  expect offered(tab) == [cut] and tab.is_visible(in_its_place)
+  for address in ["/labels", "/panels"] {
+    tab.visit(address)
+    expect offered(tab) == [cut] and tab.is_visible(in_its_place)
+  }
 
   add_panel(tab, "Overhead")
   expect tab.is_visible(set_aside) and not tab.is_visible(in_its_place)
@@ -93,6 +86,7 @@ test "whatever is done, each text is offered exactly until it's discarded" {
       :change_while_full => {
         tab.set_storage_full(true)
         add_panel(tab, "N{turn}")
+        cancel_if_refused(tab)
         tab.set_storage_full(false)
         tab.reload()
       }

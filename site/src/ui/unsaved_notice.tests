@@ -5,16 +5,11 @@ import ../catalog/example
 import ../rules/cockpit { Cockpit }
 import ../rules/samples { revised }
 import ./pages {
-  add_panel, open_with, save_from_other_tab, saved_in, show_panel, small_cockpit, totals,
+  add_panel, cancel_if_refused, for_good, for_now, open_with, save_from_other_tab, saved_in,
+  screens, show_panel, small_cockpit, totals, warnings,
 }
 
 with test_tabs
-
-const for_now = "Your latest changes aren't saved in this browser. Save a file to keep them. The page tries again at your next change."
-
-const for_good = "Your latest changes aren't saved, and can't be, since another tab has saved meanwhile. Save a file and reload."
-
-fn warnings(tab: BrowserTab) -> List<Text> { tab.texts(css(".unsaved p")) }
 
 fn solder_panel(tab: BrowserTab, name: Str) {
   show_panel(tab, name)
@@ -36,7 +31,7 @@ test "while saves are refused every screen warns of it, until one works and take
   tab = open_tab("/panels")
   tab.set_storage_full(true)
   for name in ["Throttles", "Breakers"] { solder_panel(tab, name) }
-  for screen in ["Cockpit", "Panels", "Boards", "Connections", "Labels"] {
+  for screen in screens {
     tab.click(role(:link, screen))
     tab.press("escape")
     expect warnings(tab) == [for_now] and tab.texts(css(".unsaved button")) == ["Save file"]
@@ -135,7 +130,7 @@ test "whatever happens, what a tab shows is saved, or it says that it isn't and 
       :reload => tab.reload()
     }
 
-    if tab.is_visible(role(:button, "Add")) { tab.click("Cancel") }
+    cancel_if_refused(tab)
     if panels_in(tab) != (panels_kept(tab) else in_example) {
       expect warnings(tab).size == 1 and rescued(tab).parts.panel_names() == panels_in(tab)
     }
