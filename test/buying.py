@@ -1,20 +1,15 @@
 #!/usr/bin/env -S python3 -B
 """Finds boards for large cockpits in Chromium. A page test can't time this, since its workers aren't real."""
-import os
 import random
-import tempfile
 import time
 
-from chromium import Browser, expect, serve, within_a_second
+from chromium import expect, run_in_browser
 from cockpits import unwired
+from searches import (
+    HAS_OFFERS, IS_SEARCHING, leave_within_a_second, search, search_without_a_network,
+    search_without_holding_up_the_page)
 
-missing = []
-URL = serve(os.environ["SITE"], is_missing=lambda path: any(part in path for part in missing))
 KINDS = ["toggle", "button", "three_way", "selector", "encoder", "push_encoder", "dial", "lamp", "dimmed_lamp"]
-IS_OPEN = "document.querySelector('dialog[open]') != null"
-IS_SEARCHING = "document.querySelector('dialog .spinner') != null"
-HAS_ORDERS = "document.querySelector('dialog .options') != null"
-STORED = "JSON.stringify(Object.entries(localStorage).filter(([key]) => key.includes('cockpit')))"
 USE = "Add the boards and use this plan: Leave the rest in place"
 
 
@@ -30,23 +25,22 @@ def scattered(panel_count, kinds, positions=range(2, 25), milliamps=range(1, 160
     return unwired(panels, [])
 
 
-def stop_searching(browser, name, close, after=0):
-    before = browser.run(STORED)
+def stop_searching(browser, how, after=0):
+    before = browser.all_stored()
     browser.click("Find boards to buy")
     browser.wait_for(IS_SEARCHING)
     time.sleep(after)
-    within_a_second(name, lambda: (close(), browser.wait_for(f"!({IS_OPEN})")))
+    leave_within_a_second(browser, how)
     time.sleep(1)
-    expect(browser.run(STORED) == before, True, f"Nothing was saved after {name}")
+    expect(browser.all_stored() == before, True, f"Nothing was saved after {how}")
 
 
 def twenty_panels_get_their_order_and_it_follows_another_tab(browser):
     panel = ["toggle"] * 16 + ["encoder"] + ["lamp"] * 4
     browser.store_as_earlier_page(unwired([named(panel + ["dimmed_lamp"])] * 10 + [named(panel)] * 10, []))
     browser.visit("/boards")
-    stop_searching(browser, "Escape", browser.press_escape)
-    browser.click("Find boards to buy")
-    browser.wait_for(HAS_ORDERS, seconds=60)
+    stop_searching(browser, "Escape")
+    search(browser, "Find boards to buy", seconds=60)
     expect("|".join(browser.texts("dialog td")), "Wren 24|20|15|300|Firefly 64|5|30|150|Total|25||450", "The order")
     expect(browser.texts("dialog dd")[0], "430 → 0", "The controls without pins")
     browser.run(f"""window.hasSearched = false
@@ -61,10 +55,10 @@ def twenty_panels_get_their_order_and_it_follows_another_tab(browser):
     browser.call("Input.insertText", text="16")
     browser.click("Save")
     browser.switch_to(first)
-    browser.wait_for(f"hasSearched && {HAS_ORDERS}", seconds=60)
+    browser.wait_for(f"hasSearched && {HAS_OFFERS}", seconds=60)
     expect("|".join(browser.texts("dialog td")), "Wren 24|20|16|320|Firefly 64|5|30|150|Total|25||470", "The new order")
     browser.click(USE)
-    browser.wait_for(f"!({IS_OPEN})")
+    browser.wait_until_closed()
     names = [f"Wren 24 #{at}" for at in range(1, 21)] + [f"Firefly 64 #{at}" for at in range(1, 6)]
     expect(browser.texts(".board h2"), names, "The boards")
 
@@ -72,8 +66,8 @@ def twenty_panels_get_their_order_and_it_follows_another_tab(browser):
 def a_long_search_can_be_left(browser):
     browser.store_as_earlier_page(scattered(200, ["lamp", "selector"]))
     browser.visit("/boards")
-    stop_searching(browser, "Escape", browser.press_escape, after=0.5)
-    stop_searching(browser, "Close", lambda: browser.click("Close"), after=0.5)
+    stop_searching(browser, "Escape", after=0.5)
+    stop_searching(browser, "Close", after=0.5)
 
 
 def any_shape_takes_under_a_minute_and_never_holds_up_the_page(browser):
@@ -85,40 +79,18 @@ def any_shape_takes_under_a_minute_and_never_holds_up_the_page(browser):
     ]:
         browser.store_as_earlier_page(text)
         browser.visit("/boards")
-        browser.run("""window.longest = 0; let last = performance.now()
-        setInterval(() => { longest = Math.max(longest, performance.now() - last); last = performance.now() }, 10)""")
-        browser.click("Find boards to buy")
-        browser.wait_for(HAS_ORDERS, seconds=60)
-        time.sleep(0.1)
-        longest = browser.run("longest")
-        expect(longest < 1000, True, f"With {shape}, the page was held up for {longest:.0f} ms. Under a second")
+        search_without_holding_up_the_page(browser, "Find boards to buy", 60, shape)
         expect(browser.texts("dialog dd")[0], "450 → 0", f"With {shape}, the controls without pins")
 
 
 def it_searches_without_a_network_once_it_has_loaded(browser):
-    browser.call("Network.enable")
-    browser.call("Network.setCacheDisabled", cacheDisabled=True)
     browser.store_as_earlier_page(unwired([named(["toggle"])], []))
-    missing[:] = ["worker"]
-    browser.visit("/boards")
-    browser.click("Find boards to buy")
-    browser.wait_for("document.querySelector('dialog .alert')?.textContent.includes('be loaded')")
-    missing.clear()
-
-    browser.visit("/boards")
-    time.sleep(2)
-    missing[:] = ["/"]
-    browser.click("Find boards to buy")
-    browser.wait_for(HAS_ORDERS)
-    missing.clear()
+    search_without_a_network(browser, "/boards", "Find boards to buy")
 
 
-for check in [
+run_in_browser(
     twenty_panels_get_their_order_and_it_follows_another_tab,
     a_long_search_can_be_left,
     any_shape_takes_under_a_minute_and_never_holds_up_the_page,
     it_searches_without_a_network_once_it_has_loaded,
-]:
-    with tempfile.TemporaryDirectory(ignore_cleanup_errors=True) as folder:
-        with Browser(folder, URL) as opened:
-            check(opened)
+)

@@ -1,6 +1,7 @@
 """Drives the built page in a real Chromium, for what a page test can't show: a browser that's
 killed, and how long the page is held up. It isn't a test itself."""
 import fcntl
+import functools
 import http.server
 import json
 import os
@@ -9,36 +10,59 @@ import shutil
 import signal
 import subprocess
 import sys
+import tempfile
 import threading
 import time
 
 
-def serve(folder, is_missing=lambda path: False):
-    """Serves a built site on the loopback address until the script ends, and returns its URL."""
+class Site:
+    """Serves the built site on the loopback address until the script ends. A path that has any of
+    the texts in `missing` isn't found."""
 
-    class Handler(http.server.SimpleHTTPRequestHandler):
-        def __init__(self, *args):
-            super().__init__(*args, directory=folder)
+    def __init__(self):
+        site, self.missing = self, []
 
-        def do_GET(self):
-            if is_missing(self.path):
-                return self.send_error(404)
-            if self.path == "/blank":
-                self.send_response(200)
-                self.send_header("content-type", "text/html")
-                self.end_headers()
-                return
-            if not self.path.startswith("/assets/"):
-                self.path = "/index.html"
-            super().do_GET()
+        class Handler(http.server.SimpleHTTPRequestHandler):
+            def __init__(self, *args):
+                super().__init__(*args, directory=os.environ["SITE"])
 
-        def log_message(self, *_):
-            pass
+            def do_GET(self):
+                if any(part in self.path for part in site.missing):
+                    return self.send_error(404)
+                if self.path == "/blank":
+                    self.send_response(200)
+                    self.send_header("content-type", "text/html")
+                    self.end_headers()
+                    return
+                if not self.path.startswith("/assets/"):
+                    self.path = "/index.html"
+                super().do_GET()
 
-    server = http.server.ThreadingHTTPServer(("127.0.0.1", int(os.environ.get("PORT", 0))), Handler)
-    server.handle_error = lambda *_: None  # A killed browser drops its connections.
-    threading.Thread(target=server.serve_forever, daemon=True).start()
-    return f"http://127.0.0.1:{server.server_port}"
+            def log_message(self, *_):
+                pass
+
+        server = http.server.ThreadingHTTPServer(("127.0.0.1", int(os.environ.get("PORT", 0))), Handler)
+        server.handle_error = lambda *_: None  # A killed browser drops its connections.
+        threading.Thread(target=server.serve_forever, daemon=True).start()
+        self.url = f"http://127.0.0.1:{server.server_port}"
+
+
+def run_with_launcher(*checks):
+    """Gives each check a function that launches a browser, always on a profile of that check's own."""
+    site = Site()
+    for check in checks:
+        with tempfile.TemporaryDirectory(ignore_cleanup_errors=True) as profile:
+            check(lambda: Browser(profile, site))
+
+
+def run_in_browser(*checks):
+    """Gives each check a new browser."""
+
+    def in_browser(check, launch):
+        with launch() as browser:
+            check(browser)
+
+    run_with_launcher(*(functools.partial(in_browser, check) for check in checks))
 
 
 def expect(actual, wanted, what):
@@ -56,11 +80,11 @@ def within_a_second(what, steps):
 class Browser:
     """One tab at a time, in a browser that keeps its storage in the folder `profile`."""
 
-    def __init__(self, profile, url):
+    def __init__(self, profile, site):
         program = os.environ.get("CHROME_PATH") or os.environ.get("CHROME") or shutil.which("chromium")
         if not program:
             sys.exit("Chromium wasn't found. Put it on PATH, or set CHROME_PATH.")
-        self.url, self.unread, self.last_id, self.session = url, b"", 0, None
+        self.site, self.unread, self.last_id, self.session = site, b"", 0, None
         (commands, self.commands), (self.replies, replies) = os.pipe(), os.pipe()
 
         # Chromium reads its commands from descriptor 3, and replies on 4.
@@ -144,13 +168,33 @@ class Browser:
         return value
 
     def visit(self, address):
-        self.call("Page.navigate", url=self.url + address)
+        self.call("Page.navigate", url=self.site.url + address)
         self.wait_for("document.querySelector('main') != null || location.pathname == '/blank'")
 
     def store_as_earlier_page(self, text):
         """Saves a cockpit where the first version of the page kept it."""
         self.visit("/blank")
         self.run(f"localStorage.setItem('cockpit', {json.dumps(text)})")
+
+    def saved_text(self):
+        return self.run("Object.entries(localStorage).find(([key]) => key.endsWith('cockpit'))[1]")
+
+    def all_stored(self):
+        """Everything that the page has stored, to compare with what it has later."""
+        return self.run("JSON.stringify(Object.entries(localStorage).filter(([key]) => key.includes('cockpit')))")
+
+    def fill_storage(self, leaving=0):
+        """Takes all of the site's room but `leaving` characters."""
+        self.run(f"""for (let size = 1 << 23, text = ''; size >= 1; size >>= 1) {{
+            try {{ localStorage.filler = text + 'x'.repeat(size); text = localStorage.filler }} catch {{}}
+        }}
+        localStorage.filler = localStorage.filler.slice({leaving})""")
+
+    def free_storage(self):
+        self.run("localStorage.removeItem('filler')")
+
+    def wait_until_closed(self):
+        self.wait_for("document.querySelector('dialog[open]') == null")
 
     def click(self, label):
         """Waits for the button, link or box that has this label, and clicks it."""

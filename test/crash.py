@@ -1,15 +1,12 @@
 #!/usr/bin/env -S python3 -B
 """Kills Chromium soon after a change, and looks at what the page shows when it's opened again."""
 import json
-import os
 import random
-import tempfile
 import time
 
-from chromium import Browser, expect, serve
+from chromium import expect, run_with_launcher
 from cockpits import unwired
 
-URL = serve(os.environ["SITE"])
 BAT_AND_FIRE = unwired([[("BAT", "toggle"), ("FIRE", "lamp")]], [160])
 PLAN = ["Plan wiring", "Use this plan: Leave the rest in place"]
 
@@ -34,15 +31,15 @@ SLOW_DISK = """for (const name of NAMES) indexedDB.open(name).onsuccess = ({targ
 }"""
 
 
-def start_with(profile, text):
-    with Browser(profile, URL) as browser:
+def start_with(launch, text):
+    with launch() as browser:
         browser.store_as_earlier_page(text)
         browser.quit()
 
 
-def marks_outlast_a_crash(profile):
-    start_with(profile, BAT_AND_FIRE)
-    with Browser(profile, URL) as browser:
+def marks_outlast_a_crash(launch):
+    start_with(launch, BAT_AND_FIRE)
+    with launch() as browser:
         browser.visit("/panels")
         for label in PLAN + ["Mark all soldered", "Connections"]:
             browser.click(label)
@@ -50,20 +47,20 @@ def marks_outlast_a_crash(profile):
         pins = browser.texts(".connections .pin-name")
         time.sleep(2)
 
-    with Browser(profile, URL) as browser:
+    with launch() as browser:
         browser.visit("/connections")
         time.sleep(1)
         expect(browser.texts(".connections .badge"), ["Soldered"] * 2, "The marks")
         expect(browser.texts(".connections .pin-name"), pins, "The pins")
 
 
-def only_the_latest_is_ever_shown(profile):
+def only_the_latest_is_ever_shown(launch):
     """Whatever the changes were, no earlier cockpit is drawn after a crash, even for a moment."""
     rng = random.Random(1)
-    start_with(profile, unwired([[(f"S{at}", "toggle") for at in range(12)]], [160]))
+    start_with(launch, unwired([[(f"S{at}", "toggle") for at in range(12)]], [160]))
     latest = None
     for session in range(6):
-        with Browser(profile, URL) as browser:
+        with launch() as browser:
             browser.visit("/blank")
             names = browser.run("indexedDB.databases().then(all => all.map(it => it.name))")
             slow_disk = SLOW_DISK.replace("NAMES", json.dumps(names if session % 2 else []))
@@ -92,15 +89,12 @@ def change_something(browser, rng):
         browser.click(label)
 
 
-def a_full_browser_can_move_the_earlier_copy(profile):
-    with Browser(profile, URL) as browser:
+def a_full_browser_can_move_the_earlier_copy(launch):
+    with launch() as browser:
         browser.store_as_earlier_page(BAT_AND_FIRE)
 
         # This leaves room for the change, but not for a second copy.
-        browser.run(f"""for (let size = 1 << 23, text = ''; size >= 1; size >>= 1) {{
-            try {{ localStorage.filler = text + 'x'.repeat(size); text = localStorage.filler }} catch {{}}
-        }}
-        localStorage.filler = localStorage.filler.slice({len(BAT_AND_FIRE) // 2})""")
+        browser.fill_storage(leaving=len(BAT_AND_FIRE) // 2)
         browser.visit("/panels")
         for label in PLAN + ["Mark all soldered"]:
             browser.click(label)
@@ -108,9 +102,9 @@ def a_full_browser_can_move_the_earlier_copy(profile):
         expect(browser.run(PANEL).split(" | ")[1:], ["BAT: Soldered", "FIRE: Soldered"], "The marks")
 
 
-def a_crash_neither_loses_an_unreadable_text_nor_undoes_a_discard(profile):
-    start_with(profile, BAT_AND_FIRE[:-20])
-    with Browser(profile, URL) as browser:
+def a_crash_neither_loses_an_unreadable_text_nor_undoes_a_discard(launch):
+    start_with(launch, BAT_AND_FIRE[:-20])
+    with launch() as browser:
         browser.visit("/panels")
         for label in ["More for this panel", "Mark all not soldered"]:
             browser.click(label)
@@ -125,23 +119,21 @@ def a_crash_neither_loses_an_unreadable_text_nor_undoes_a_discard(profile):
 
     for left in [2, 1, 0]:
         # This visit lets the last crash's repairs reach the disk.
-        with Browser(profile, URL) as browser:
+        with launch() as browser:
             browser.visit("/panels")
             expect(len(browser.texts(".unreadable")), left, "The texts on offer")
             browser.quit()
         if left > 0:
-            with Browser(profile, URL) as browser:
+            with launch() as browser:
                 browser.visit("/panels")
                 browser.click("Discard it")
                 browser.click("Discard")
                 time.sleep(1)
 
 
-for check in [
+run_with_launcher(
     marks_outlast_a_crash,
     only_the_latest_is_ever_shown,
     a_full_browser_can_move_the_earlier_copy,
     a_crash_neither_loses_an_unreadable_text_nor_undoes_a_discard,
-]:
-    with tempfile.TemporaryDirectory(ignore_cleanup_errors=True) as folder:
-        check(folder)
+)

@@ -1,14 +1,6 @@
 #!/usr/bin/env -S python3 -B
 """Fills a real Chromium's storage, where one tab's change can fit while another's doesn't."""
-import os
-import tempfile
-
-from chromium import Browser, expect, serve
-
-URL = serve(os.environ["SITE"])
-FILL = """for (let size = 1 << 23, text = ''; size >= 1; size >>= 1) {
-    try { localStorage.filler = text + 'x'.repeat(size); text = localStorage.filler } catch {}
-}"""
+from chromium import expect, run_in_browser
 
 
 def add_panel(browser, name):
@@ -23,11 +15,11 @@ def warns(browser, words):
     browser.wait_for(f"document.querySelector('.unsaved')?.textContent.includes('{words}')")
 
 
-with tempfile.TemporaryDirectory(ignore_cleanup_errors=True) as profile, Browser(profile, URL) as browser:
+def a_full_tab_warns_and_never_writes_over_another(browser):
     browser.visit("/panels")
     first = browser.session
     add_panel(browser, "Yoke")
-    browser.run(FILL)
+    browser.fill_storage()
     add_panel(browser, "Overhead")
     warns(browser, "Save a file to keep them")
 
@@ -41,10 +33,13 @@ with tempfile.TemporaryDirectory(ignore_cleanup_errors=True) as profile, Browser
 
     browser.switch_to(first)
     warns(browser, "Save a file and reload")
-    browser.run("localStorage.removeItem('filler')")
+    browser.free_storage()
     add_panel(browser, "Pedestal")
     warns(browser, "Save a file and reload")
 
     browser.visit("/")
     expect(browser.texts(".totals .figure")[1], "55 of 181", "The soldered connections")
     expect(browser.texts(".unsaved"), [], "The warnings after a reload")
+
+
+run_in_browser(a_full_tab_warns_and_never_writes_over_another)
