@@ -2,7 +2,10 @@ import test_tabs { css, open_tab, role }
 import ./rules/cockpit { Cockpit }
 import ./rules/parts { Parts }
 import ./rules/samples { control, revised }
-import ./ui/pages { open_with, plan, save_from_other_tab, saved_in, screens, small_cockpit, totals }
+import ./ui/pages {
+  open_plans, open_with, plan, save_from_other_tab, saved_in, screens, show_panel, small_cockpit,
+  totals,
+}
 
 with test_tabs
 
@@ -13,6 +16,27 @@ test "a first visit shows the example, whose new panel is planned without moving
   expect tab.texts(css(".plate.waiting text")) == ["Radios", "12 without pins"]
   plan(tab)
   expect totals(tab)[..2] == ["171 of 171", "33 of 204"] and tab.count(css(".plate.waiting")) == 0
+}
+
+test "the README's example goes from the first visit to a printed label" {
+  set_time_limit(2m)
+  tab = open_tab("/")
+  expect tab.is_visible("12 controls need pins")
+  open_plans(tab)
+  expect tab.is_visible("Adds 23 connections and moves none.")
+  tab.click("Use this plan: Leave the rest in place")
+  expect tab.is_visible("The wiring is planned.")
+  tab.click(role(:link, "Panels"))
+  show_panel(tab, "Radios")
+  tab.click("TX: Planned")
+  expect tab.texts(css(".leads .pin-name")) == ["Right J4.1"]
+
+  tab.click(role(:link, "Labels"))
+  expect tab.is_visible("Twin turboprop trainer: 292 labels")
+  tab.type("Panel", "Radios")
+  expect tab.is_visible("Twin turboprop trainer: 40 labels") and tab.is_enabled("Print")
+  tab.set_printing(true)
+  expect tab.texts(css(".label")).count(it => it == "Right J4.1 TX Radios") == 2
 }
 
 test "Undo asks before it takes away a solder mark that's on another screen" {
